@@ -1,0 +1,31 @@
+// Tests for the numbers that come in, and interpolation along a rising list of them.
+
+pub fn is_positive(x: F64) -> Bool { x.is_finite() and x > 0.0 }
+
+pub fn is_zero_or_more(x: F64) -> Bool { x.is_finite() and x >= 0.0 }
+
+// Returns whether the numbers are finite, start at 0 or more, and rise with no repeats.
+pub fn is_rising(axis: [F64]) -> Bool {
+  for i in 1..axis.size {
+    if axis[i] <= axis[i - 1] { return false }
+  }
+
+  axis.all(is_zero_or_more)
+}
+
+// A place that's `fraction` of the way from one item of an axis to the next.
+pub data Bracket { below: Size, above: Size, fraction: F64 }
+
+// Finds x on a rising axis. Beyond either end, it gives that end.
+pub fn bracket(axis: [F64], x: F64) -> Bracket {
+  require axis.size > 0
+  claim result.below < axis.size and result.above < axis.size
+
+  above = axis.partition_point(mark => mark <= x)
+  if above == 0 { return Bracket { below: 0, above: 0, fraction: 0.0 } }
+  below = above - 1
+  if above == axis.size { return Bracket { below, above: below, fraction: 0.0 } }
+  Bracket { below, above, fraction: (x - axis[below]) / (axis[above] - axis[below]) }
+}
+
+pub fn mix(from: F64, to: F64, fraction: F64) -> F64 { from + (to - from) * fraction }

@@ -1,0 +1,64 @@
+// A wind tunnel's table of lift or drag, and the range that it was measured over.
+
+import ./numbers { bracket, is_rising, mix }
+import ./problem { Problem }
+
+// A coefficient that was measured at each pair of a Reynolds number and a spin ratio.
+pub data Measurements {
+  // Airspeed times diameter, over the air's kinematic viscosity. These have to rise.
+  reynolds: List<F64>,
+  // The speed of the ball's surface, over its airspeed. These have to rise.
+  spin_ratios: List<F64>,
+  // One row for each Reynolds number, with a value for each spin ratio.
+  values: List<F64>,
+}
+
+// How the air meets the ball, in the terms that the tables use.
+pub data Flow { reynolds: F64, spin_ratio: F64 }
+
+// Measurements that have been checked.
+pub type Table {
+  pub readonly reynolds: List<F64>,
+  pub readonly spin_ratios: List<F64>,
+  values: List<F64>,
+}
+  claim @reynolds.size > 0 and @spin_ratios.size > 0
+  claim @values.size == @reynolds.size * @spin_ratios.size
+
+pub fn Table.new(measured: Measurements) -> Table fails Problem {
+  claim if succeeds {
+    identical(result.reynolds, measured.reynolds)
+      and identical(result.spin_ratios, measured.spin_ratios)
+  }
+
+  Measurements { reynolds, spin_ratios, values } = measured
+  if reynolds.is_empty() or not is_rising(reynolds) { fail :bad_table_axis }
+  if spin_ratios.is_empty() or not is_rising(spin_ratios) { fail :bad_table_axis }
+  if reynolds.size.checked_mul(spin_ratios.size) != values.size { fail :bad_table_size }
+  if not values.all(value => value.is_finite()) { fail :bad_table_value }
+  Table { reynolds, spin_ratios, values }
+}
+
+// Returns whether the flow is in the measured range, whose edges count as inside.
+pub fn Table.covers(self, flow: Flow) -> Bool {
+  @reynolds[0] <= flow.reynolds <= @reynolds[@reynolds.size - 1]
+    and @spin_ratios[0] <= flow.spin_ratio <= @spin_ratios[@spin_ratios.size - 1]
+}
+
+// Interpolates between the four nearest measurements. Outside the measured range it gives the value
+// at the nearest edge, since a trend that's carried on can soon make drag negative.
+pub fn Table.value_at(self, flow: Flow) -> F64 {
+  rows = bracket(@reynolds, flow.reynolds)
+  columns = bracket(@spin_ratios, flow.spin_ratio)
+  mix(
+    mix(@cell(rows.below, columns.below), @cell(rows.below, columns.above), columns.fraction),
+    mix(@cell(rows.above, columns.below), @cell(rows.above, columns.above), columns.fraction),
+    rows.fraction,
+  )
+}
+
+fn Table.cell(self, row: Size, column: Size) -> F64 {
+  require row < @reynolds.size, column < @spin_ratios.size
+
+  @values[row * @spin_ratios.size + column]
+}
