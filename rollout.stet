@@ -1,3 +1,3 @@
 // Flies a spinning golf ball through layered wind and onto yielding turf, for a program in C.
 
-import ./model/tables
+import ./model/ball

@@ -1,10 +1,13 @@
 // Every reason for which the library refuses a call.
 
-// A case holds nothing, so C gets a single byte and has nothing to free.
+// Why a call was refused. In C it is a single byte, with nothing to free.
 pub table Problem | reason: Str {
   bad_table_axis  | "a table's axes need finite numbers from 0 up, in rising order"
   bad_table_size  | "a table needs one value for each Reynolds number and spin ratio"
   bad_table_value | "a table's values have to be finite, and drag can't be negative"
+  bad_ball        | "a ball needs a positive mass and diameter"
+  bad_inertia     | "a ball's inertia has to be above 0, and at most 2/3 of mass times radius squared"
+  bad_spin_decay  | "spin decay has to be finite, and 0 or more"
 }
 
 // Says what's wrong, in English. The text is a constant, so it's never freed.

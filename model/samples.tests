@@ -1,0 +1,42 @@
+// Balls and conditions that several modules' tests use.
+
+import ./ball { Air, Ball, Design }
+import ./numbers { Vector }
+import ./tables { Measurements }
+
+pub const sea_level = Air { density: 1.225, viscosity: 1.8e-5 }
+
+// A table that has one value everywhere, and that no shot can leave.
+pub fn constant(value: F64) -> Measurements {
+  Measurements { reynolds: [0.0, 1e9], spin_ratios: [0.0, 1e9], values: List.filled(4, value) }
+}
+
+// Made-up numbers, close to those that are published for dimpled balls.
+pub fn tour_design() -> Design {
+  reynolds: List<F64> = [40e3, 80e3, 240e3]
+  spin_ratios: List<F64> = [0.02, 0.1, 0.3, 1.0]
+  Design {
+    mass: 0.0459,
+    diameter: 0.0427,
+    inertia: 0.4,
+    spin_decay: 2e-5,
+    lift: Measurements {
+      reynolds,
+      spin_ratios,
+      values: [0.04, 0.12, 0.28, 0.45, 0.07, 0.17, 0.31, 0.47, 0.07, 0.17, 0.31, 0.47],
+    },
+    drag: Measurements {
+      reynolds,
+      spin_ratios,
+      values: [0.40, 0.40, 0.42, 0.52, 0.22, 0.24, 0.31, 0.48, 0.21, 0.23, 0.30, 0.47],
+    },
+  }
+}
+
+pub fn tour_ball() -> Ball { Ball.new(tour_design()) }
+
+pub fn constant_ball(lift: F64, drag: F64) -> Ball {
+  Ball.new(Design { ..tour_design(), lift: constant(lift), drag: constant(drag) })
+}
+
+pub fn is_close(a: Vector, b: Vector, tolerance: F64) -> Bool { (a - b).length() <= tolerance }
