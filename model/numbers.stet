@@ -1,9 +1,12 @@
 // What the other modules share: vectors, tests for the numbers that come in, and interpolation.
 
-import vectors { Vec3 }
+import vectors { Vec2, Vec3 }
 
 // x and y are on the map, and z is up. Seen from above, y is to the left of x.
 pub type Vector = Vec3<F64>
+
+// A place on the map, or a vector that has no upward part.
+pub type Flat = Vec2<F64>
 
 pub fn is_positive(x: F64) -> Bool { x.is_finite() and x > 0.0 }
 

@@ -8,6 +8,10 @@ pub table Problem | reason: Str {
   bad_ball        | "a ball needs a positive mass and diameter"
   bad_inertia     | "a ball's inertia has to be above 0, and at most 2/3 of mass times radius squared"
   bad_spin_decay  | "spin decay has to be finite, and 0 or more"
+  bad_grid        | "the ground needs a finite extent, a positive spacing, and at least 2 full rows of 2 heights"
+  bad_height      | "the ground's heights have to be finite"
+  bad_turf        | "a turf needs a positive firmness, a restitution from 0 to 1, and friction of 0 or more"
+  bad_turf_map    | "each cell of the ground needs a turf from the list"
 }
 
 // Says what's wrong, in English. The text is a constant, so it's never freed.

@@ -1,7 +1,9 @@
 // Balls and conditions that several modules' tests use.
 
+import vectors { vec2 }
 import ./ball { Air, Ball, Design }
-import ./numbers { Vector }
+import ./ground { Survey, Turf }
+import ./numbers { Flat, Vector }
 import ./tables { Measurements }
 
 pub const sea_level = Air { density: 1.225, viscosity: 1.8e-5 }
@@ -37,6 +39,25 @@ pub fn tour_ball() -> Ball { Ball.new(tour_design()) }
 
 pub fn constant_ball(lift: F64, drag: F64) -> Ball {
   Ball.new(Design { ..tour_design(), lift: constant(lift), drag: constant(drag) })
+}
+
+pub const fairway = Turf { firmness: 1e6, restitution: 0.5, grip: 0.4, rolling_resistance: 0.2 }
+pub const green = Turf { firmness: 6e5, restitution: 0.5, grip: 0.4, rolling_resistance: 0.08 }
+
+// Surveys a square of `cells` by `cells`, whose middle is at (0, 0).
+pub fn survey_of(cells: Int, spacing: F64, turf: Turf, height: fn(Flat) -> F64) -> Survey {
+  origin = vec2(-0.5, -0.5) * F64(cells) * spacing
+  columns = cells + 1
+  heights = List.filled_by(columns * columns, i => {
+    height(origin + vec2(F64(i % columns), F64(i / columns)) * spacing)
+  })
+
+  Survey { origin, spacing, columns, heights, turfs: [turf], turf_map: [] }
+}
+
+// A plane through (0, 0, 0) that reaches a kilometer each way.
+pub fn plane(turf: Turf, x_slope: F64 = 0.0, y_slope: F64 = 0.0) -> Survey {
+  survey_of(2, 1000.0, turf, place => place.dot(vec2(x_slope, y_slope)))
 }
 
 pub fn is_close(a: Vector, b: Vector, tolerance: F64) -> Bool { (a - b).length() <= tolerance }

@@ -1,0 +1,137 @@
+// The shape of the ground, and the turf that covers it.
+
+import arrays
+import vectors { vec2, vec3 }
+import ./numbers { Flat, Vector, is_positive, is_zero_or_more }
+import ./problem { Problem }
+
+// A kind of surface, such as a fairway or a green.
+pub data Turf {
+  // The pressure at which it yields, in pascals. A fairway has about 1e6.
+  firmness: F64,
+  // The share of its speed that a gently dropped ball gets back. About 0.5.
+  restitution: F64,
+  // The coefficient of sliding friction. About 0.4.
+  grip: F64,
+  // The force that slows a rolling ball, over the ball's weight on the turf. A green has about
+  // 0.08.
+  rolling_resistance: F64,
+}
+
+// The ground as a square grid of heights. All lengths are in meters.
+pub data Survey {
+  // Where the first height was taken.
+  origin: Flat,
+  spacing: F64,
+  // How many heights are in each row.
+  columns: Int,
+  // A row runs along x, and each row is further along y than the one before.
+  heights: List<F64>,
+  turfs: List<Turf>,
+  // An index into `turfs` for each cell between four heights, in the same order as the heights.
+  // If there's only one turf, this may be empty.
+  turf_map: List<u8>,
+}
+
+// A survey that has been checked.
+pub type Ground {
+  origin: Flat,
+  pub readonly spacing: F64,
+  columns: Size,
+  rows: Size,
+  heights: List<F64>,
+  turfs: List<Turf>,
+  turf_map: List<u8>,
+}
+  claim @columns >= 2 and @rows >= 2 and @heights.size == @rows * @columns
+  claim @turf_map.size == (@rows - 1) * (@columns - 1)
+  claim every index in @turf_map { index < @turfs.size }
+
+// The ground at one place. `slope` points uphill, and its length is the rise over the run.
+pub data Surface { height: F64, slope: Flat, turf: Turf }
+
+pub fn Ground.new(survey: Survey) -> Ground fails Problem {
+  Survey { origin, spacing, columns, heights, turfs, .. } = survey
+  if columns < 2 or heights.size % columns != 0 { fail :bad_grid }
+  rows = heights.size / columns
+  if rows < 2 or not is_positive(spacing) { fail :bad_grid }
+  if not (origin + vec2(F64(columns), F64(rows)) * spacing).is_finite() { fail :bad_grid }
+  if not heights.all(height => height.is_finite()) { fail :bad_height }
+  if not turfs.all(turf => turf.is_possible()) { fail :bad_turf }
+
+  cells = (rows - 1) * (columns - 1)
+  is_uniform = turfs.size == 1 and survey.turf_map.is_empty()
+  turf_map = if is_uniform { List.filled(cells, u8(0)) } else { survey.turf_map }
+  if turf_map.size != cells or turf_map.any(index => index >= turfs.size) { fail :bad_turf_map }
+  Ground { origin, spacing, columns, rows, heights, turfs, turf_map }
+}
+
+fn Turf.is_possible(self) -> Bool {
+  is_positive(@firmness)
+    and 0.0 <= @restitution <= 1.0
+    and is_zero_or_more(@grip)
+    and is_zero_or_more(@rolling_resistance)
+}
+
+// Returns the place on the map that's nearest to the one given.
+pub fn Ground.nearest(self, place: Flat) -> Flat {
+  far_corner = @origin + vec2(F64(@columns - 1), F64(@rows - 1)) * @spacing
+  place.max(@origin).min(far_corner)
+}
+
+pub fn Ground.has(self, place: Flat) -> Bool { place.is_finite() and @nearest(place) == place }
+
+// Returns the ground at a place, or at the nearest edge if the place is off the map.
+//
+// The surface is a Catmull-Rom spline through the heights, so its slope has no jumps. With flat
+// facets, a ball in a steep valley would find no level place to stop, and would rock forever.
+pub fn Ground.surface_at(self, place: Flat) -> Surface {
+  grid = (@nearest(place) - @origin) / @spacing
+  column = grid.x.floor().to_int_clamped(0, @columns - 2)
+  row = grid.y.floor().to_int_clamped(0, @rows - 2)
+  within = grid - vec2(F64(column), F64(row))
+
+  // At an edge of the map, the row or column that's missing is stood in for by its neighbor here,
+  // and `spline` doesn't use it.
+  lines = [max(row - 1, 0), row, row + 1, min(row + 2, @rows - 1)]
+  curves = arrays.map(lines, line => @along_row(line, column, within.x))
+  (is_first, is_last) = (row == 0, row == @rows - 2)
+  height = spline(arrays.map(curves, curve => curve.value), within.y, is_first, is_last)
+  x_rise = spline(arrays.map(curves, curve => curve.rise), within.y, is_first, is_last)
+
+  Surface {
+    height: height.value,
+    slope: vec2(x_rise.value, height.rise) / @spacing,
+    turf: @turfs[@turf_map[row * (@columns - 1) + column]],
+  }
+}
+
+// Returns the unit vector that points straight out of the ground.
+pub fn Surface.normal(self) -> Vector { vec3(-@slope.x, -@slope.y, 1.0).normalize_or_zero() }
+
+// A curve's value at one place, and how fast it's rising there for each cell.
+data Curve { value: F64, rise: F64 }
+
+fn Ground.along_row(self, row: Size, column: Size, within: F64) -> Curve {
+  require row < @rows, column < @columns - 1
+
+  posts = [max(column - 1, 0), column, column + 1, min(column + 2, @columns - 1)]
+  values = arrays.map(posts, post => @heights[row * @columns + post])
+  spline(values, within, column == 0, column == @columns - 2)
+}
+
+// Interpolates between the middle two values. In the first or last cell of a line, the curve meets
+// the edge at that cell's own slope, which keeps a plane flat all the way across.
+fn spline(values: [F64; 4], t: F64, is_first: Bool, is_last: Bool) -> Curve {
+  [before, from, to, after] = values
+  rise = to - from
+  start_rise = if is_first { rise } else { (to - before) / 2.0 }
+  end_rise = if is_last { rise } else { (after - from) / 2.0 }
+
+  square = 3.0 * rise - 2.0 * start_rise - end_rise
+  cube = start_rise + end_rise - 2.0 * rise
+  Curve {
+    value: from + t * (start_rise + t * (square + t * cube)),
+    rise: start_rise + t * (2.0 * square + t * 3.0 * cube),
+  }
+}
