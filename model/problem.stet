@@ -12,6 +12,8 @@ pub table Problem | reason: Str {
   bad_height      | "the ground's heights have to be finite"
   bad_turf        | "a turf needs a positive firmness, a restitution from 0 to 1, and friction of 0 or more"
   bad_turf_map    | "each cell of the ground needs a turf from the list"
+  bad_air         | "the air needs a positive density and viscosity"
+  bad_wind        | "wind layers need finite velocities, and rising heights from 0 up"
 }
 
 // Says what's wrong, in English. The text is a constant, so it's never freed.

@@ -2,6 +2,7 @@
 
 import vectors { vec2 }
 import ./ball { Air, Ball, Design }
+import ./course { Conditions, Course, WindLayer }
 import ./ground { Survey, Turf }
 import ./numbers { Flat, Vector }
 import ./tables { Measurements }
@@ -58,6 +59,12 @@ pub fn survey_of(cells: Int, spacing: F64, turf: Turf, height: fn(Flat) -> F64) 
 // A plane through (0, 0, 0) that reaches a kilometer each way.
 pub fn plane(turf: Turf, x_slope: F64 = 0.0, y_slope: F64 = 0.0) -> Survey {
   survey_of(2, 1000.0, turf, place => place.dot(vec2(x_slope, y_slope)))
+}
+
+pub fn calm(ground: Survey) -> Conditions { Conditions { ground, air: sea_level, wind: [] } }
+
+pub fn course_on(ground: Survey, wind: [WindLayer] = []) -> Course {
+  Course.new(Conditions { ..calm(ground), wind })
 }
 
 pub fn is_close(a: Vector, b: Vector, tolerance: F64) -> Bool { (a - b).length() <= tolerance }

@@ -1,0 +1,48 @@
+// Everything about a shot's surroundings: the ground, the air and the wind.
+
+import ./ball { Air }
+import ./ground { Ground, Survey }
+import ./numbers { Vector, bracket, is_positive, is_rising }
+import ./problem { Problem }
+
+// The wind at some height above the ground. `velocity` is the way that it blows, in m/s.
+pub data WindLayer { height: F64, velocity: Vector }
+
+pub data Conditions {
+  ground: Survey,
+  air: Air,
+  // From the lowest up. The wind changes evenly between two layers, and doesn't change beyond the
+  // lowest or the highest. With no layers, it's calm.
+  wind: List<WindLayer>,
+}
+
+// Conditions that have been checked. It has its own copy of them, and no shot changes it.
+pub type Course {
+  pub readonly ground: Ground,
+  pub readonly air: Air,
+  wind_heights: List<F64>,
+  wind_velocities: List<Vector>,
+}
+  claim @wind_heights.size == @wind_velocities.size
+
+export fn Course.new(conditions: Conditions) -> Course fails Problem {
+  Conditions { ground, air, wind } = conditions
+  if not is_positive(air.density) or not is_positive(air.viscosity) { fail :bad_air }
+
+  wind_heights = wind.map(layer => layer.height)
+  wind_velocities = wind.map(layer => layer.velocity)
+  if not is_rising(wind_heights) { fail :bad_wind }
+  if not wind_velocities.all(velocity => velocity.is_finite()) { fail :bad_wind }
+  Course { ground: Ground.new(ground), air, wind_heights, wind_velocities }
+}
+
+// Returns how far a position is above the ground that's directly below it.
+pub fn Course.clearance(self, position: Vector) -> F64 {
+  position.z - @ground.surface_at(position.xy()).height
+}
+
+pub fn Course.wind_at(self, position: Vector) -> Vector {
+  if @wind_heights.is_empty() { return Vector.zero() }
+  layers = bracket(@wind_heights, @clearance(position))
+  @wind_velocities[layers.below].mix(@wind_velocities[layers.above], layers.fraction)
+}
