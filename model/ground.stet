@@ -106,6 +106,8 @@ pub fn Ground.surface_at(self, place: Flat) -> Surface {
   }
 }
 
+pub fn Ground.point_at(self, place: Flat) -> Vector { Vector.of(place, @surface_at(place).height) }
+
 // Returns the unit vector that points straight out of the ground.
 pub fn Surface.normal(self) -> Vector { vec3(-@slope.x, -@slope.y, 1.0).normalize_or_zero() }
 

@@ -14,6 +14,7 @@ pub table Problem | reason: Str {
   bad_turf_map    | "each cell of the ground needs a turf from the list"
   bad_air         | "the air needs a positive density and viscosity"
   bad_wind        | "wind layers need finite velocities, and rising heights from 0 up"
+  overflow        | "the numbers grew too large to work with, so check their units"
 }
 
 // Says what's wrong, in English. The text is a constant, so it's never freed.

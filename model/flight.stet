@@ -1,0 +1,89 @@
+// Steps a ball through the air, by the classic fourth-order Runge-Kutta method.
+
+import vectors { vec3 }
+import ./ball { AirLoad, Ball }
+import ./course { Course }
+import ./motion { Motion, gravity }
+import ./problem { Problem }
+
+pub type Arrival = in_air | landed | at_edge
+
+pub data AirStep {
+  motion: Motion,
+  seconds: F64,
+  // Whether every lift and drag that the step used was in the measured range.
+  is_measured: Bool,
+  arrival: Arrival = :in_air,
+}
+
+// A step is shortened so that the air changes at most this share of the ball's airspeed or spin,
+// since a longer one would be unstable. Only a ball far lighter than a golf ball needs that.
+const max_change = 0.1
+
+// This finds the moment of a landing to a trillionth of a step.
+const halvings = 40
+
+// Flies for up to `max_seconds`, and stops early at the ground or at the edge of the map.
+pub fn fly(ball: Ball, course: Course, from: Motion, max_seconds: F64) -> AirStep fails Problem {
+  rate = rate_of_change(ball, course, from)
+  seconds = if rate * max_seconds > max_change { max_change / rate } else { max_seconds }
+  whole = advance(ball, course, from, seconds)
+  if not whole.motion.is_finite() { fail :overflow }
+  if is_clear(course, whole.motion) { return whole }
+
+  var clear = advance(ball, course, from, 0.0), blocked = whole
+  for _ in 0..halvings {
+    middle = advance(ball, course, from, (clear.seconds + blocked.seconds) / 2.0)
+    if is_clear(course, middle.motion) { clear = middle } else { blocked = middle }
+  }
+
+  if not course.ground.has(blocked.motion.position.xy()) {
+    return AirStep { ..clear, arrival: :at_edge }
+  }
+
+  position = course.ground.point_at(clear.motion.position.xy())
+  AirStep { ..clear, motion: Motion { ..clear.motion, position }, arrival: :landed }
+}
+
+pub fn load_on(ball: Ball, course: Course, motion: Motion) -> AirLoad {
+  ball.air_load(course.air, motion.velocity - course.wind_at(motion.position), motion.spin)
+}
+
+// Returns the share of its airspeed or its spin, whichever is more, that's changing each second.
+fn rate_of_change(ball: Ball, course: Course, motion: Motion) -> F64 {
+  airspeed = (motion.velocity - course.wind_at(motion.position)).length()
+  if airspeed == 0.0 { return 0.0 }
+  load = load_on(ball, course, motion)
+  max(load.acceleration.length() / airspeed, load.fade_rate)
+}
+
+fn is_clear(course: Course, motion: Motion) -> Bool {
+  course.ground.has(motion.position.xy()) and course.clearance(motion.position) > 0.0
+}
+
+// How fast each part of a motion is changing.
+data Trend { change: Motion, is_measured: Bool }
+
+fn trend_of(ball: Ball, course: Course, motion: Motion) -> Trend {
+  load = load_on(ball, course, motion)
+  change = Motion {
+    position: motion.velocity,
+    velocity: load.acceleration - vec3(0.0, 0.0, gravity),
+    spin: motion.spin * -load.fade_rate,
+  }
+
+  Trend { change, is_measured: ball.is_measured_at(load.flow) }
+}
+
+// Takes one step, whatever is in the way.
+fn advance(ball: Ball, course: Course, from: Motion, seconds: F64) -> AirStep {
+  a = trend_of(ball, course, from)
+  b = trend_of(ball, course, from + a.change * (seconds / 2.0))
+  c = trend_of(ball, course, from + b.change * (seconds / 2.0))
+  d = trend_of(ball, course, from + c.change * seconds)
+  AirStep {
+    motion: from + (a.change + (b.change + c.change) * 2.0 + d.change) * (seconds / 6.0),
+    seconds,
+    is_measured: a.is_measured and b.is_measured and c.is_measured and d.is_measured,
+  }
+}

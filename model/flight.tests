@@ -1,0 +1,92 @@
+import math { pi }
+import ./ball { Design }
+import ./course { WindLayer }
+import ./numbers { Vector }
+import ./samples {
+  constant, constant_ball, course_on, fairway, is_close, plane, survey_of, tour_ball, tour_design,
+}
+
+const backspin: Vector = vec3(0.0, -300.0, 0.0)
+
+fn thrown(velocity: Vector, height: F64 = 0.0) -> Motion {
+  Motion { position: vec3(0.0, 0.0, height), velocity, spin: backspin }
+}
+
+// Flies until the ball comes down or `steps` have been taken, and returns it all as one step.
+fn fly_on(ball: Ball, course: Course, from: Motion, steps: Int = 9999) -> AirStep {
+  var whole = AirStep { motion: from, seconds: 0.0, is_measured: true }
+  for _ in 0..steps {
+    step = fly(ball, course, whole.motion, 0.01)
+    whole = AirStep { ..step, seconds: whole.seconds + step.seconds }
+    if step.arrival != :in_air { break }
+  }
+
+  whole
+}
+
+test "with no lift or drag, a ball follows a parabola to a sloping plane" {
+  slope = each(-0.2, 0.0, 0.3)
+  course = course_on(plane(fairway, slope))
+  end = fly_on(constant_ball(0.0, 0.0), course, thrown(vec3(30.0, 5.0, 20.0)))
+
+  seconds = 2.0 * (20.0 - 30.0 * slope) / gravity
+  expect end.arrival == :landed and end.seconds.is_near(seconds, 1e-9)
+  expect is_close(end.motion.position, vec3(30.0, 5.0, 30.0 * slope) * seconds, 1e-8)
+}
+
+test "a dropped ball nears its terminal speed as theory says" {
+  mass = each(0.0459, 1e-6)  // A plain step would be unstable for the lighter one.
+  ball = Ball.new(Design { ..tour_design(), mass, lift: constant(0.0), drag: constant(0.5) })
+  end = fly_on(ball, course_on(plane(fairway)), thrown(vec3(0.0, 0.0, -1e-9), 500.0), 300)
+
+  terminal = (mass * gravity / (0.5 * 1.225 * 0.5 * pi * 0.02135 * 0.02135)).sqrt()
+  expected = terminal * (gravity * end.seconds / terminal).tanh()
+  expect end.motion.velocity.z.is_near(-expected, 1e-7)
+}
+
+test "spin fades by the same share for each meter flown" {
+  end = fly_on(tour_ball(), course_on(plane(fairway)), Motion {
+    ..thrown(vec3(0.0, 0.0, -40.0), 200.0),
+    spin: vec3(0.0, 0.0, 300.0),
+  })
+
+  expect end.motion.spin.z.is_near(300.0 * (-2e-5 * 200.0 / 0.02135).exp(), 1e-6)
+}
+
+test "a flight in a steady wind is a calm one that's carried along" {
+  wind = vec3(-6.0, 4.0, 0.0)
+  launch = vec3(60.0, 0.0, 15.0)
+  windy_course = course_on(plane(fairway), [WindLayer { height: 0.0, velocity: wind }])
+  windy = fly_on(tour_ball(), windy_course, thrown(launch))
+  still = fly_on(tour_ball(), course_on(plane(fairway)), thrown(launch - wind))
+  expect is_close(windy.motion.position, still.motion.position + wind * still.seconds, 1e-7)
+}
+
+test "a hop that's shorter than a step still lands where it should" {
+  course = course_on(plane(fairway))
+  end = fly(constant_ball(0.0, 0.0), course, thrown(vec3(1.0, 0.0, 0.01)), 0.01)
+  expect end.arrival == :landed and end.seconds.is_near(0.02 / gravity, 1e-12)
+}
+
+test "a flight stops at the edge of the map" {
+  course = course_on(survey_of(2, 50.0, fairway, _ => 0.0))
+  end = fly_on(tour_ball(), course, thrown(vec3(60.0, 0.0, 15.0)))
+  expect end.arrival == :at_edge and end.motion.position.x.is_near(50.0, 1e-9)
+  expect end.motion.position.z > 5.0
+}
+
+test "a step says if any part of it was outside the tables" {
+  // The tables begin at 13.76 m/s, and this ball slows by about 0.11 m/s in a step.
+  (speed, is_measured) = each((13.9, true), (13.8, false), (13.7, false))
+  step = fly(tour_ball(), course_on(plane(fairway)), thrown(vec3(0.0, 0.0, speed)), 0.01)
+  expect step.is_measured == is_measured
+}
+
+test "a speed that overflows is reported" {
+  expect fly(
+    tour_ball(),
+    course_on(plane(fairway)),
+    thrown(vec3(1e200, 0.0, 1.0)),
+    0.01,
+  ) fails :overflow
+}

@@ -1,0 +1,16 @@
+// The state of a moving ball, which flight, bounce and roll pass on to each other.
+
+import ./numbers { Vector }
+
+// In m/s^2.
+pub const gravity = 9.80665
+
+// `position` is the bottom of the ball, so it's on the ground when the ball is. `spin` is in
+// radians a second, about the axis that it points along.
+pub data Motion { position: Vector, velocity: Vector, spin: Vector }
+
+pub Motion is vector
+
+pub fn Motion.is_finite(self) -> Bool {
+  @position.is_finite() and @velocity.is_finite() and @spin.is_finite()
+}
