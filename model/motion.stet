@@ -1,6 +1,6 @@
 // The state of a moving ball, which flight, bounce and roll pass on to each other.
 
-import ./numbers { Vector }
+import ./numbers { Vector, along_plane }
 
 // In m/s^2.
 pub const gravity = 9.80665
@@ -13,4 +13,9 @@ pub Motion is vector
 
 pub fn Motion.is_finite(self) -> Bool {
   @position.is_finite() and @velocity.is_finite() and @spin.is_finite()
+}
+
+// Takes away any speed into or out of the ground.
+pub fn Motion.along_ground(self, normal: Vector) -> Motion {
+  Motion { ..self, velocity: along_plane(@velocity, normal) }
 }

@@ -37,3 +37,13 @@ pub fn bracket(axis: [F64], x: F64) -> Bracket {
 }
 
 pub fn mix(from: F64, to: F64, fraction: F64) -> F64 { from + (to - from) * fraction }
+
+// Returns the part of a vector that's at right angles to a unit `normal`.
+pub fn along_plane(vector: Vector, normal: Vector) -> Vector {
+  vector - normal * vector.dot(normal)
+}
+
+// Shortens a vector to `length`, if it's longer.
+pub fn at_most(vector: Vector, length: F64) -> Vector {
+  if vector.length() <= length { vector } else { vector * (length / vector.length()) }
+}

@@ -4,6 +4,7 @@ import vectors { vec2 }
 import ./ball { Air, Ball, Design }
 import ./course { Conditions, Course, WindLayer }
 import ./ground { Survey, Turf }
+import ./motion { Motion }
 import ./numbers { Flat, Vector }
 import ./tables { Measurements }
 
@@ -65,6 +66,12 @@ pub fn calm(ground: Survey) -> Conditions { Conditions { ground, air: sea_level,
 
 pub fn course_on(ground: Survey, wind: [WindLayer] = []) -> Course {
   Course.new(Conditions { ..calm(ground), wind })
+}
+
+// The energy that a tour ball has from its speed, its spin and its height, for each kilogram.
+pub fn energy(motion: Motion) -> F64 {
+  turning = 0.4 * 0.02135 * 0.02135 * motion.spin.length_squared()
+  (motion.velocity.length_squared() + turning) / 2.0 + 9.80665 * motion.position.z
 }
 
 pub fn is_close(a: Vector, b: Vector, tolerance: F64) -> Bool { (a - b).length() <= tolerance }

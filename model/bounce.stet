@@ -1,0 +1,78 @@
+// What the turf does to a ball that lands on it.
+//
+// The ball makes a dent, and bounces off that dent's front wall, which is tilted back against it.
+// So soft turf takes forward speed and gives height. The idea is from A. R. Penner, "The run of a
+// golf ball" (2002). Here the tilt and the restitution both follow from the depth of the dent.
+
+import math { pi }
+import ./ball { Ball }
+import ./ground { Surface, Turf }
+import ./motion { Motion }
+import ./numbers { Vector, along_plane, at_most }
+
+// The mark that a landing leaves. Lengths are in meters.
+pub data Dent {
+  position: Vector,
+  // How far the ball sank, straight into the turf, and how wide it was at the surface then.
+  depth: F64,
+  width: F64,
+  // How fast the ball came in, in m/s, and at what angle to the turf.
+  speed: F64,
+  angle_degrees: F64,
+}
+
+pub data Bounce { motion: Motion, dent: Dent, is_airborne: Bool }
+
+// A ball that leaves the turf more slowly than this, in m/s, would rise under 5 mm. It stays in the
+// grass, and rolls.
+pub const min_hop_speed = 0.313
+
+// How fast restitution falls as the dent deepens, which is fitted to Penner's curve.
+const softening = 5.0
+
+pub fn bounce(ball: Ball, surface: Surface, from: Motion) -> Bounce {
+  normal = surface.normal()
+  sinking = max(-from.velocity.dot(normal), 0.0)
+  sliding = along_plane(from.velocity, normal)
+  speed = from.velocity.length()
+
+  // The turf pushes back with its firmness over the dent's area, until the ball stops sinking.
+  depth = sinking * (ball.mass / (2.0 * pi * ball.radius * surface.turf.firmness)).sqrt()
+  rim_angle = max(1.0 - depth / ball.radius, 0.0).acos()
+
+  // The push on the front half of a shallow dent leans back by 4 / (3 pi) of its rim's angle. The
+  // steeper the landing, the more the back half pushes too, and evens that out.
+  tilt = if speed > 0.0 { 4.0 / (3.0 * pi) * rim_angle * sliding.length() / speed } else { 0.0 }
+  wall = normal * tilt.cos() - sliding.normalize_or_zero() * tilt.sin()
+  turf = Turf {
+    ..surface.turf,
+    restitution: surface.turf.restitution / (1.0 + softening * depth / ball.radius),
+  }
+
+  rebound = collide(ball, turf, wall, from)
+  is_airborne = rebound.velocity.dot(normal) >= min_hop_speed
+  Bounce {
+    motion: if is_airborne { rebound } else { rebound.along_ground(normal) },
+    dent: Dent {
+      position: from.position,
+      depth,
+      width: 2.0 * ball.radius * rim_angle.sin(),
+      speed,
+      angle_degrees: sinking.atan2(sliding.length()).to_degrees(),
+    },
+    is_airborne,
+  }
+}
+
+// Bounces a rigid ball off a plane. Friction acts until the ball stops slipping, or for all of the
+// contact if there's too little grip for that.
+fn collide(ball: Ball, turf: Turf, normal: Vector, from: Motion) -> Motion {
+  push = (1.0 + turf.restitution) * max(-from.velocity.dot(normal), 0.0)
+  slip = along_plane(from.velocity, normal) - from.spin.cross(normal) * ball.radius
+  friction = -at_most(slip * (ball.inertia / (1.0 + ball.inertia)), turf.grip * push)
+  Motion {
+    position: from.position,
+    velocity: from.velocity + normal * push + friction,
+    spin: from.spin + friction.cross(normal) / (ball.inertia * ball.radius),
+  }
+}

@@ -1,0 +1,80 @@
+import vectors { vec2, vec3 }
+import ./samples { energy, fairway, green, is_close, tour_ball }
+
+const concrete = Turf { ..fairway, firmness: 1e30, restitution: 0.8 }
+
+fn land(turf: Turf, forward: F64, down: F64, backspin: F64 = 0.0) -> Bounce {
+  velocity = vec3(forward, 0.0, -down)
+  motion = Motion { position: Vector.zero(), velocity, spin: vec3(0.0, -backspin, 0.0) }
+  bounce(tour_ball(), Surface { height: 0.0, slope: vec2(0.0, 0.0), turf }, motion)
+}
+
+test "on a hard surface, a ball that grips leaves rolling, at 5/7 of its speed" {
+  after = land(concrete, 7.0, 10.0).motion
+  expect is_close(after.velocity, vec3(5.0, 0.0, 8.0), 1e-4)
+  expect is_close(after.spin, vec3(0.0, 5.0 / 0.02135, 0.0), 1e-2)
+}
+
+test "a glancing ball skids, and loses only what friction can take" {
+  expect is_close(land(concrete, 30.0, 2.0).motion.velocity, vec3(30.0 - 0.4 * 3.6, 0.0, 1.6), 1e-4)
+}
+
+test "the work of making the dent is the energy that the ball came down with" {
+  dent = land(fairway, 20.0, 15.0).dent
+  expect (1e6 * pi * 0.02135 * dent.depth * dent.depth).is_near(0.0459 * 15.0 * 15.0 / 2.0, 1e-9)
+  expect dent.speed == 25.0 and dent.angle_degrees.is_near(36.87, 0.01)
+  expect dent.width.is_near(2.0 * (dent.depth * (0.0427 - dent.depth)).sqrt(), 1e-12)
+}
+
+test "a ball that's dropped on a fairway bounces as Penner's curve says" {
+  speed = each(2.0, 5.0, 10.0, 15.0, 20.0)
+  after = land(fairway, 0.0, speed).motion.velocity
+  expect after.x == 0.0
+  expect (after.z / speed).is_near(0.510 - 0.0375 * speed + 0.000903 * speed * speed, 0.06)
+}
+
+test "softer turf is dented more, and takes more forward speed" {
+  (firm, soft) = (land(fairway, 22.0, 17.0, 200.0), land(green, 22.0, 17.0, 200.0))
+  expect soft.dent.depth > firm.dent.depth and soft.motion.velocity.x < firm.motion.velocity.x
+}
+
+test "enough backspin brings a ball back" {
+  expect land(green, 12.0, 19.0, 1000.0).motion.velocity.x < 0.0
+  expect land(green, 12.0, 19.0, 100.0).motion.velocity.x > 0.0
+}
+
+test "a ball that barely rebounds stays on the ground" {
+  after = land(green, 2.0, 0.3)
+  expect not after.is_airborne and after.motion.velocity.z == 0.0
+}
+
+data Triple { x: i8, y: i8, z: i8 }
+
+fn Triple.vector(self) -> Vector { vec3(F64(@x), F64(@y), F64(@z)) }
+
+test "no bounce adds energy, or sends the ball into the ground" (
+  velocity: Triple,
+  spin: Triple,
+  slope: Triple,
+  softness: u8,
+  restitution: u8,
+  grip: u8,
+) {
+  turf = Turf {
+    ..fairway,
+    firmness: 1e9 / (1.0 + F64(softness)).powi(2),
+    restitution: F64(restitution) / 255.0,
+    grip: F64(grip) / 100.0,
+  }
+
+  surface = Surface { height: 0.0, slope: slope.vector().xy() / 64.0, turf }
+  before = Motion {
+    position: Vector.zero(),
+    velocity: velocity.vector(),
+    spin: spin.vector() * 10.0,
+  }
+
+  after = bounce(tour_ball(), surface, before).motion
+  expect energy(after) <= energy(before) + 1e-9
+  expect after.velocity.dot(surface.normal()) >= -1e-12
+}
