@@ -16,6 +16,9 @@ pub data Turf {
   // The force that slows a rolling ball, over the ball's weight on the turf. A green has about
   // 0.08.
   rolling_resistance: F64,
+  // How the grass and the air slow a fast ball on the ground: its deceleration over its speed
+  // squared, in 1/m. The air alone gives about 0.01, and a fairway about 0.04.
+  drag: F64,
 }
 
 // The ground as a square grid of heights. All lengths are in meters.
@@ -71,6 +74,7 @@ fn Turf.is_possible(self) -> Bool {
     and 0.0 <= @restitution <= 1.0
     and is_zero_or_more(@grip)
     and is_zero_or_more(@rolling_resistance)
+    and is_zero_or_more(@drag)
 }
 
 // Returns the place on the map that's nearest to the one given.
@@ -110,6 +114,12 @@ pub fn Ground.point_at(self, place: Flat) -> Vector { Vector.of(place, @surface_
 
 // Returns the unit vector that points straight out of the ground.
 pub fn Surface.normal(self) -> Vector { vec3(-@slope.x, -@slope.y, 1.0).normalize_or_zero() }
+
+// Returns whether a ball at rest here would stay. It has to neither roll away nor slide away.
+pub fn Surface.can_hold(self) -> Bool {
+  steepness = @slope.length()
+  steepness <= @turf.rolling_resistance and steepness <= @turf.grip
+}
 
 // A curve's value at one place, and how fast it's rising there for each cell.
 data Curve { value: F64, rise: F64 }

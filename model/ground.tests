@@ -70,6 +70,7 @@ test "an impossible turf is refused" {
     Turf { ..green, firmness: 0.0 },
     Turf { ..green, restitution: 1.01 },
     Turf { ..green, grip: -0.1 },
+    Turf { ..green, drag: -0.1 },
     Turf { ..green, rolling_resistance: F64.nan() },
   )
 

@@ -11,6 +11,10 @@ pub data Motion { position: Vector, velocity: Vector, spin: Vector }
 
 pub Motion is vector
 
+pub fn Motion.still_at(position: Vector) -> Motion {
+  Motion { position, velocity: Vector.zero(), spin: Vector.zero() }
+}
+
 pub fn Motion.is_finite(self) -> Bool {
   @position.is_finite() and @velocity.is_finite() and @spin.is_finite()
 }

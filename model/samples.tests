@@ -43,8 +43,21 @@ pub fn constant_ball(lift: F64, drag: F64) -> Ball {
   Ball.new(Design { ..tour_design(), lift: constant(lift), drag: constant(drag) })
 }
 
-pub const fairway = Turf { firmness: 1e6, restitution: 0.5, grip: 0.4, rolling_resistance: 0.2 }
-pub const green = Turf { firmness: 6e5, restitution: 0.5, grip: 0.4, rolling_resistance: 0.08 }
+pub const fairway = Turf {
+  firmness: 1e6,
+  restitution: 0.5,
+  grip: 0.4,
+  rolling_resistance: 0.2,
+  drag: 0.04,
+}
+
+pub const green = Turf {
+  firmness: 6e5,
+  restitution: 0.5,
+  grip: 0.4,
+  rolling_resistance: 0.08,
+  drag: 0.0,
+}
 
 // Surveys a square of `cells` by `cells`, whose middle is at (0, 0).
 pub fn survey_of(cells: Int, spacing: F64, turf: Turf, height: fn(Flat) -> F64) -> Survey {

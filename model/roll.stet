@@ -1,0 +1,92 @@
+// Steps a ball along the ground, where it skids, rolls and at last stops.
+
+import vectors { vec3 }
+import ./ball { Ball }
+import ./ground { Ground, Surface }
+import ./motion { Motion, gravity }
+import ./numbers { Vector, along_plane, at_most }
+
+pub type Progress = rolling | at_rest | lifted_off | at_edge
+
+pub data RollStep { motion: Motion, progress: Progress }
+
+// Moves for half of the time, applies all of the forces there, and moves for the other half.
+pub fn roll(ball: Ball, ground: Ground, from: Motion, seconds: F64) -> RollStep {
+  middle = from.position.xy() + from.velocity.xy() * (seconds / 2.0)
+  pushed = apply_forces(ball, ground.surface_at(middle), from, seconds)
+  end = middle + pushed.velocity.xy() * (seconds / 2.0)
+
+  position = ground.point_at(ground.nearest(end))
+  moved = Motion { ..pushed, position }.along_ground(ground.surface_at(end).normal())
+  motion = without_gain(ball, from, moved)
+  if not ground.has(end) { return RollStep { motion, progress: :at_edge } }
+
+  // A ball also has no speed as it turns around on a slope, so having none isn't enough.
+  if pushed.velocity == Vector.zero() and ground.surface_at(motion.position.xy()).can_hold() {
+    return RollStep { motion: Motion.still_at(motion.position), progress: :at_rest }
+  }
+
+  is_airborne = is_lifting(ground, motion, seconds)
+  RollStep { motion, progress: if is_airborne { :lifted_off } else { :rolling } }
+}
+
+// In J/kg. Without this, rounding could keep a ball from starting down a slope.
+const energy_rounding = 1e-10
+
+// Takes back any energy that a step's own error has added. That happens when the ball stops or
+// turns around partway through a step, and where the slope changes sharply within one.
+fn without_gain(ball: Ball, from: Motion, to: Motion) -> Motion {
+  fall = from.position.z - to.position.z
+  available = kinetic_energy(ball, from) + gravity * fall + energy_rounding
+  if available < 0.0 { return Motion.still_at(from.position) }
+  if kinetic_energy(ball, to) <= available { return to }
+
+  share = (available / kinetic_energy(ball, to)).sqrt()
+  Motion { position: to.position, velocity: to.velocity * share, spin: to.spin * share }
+}
+
+// In J/kg.
+fn kinetic_energy(ball: Ball, motion: Motion) -> F64 {
+  rim = motion.spin * ball.radius
+  (motion.velocity.length_squared() + ball.inertia * rim.length_squared()) / 2.0
+}
+
+// Returns whether the ground ahead falls away faster than the ball can follow it.
+fn is_lifting(ground: Ground, motion: Motion, seconds: F64) -> Bool {
+  ahead = motion.position + motion.velocity * seconds
+  fallen = gravity * seconds * seconds / 2.0
+  ground.has(ahead.xy()) and ahead.z - fallen > ground.surface_at(ahead.xy()).height
+}
+
+// Applies gravity, drag and friction for some time, and leaves the position as it is.
+//
+// Each kind of friction is an impulse that stops what it opposes if it can, and otherwise is as
+// large as it can be. So a ball comes exactly to rest, where a plain force would make it jitter.
+fn apply_forces(ball: Ball, surface: Surface, from: Motion, seconds: F64) -> Motion {
+  normal = surface.normal()
+  weight = gravity * normal.z * seconds
+  max_grip = surface.turf.grip * weight
+  max_resistance = surface.turf.rolling_resistance * weight
+
+  coasting = along_plane(from.velocity, normal)
+  slowed = coasting / (1.0 + surface.turf.drag * coasting.length() * seconds)
+  velocity = slowed + along_plane(vec3(0.0, 0.0, -gravity * seconds), normal)
+
+  // This is the velocity at which the ball would roll without slipping, given its spin.
+  rim = from.spin.cross(normal) * ball.radius
+  momentum = velocity + rim * ball.inertia
+  rolling = shortened(momentum, max_resistance) / (1.0 + ball.inertia)
+
+  (new_velocity, new_rim) = if (rolling - velocity).length() <= max_grip {
+    (rolling, rolling)
+  } else {
+    friction = at_most(rolling - velocity, max_grip)
+    (velocity + friction, shortened(rim - friction / ball.inertia, max_resistance / ball.inertia))
+  }
+
+  spin = from.spin + normal.cross(new_rim - rim) / ball.radius
+  Motion { position: from.position, velocity: new_velocity, spin }
+}
+
+// Takes some length off a vector, and gives exactly zero if it has no more than that.
+fn shortened(vector: Vector, by: F64) -> Vector { vector - at_most(vector, by) }

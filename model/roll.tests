@@ -1,0 +1,85 @@
+import vectors { vec2 }
+import ./ground { Survey, Turf }
+import ./samples { energy, green, is_close, plane, survey_of, tour_ball }
+
+// Starts a ball at (0, 0), along x. It's either rolling already, or has no spin. Returns the step
+// that ends its roll, or the one after `seconds`.
+fn roll_on(survey: Survey, speed: F64, is_rolling: Bool = true, seconds: Int = 60) -> RollStep {
+  (ball, ground) = (tour_ball(), Ground.new(survey))
+  surface = ground.surface_at(vec2(0.0, 0.0))
+  velocity = vec3(1.0, 0.0, surface.slope.x).normalize_or_zero() * speed
+  spin = if is_rolling { surface.normal().cross(velocity) / ball.radius } else { Vector.zero() }
+
+  var motion = Motion { position: vec3(0.0, 0.0, surface.height), velocity, spin }
+  for _ in 0..seconds * 100 {
+    step = roll(ball, ground, motion, 0.01)
+    expect energy(step.motion) <= energy(motion) + 1e-9
+    if step.progress != :rolling { return step }
+    motion = step.motion
+  }
+
+  RollStep { motion, progress: :rolling }
+}
+
+test "a putt up or down a plane goes as far as its energy lasts" {
+  slope = each(-0.05, 0.0, 0.05)
+  end = roll_on(plane(green, slope), 1.83)
+  expected = 1.4 * 1.83 * 1.83 / (2.0 * gravity * (0.08 + slope))
+  expect end.progress == :at_rest and end.motion.position.x.is_near(expected, 1e-4)
+}
+
+test "a ball with no spin skids until it rolls at 5/7 of its speed" {
+  end = roll_on(plane(Turf { ..green, rolling_resistance: 0.0 }), 7.0, false, 1).motion
+  expect is_close(end.velocity, vec3(5.0, 0.0, 0.0), 1e-9)
+  expect end.spin.y.is_near(5.0 / 0.02135, 1e-6)
+
+  skid_seconds = 2.0 / (0.4 * gravity)
+  expect end.position.x.is_near(5.0 + skid_seconds, 1e-4)
+}
+
+test "drag shortens a fast roll as theory says" {
+  end = roll_on(plane(Turf { ..green, drag: 0.04 }), 8.0)
+  expected = 1.4 * (1.0 + 0.04 * 64.0 / (0.08 * gravity)).ln() / 0.08
+  expect end.motion.position.x.is_near(expected, 0.02)
+}
+
+test "a putt breaks downhill" {
+  expect roll_on(plane(green, 0.0, 0.03), 2.0).motion.position.y < -0.3
+}
+
+test "a ball stays on a slope just under its resistance, and leaves one just over" {
+  expect roll_on(plane(green, 0.0799), 0.0).progress == :at_rest
+  expect roll_on(plane(green, 0.0801), 0.0).progress == :rolling
+  expect roll_on(plane(green, 0.06, 0.06), 0.0).progress == :rolling
+}
+
+test "a ball that runs out of speed on a steep slope comes back down" {
+  // This speed is gone after exactly 100 steps.
+  speed = gravity * (0.2 + 0.08) / 1.04.sqrt() / 1.4
+  end = roll_on(plane(green, 0.2), speed, true, 5)
+  expect end.progress == :rolling and end.motion.position.x < -1.0
+}
+
+test "a ball slides down a slope that's too slippery, however hard it is to roll" {
+  ice = Turf { ..green, grip: 0.05, rolling_resistance: 0.5 }
+  end = roll_on(plane(ice, -0.1), 0.0, false, 2).motion
+  expect end.velocity.length().is_near(2.0 * gravity * (0.1 - 0.05) / 1.01.sqrt(), 1e-9)
+  expect end.spin == Vector.zero()
+}
+
+test "a ball settles at the bottom of a steep valley" {
+  end = roll_on(survey_of(20, 1.0, green, at => 0.6 * (at.x - 1.0).abs()), 0.0)
+  expect end.progress == :at_rest and end.motion.position.x.is_near(1.0, 0.04)
+}
+
+test "a fast ball leaves a crest, and a slow one follows it" {
+  // The crest's radius is 5 m, so a ball can follow it at up to 7 m/s.
+  crest = survey_of(20, 1.0, green, at => -at.x * at.x / 10.0)
+  expect roll_on(crest, 7.3).progress == :lifted_off
+  expect roll_on(crest, 6.7, true, 1).progress == :rolling
+}
+
+test "a roll ends at the edge of the map" {
+  end = roll_on(survey_of(2, 1.0, green, _ => 0.0), 3.0)
+  expect end.progress == :at_edge and end.motion.position.x == 1.0
+}
