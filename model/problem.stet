@@ -15,6 +15,8 @@ pub table Problem | reason: Str {
   bad_air         | "the air needs a positive density and viscosity"
   bad_wind        | "wind layers need finite velocities, and rising heights from 0 up"
   overflow        | "the numbers grew too large to work with, so check their units"
+  bad_launch      | "a launch needs finite numbers, with a speed and a tee height of 0 or more"
+  tee_off_map     | "the tee is off the map"
 }
 
 // Says what's wrong, in English. The text is a constant, so it's never freed.

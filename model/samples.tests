@@ -4,6 +4,7 @@ import vectors { vec2 }
 import ./ball { Air, Ball, Design }
 import ./course { Conditions, Course, WindLayer }
 import ./ground { Survey, Turf }
+import ./launch { Launch }
 import ./motion { Motion }
 import ./numbers { Flat, Vector }
 import ./tables { Measurements }
@@ -79,6 +80,21 @@ pub fn calm(ground: Survey) -> Conditions { Conditions { ground, air: sea_level,
 
 pub fn course_on(ground: Survey, wind: [WindLayer] = []) -> Course {
   Course.new(Conditions { ..calm(ground), wind })
+}
+
+pub const drive = Launch {
+  tee: vec2(0.0, 0.0),
+  tee_height: 0.03,
+  aim_degrees: 0.0,
+  speed: 74.0,
+  elevation_degrees: 11.0,
+  side_degrees: 0.0,
+  spin_rpm: 2700.0,
+  axis_degrees: 0.0,
+}
+
+pub fn putt(speed: F64) -> Launch {
+  Launch { ..drive, tee_height: 0.0, speed, elevation_degrees: 0.0, spin_rpm: 0.0 }
 }
 
 // The energy that a tour ball has from its speed, its spin and its height, for each kilogram.
