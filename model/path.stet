@@ -1,0 +1,160 @@
+// Follows a ball from its launch to its end, through flight, bounces and roll.
+
+import ./ball { Ball }
+import ./bounce { Dent, bounce, min_hop_speed }
+import ./course { Course }
+import ./flight { fly, load_on }
+import ./launch { Launch }
+import ./motion { Motion }
+import ./problem { Problem }
+import ./roll { roll }
+import ./tables { Flow }
+
+pub type Stage =
+  // In the air, before the first landing.
+  | flight
+  // In the air, after the ball has been on the ground.
+  | bounce
+  // On the ground, whether it's skidding or rolling.
+  | roll
+
+pub type Ending =
+  // The ball is at rest, where friction holds it.
+  | stopped
+  // It reached the edge of the surveyed ground, so its distances are only those up to there.
+  | left_map
+  // It hadn't stopped after `max_steps`, so its distances are only those up to then.
+  | out_of_steps
+
+pub data Settings {
+  // The longest step, in seconds. A path has a point for each step.
+  time_step: F64,
+  // This bounds a shot's time and memory, since some balls would never stop.
+  max_steps: Int,
+}
+
+// Gives steps of 10 ms, and enough of them for about 15 minutes.
+export fn Settings.standard() -> Settings { Settings { time_step: 0.01, max_steps: 100_000 } }
+
+// A longer step than this would give a roll that looks right and is far off.
+const max_time_step = 0.05
+
+// The ball at one moment. A landing has two of these, for just before it and just after.
+pub data Point {
+  seconds: F64,
+  // The stage that the ball was in on its way here from the point before.
+  stage: Stage,
+  motion: Motion,
+  // Where the ball is in the tables. It's none during a roll, which doesn't use them.
+  flow: Flow?,
+  // Whether the ball was outside the tables' measured range, here or on its way here.
+  is_unmeasured: Bool,
+}
+
+pub data Path { points: List<Point>, dents: List<Dent>, ending: Ending }
+
+pub fn follow(ball: Ball, course: Course, launch: Launch, settings: Settings) -> Path
+    fails Problem {
+  if not 0.0 < settings.time_step <= max_time_step or settings.max_steps < 1 { fail :bad_settings }
+
+  var path = Path { points: [], dents: [], ending: :out_of_steps }
+  var now = start(ball, course, launch)
+  path.points.push(now)
+  for _ in 0..settings.max_steps {
+    seconds = step_seconds(course, now.motion, settings.time_step)
+    step = if now.stage == :roll {
+      step_on_ground(ball, course, now, seconds)
+    } else {
+      step_in_air(ball, course, now, seconds)
+    }
+
+    if not step.reached.motion.is_finite() { fail :overflow }
+    path.points.push(step.reached)
+    now = step.reached
+    if step.dent is some(dent) { path.dents.push(dent) }
+    if step.next is some(next) {
+      if not next.motion.is_finite() { fail :overflow }
+      path.points.push(next)
+      now = next
+    }
+
+    if step.ending is some(ending) {
+      path.ending = ending
+      break
+    }
+  }
+
+  path
+}
+
+// A ball that's struck along the ground, as in a putt, has no flight.
+fn start(ball: Ball, course: Course, launch: Launch) -> Point fails Problem {
+  motion = launch.motion(course.ground)
+  normal = course.ground.surface_at(launch.tee).normal()
+  if launch.tee_height == 0.0 and motion.velocity.dot(normal).abs() < min_hop_speed {
+    return on_ground(0.0, motion.along_ground(normal))
+  }
+
+  in_air(ball, course, 0.0, :flight, motion)
+}
+
+// A step crosses at most half of a cell, so that it can't jump a ridge or a strip of turf.
+fn step_seconds(course: Course, motion: Motion, time_step: F64) -> F64 {
+  reach = course.ground.spacing / 2.0
+  speed = motion.velocity.xy().length()
+  if speed * time_step > reach { reach / speed } else { time_step }
+}
+
+// Where one step led. `next` is there if the ball then bounced, or changed its stage.
+data Step { reached: Point, next: Point? = none, dent: Dent? = none, ending: Ending? = none }
+
+fn step_in_air(ball: Ball, course: Course, from: Point, max_seconds: F64) -> Step fails Problem {
+  flown = fly(ball, course, from.motion, max_seconds)
+  seconds = from.seconds + flown.seconds
+  reached = in_air(ball, course, seconds, from.stage, flown.motion, not flown.is_measured)
+  match flown.arrival {
+    :in_air => Step { reached }
+    :at_edge => Step { reached, ending: :left_map }
+    :landed => {
+      after = bounce(ball, course.ground.surface_at(flown.motion.position.xy()), flown.motion)
+      next = if after.is_airborne {
+        in_air(ball, course, seconds, :bounce, after.motion)
+      } else {
+        on_ground(seconds, after.motion)
+      }
+
+      Step { reached, next, dent: after.dent }
+    }
+  }
+}
+
+fn step_on_ground(ball: Ball, course: Course, from: Point, seconds: F64) -> Step {
+  rolled = roll(ball, course.ground, from.motion, seconds)
+  reached = on_ground(from.seconds + seconds, rolled.motion)
+  match rolled.progress {
+    :rolling => Step { reached }
+    :at_rest => Step { reached, ending: :stopped }
+    :at_edge => Step { reached, ending: :left_map }
+    :lifted_off => Step {
+      reached,
+      next: in_air(ball, course, reached.seconds, :bounce, rolled.motion),
+    }
+  }
+}
+
+fn in_air(
+  ball: Ball,
+  course: Course,
+  seconds: F64,
+  stage: Stage,
+  motion: Motion,
+  was_unmeasured: Bool = false,
+) -> Point {
+  flow = load_on(ball, course, motion).flow
+  is_unmeasured = was_unmeasured or not ball.is_measured_at(flow)
+  Point { seconds, stage, motion, flow, is_unmeasured }
+}
+
+fn on_ground(seconds: F64, motion: Motion) -> Point {
+  Point { seconds, stage: :roll, motion, flow: none, is_unmeasured: false }
+}

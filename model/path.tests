@@ -1,0 +1,74 @@
+import vectors { vec2 }
+import ./ground { Survey, Turf }
+import ./samples { course_on, drive, fairway, green, plane, putt, survey_of, tour_ball }
+
+fn path_on(ground: Survey, launch: Launch, settings: Settings = Settings.standard()) -> Path {
+  follow(tour_ball(), course_on(ground), launch, settings)
+}
+
+fn Path.end(self) -> Motion { @points[@points.size - 1].motion }
+
+fn Path.stages(self) -> List<Stage> {
+  var stages = @points.map(point => point.stage)
+  stages.dedup()
+  stages
+}
+
+test "a drive flies, bounces, rolls and stops, about as a tour player's does" {
+  path = path_on(plane(fairway), drive)
+  expect path.stages() == [:flight, :bounce, :roll] and path.ending == :stopped
+
+  carry = path.dents[0].position.x
+  expect 235.0 < carry < 265.0 and 33.0 < path.dents[0].angle_degrees < 45.0
+  expect 12.0 < path.end().position.x - carry < 35.0
+}
+
+test "each landing leaves a dent, and each is shallower than the last" {
+  dents = path_on(plane(fairway), drive).dents
+  expect dents.size >= 3 and 0.005 < dents[0].depth < 0.015
+  for i in 1..dents.size { expect dents[i].depth < dents[i - 1].depth }
+}
+
+test "steps a tenth as long move the end of a drive by under a centimeter" {
+  ground = plane(fairway, -0.02, 0.03)
+  fine = path_on(ground, drive, Settings { ..Settings.standard(), time_step: 0.001 })
+  expect (path_on(ground, drive).end().position - fine.end().position).length() < 0.01
+}
+
+test "a putt only rolls, uphill or down" {
+  path = path_on(plane(green, each(-0.03, 0.0, 0.03)), putt(2.0))
+  expect path.stages() == [:roll] and path.dents.is_empty() and path.ending == :stopped
+}
+
+test "a ball that's struck into the ground bounces at the tee" {
+  path = path_on(plane(fairway), Launch { ..putt(30.0), elevation_degrees: -10.0 })
+  expect path.dents[0].position.length() < 1e-9 and path.ending == :stopped
+}
+
+test "a ball that rolls off a ledge drops, and rolls on below" {
+  ledge = survey_of(100, 0.2, fairway, at => if at.x < 1.1 { 1.0 } else { 0.0 })
+  path = path_on(ledge, putt(4.0))
+  expect path.stages()[..3] == [:roll, :bounce, :roll] and path.ending == :stopped
+  expect path.end().position.z == 0.0
+}
+
+test "a fast ball can't pass through a thin wall" {
+  wall = survey_of(100, 0.2, fairway, at => if at.x.is_near(5.0, 0.01) { 3.0 } else { 0.0 })
+  path = path_on(wall, drive, Settings { ..Settings.standard(), time_step: 0.05 })
+  expect 4.8 < path.dents[0].position.x < 5.0
+}
+
+test "a ball on a slope that can't hold it runs off the map" {
+  expect path_on(survey_of(2, 10.0, green, at => 0.1 * at.x), putt(1.0)).ending == :left_map
+}
+
+test "a ball that never stops runs out of steps" {
+  bowl = survey_of(10, 1.0, Turf { ..green, rolling_resistance: 0.0 }, at => at.dot(at) / 20.0)
+  path = path_on(bowl, putt(1.0), Settings { time_step: 0.01, max_steps: 2000 })
+  expect path.ending == :out_of_steps and path.points.size == 2001
+}
+
+test "impossible settings are refused" {
+  (time_step, max_steps) = each((0.0, 9), (0.051, 9), (F64.nan(), 9), (0.01, 0))
+  expect path_on(plane(green), drive, Settings { time_step, max_steps }) fails :bad_settings
+}
