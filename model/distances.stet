@@ -1,0 +1,48 @@
+// Shares out a shot's distance among its stages, in whole centimeters.
+
+import ./numbers { Flat }
+import ./path { Point, Stage }
+import ./problem { Problem }
+
+// In centimeters. The three stages add up exactly to the total, and any of them may be negative.
+pub data Distances { flight: Int, bounce: Int, roll: Int, total: Int }
+
+pub spec fn adds_up(distances: Distances) -> Bool {
+  distances.flight + distances.bounce + distances.roll == distances.total
+}
+
+// Measures a path along the unit vector `axis`, starting from `tee`.
+//
+// Rounding each stage by itself could leave their sum a centimeter off. So it's the ball's
+// positions that are rounded, and each stage gets the whole centimeters that the ball passes during
+// it.
+pub fn measure(points: [Point], tee: Flat, axis: Flat) -> Distances fails Problem {
+  claim if succeeds { adds_up(result) }
+  claim if succeeds and points.last() is some(end) { centimeters(end, tee, axis) == result.total }
+
+  var distances = Distances { flight: 0, bounce: 0, roll: 0, total: 0 }
+  for at, point in points {
+    invariant adds_up(distances)
+    invariant at == 0 or centimeters(points[at - 1], tee, axis) == distances.total
+
+    reached = centimeters(point, tee, axis) else fail :overflow
+    distances = distances.extended(point.stage, reached) else fail :overflow
+  }
+
+  distances
+}
+
+// Returns how far along the axis a point is, to the nearest centimeter.
+pub fn centimeters(point: Point, tee: Flat, axis: Flat) -> Int? {
+  ((point.motion.position.xy() - tee).dot(axis) * 100.0).round().to_int()
+}
+
+// Moves the end of a shot to `total`, and credits the move to one stage.
+fn Distances.extended(self, stage: Stage, total: Int) -> Distances? {
+  gain = try total.checked_sub(@total)
+  match stage {
+    :flight => Distances { ..self, flight: try @flight.checked_add(gain), total }
+    :bounce => Distances { ..self, bounce: try @bounce.checked_add(gain), total }
+    :roll => Distances { ..self, roll: try @roll.checked_add(gain), total }
+  }
+}
