@@ -1,0 +1,78 @@
+import vectors { vec2, vec3 }
+import ./model/course { WindLayer }
+import ./model/samples { constant_ball, course_on, drive, fairway, plane, putt, tour_ball }
+
+fn shot_of(launch: Launch, wind: [WindLayer] = [], ball: Ball = tour_ball()) -> Shot {
+  play(ball, course_on(plane(fairway), wind), launch, Settings.standard())
+}
+
+fn steady(x: F64, y: F64) -> WindLayer { WindLayer { height: 0.0, velocity: vec3(x, y, 0.0) } }
+
+test "a drive's stages end at its first dent, its last dent and its resting place" {
+  Shot { forward, left, dents, path, .. } = shot_of(drive)
+  expect F64(forward.flight).is_near(dents[0].position.x * 100.0, 0.5)
+  expect F64(forward.flight + forward.bounce).is_near(dents[dents.size - 1].position.x * 100.0, 0.5)
+  expect F64(forward.total).is_near(path[path.size - 1].motion.position.x * 100.0, 0.5)
+  expect left == Distances { flight: 0, bounce: 0, roll: 0, total: 0 }
+}
+
+test "distances are measured from the tee and along the aim" {
+  hook = Launch { ..drive, axis_degrees: 10.0 }
+  (plain, turned) =
+    (shot_of(hook), shot_of(Launch { ..hook, tee: vec2(50.0, -9.0), aim_degrees: 130.0 }))
+  expect plain.forward == turned.forward and plain.left == turned.left and plain.left.flight > 1000
+}
+
+test "a slice is the mirror image of a hook" {
+  hook = shot_of(Launch { ..drive, axis_degrees: 10.0, side_degrees: -2.0 })
+  slice = shot_of(Launch { ..drive, axis_degrees: -10.0, side_degrees: 2.0 })
+  expect hook.forward == slice.forward and hook.left.total == -slice.left.total
+}
+
+test "a headwind costs more than a tailwind gives, and a crosswind pushes the ball aside" {
+  calm = shot_of(drive).forward.flight
+  gain = shot_of(drive, [steady(5.0, 0.0)]).forward.flight - calm
+  loss = calm - shot_of(drive, [steady(-5.0, 0.0)]).forward.flight
+  expect 0 < gain < loss and shot_of(drive, [steady(0.0, 5.0)]).left.flight > 1000
+}
+
+test "a layer of wind only moves a shot that rises into it" {
+  wind = [
+    WindLayer { ..steady(0.0, 0.0), height: 15.0 },
+    WindLayer { ..steady(0.0, 9.0), height: 16.0 },
+  ]
+
+  expect shot_of(Launch { ..drive, elevation_degrees: 3.0 }, wind).left.total == 0
+  expect shot_of(drive, wind).left.total > 1000
+}
+
+test "a shot that stays in the tables isn't marked" {
+  expect shot_of(drive, [], constant_ball(0.2, 0.25)).coverage == :measured
+  expect shot_of(putt(3.0)).coverage == :measured
+}
+
+test "hops that are slower than the tables mark only the bounce" {
+  expect shot_of(drive).coverage == :left_in_bounce
+}
+
+test "a flight is marked if it's too fast or too slow, or has too much spin or too little" {
+  launch = each(
+    Launch { ..drive, speed: 83.0 },
+    Launch { ..drive, speed: 13.0, spin_rpm: 1000.0 },
+    Launch { ..drive, speed: 30.0, spin_rpm: 14_000.0 },
+    Launch { ..drive, spin_rpm: 500.0 },
+  )
+
+  expect shot_of(launch).coverage == :left_in_flight
+}
+
+test "a lob that's too slow only at its top is marked" {
+  shot = shot_of(Launch { ..drive, speed: 30.0, elevation_degrees: 65.0, spin_rpm: 1500.0 })
+  flight = shot.path.filter(point => point.stage == :flight)
+  expect not flight[0].is_unmeasured and not flight[flight.size - 1].is_unmeasured
+  expect shot.coverage == :left_in_flight
+}
+
+test "it's airspeed that counts, so a headwind can take a drive out of the tables" {
+  expect shot_of(drive, [steady(-10.0, 0.0)]).coverage == :left_in_flight
+}
