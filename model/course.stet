@@ -1,8 +1,8 @@
-// Everything about a shot's surroundings: the ground, the air and the wind.
+// Everything about a shot's surroundings: the ground, the air, the wind and the cup.
 
 import ./ball { Air }
 import ./ground { Ground, Survey }
-import ./numbers { Vector, bracket, is_positive, is_rising }
+import ./numbers { Flat, Vector, bracket, is_positive, is_rising }
 import ./problem { Problem }
 
 // The wind at some height above the ground. `velocity` is the way that it blows, in m/s.
@@ -14,26 +14,32 @@ pub data Conditions {
   // From the lowest up. The wind changes evenly between two layers, and doesn't change beyond the
   // lowest or the highest. With no layers, it's calm.
   wind: List<WindLayer>,
+  // The middle of a regulation cup, if there is one.
+  cup: Flat?,
 }
 
 // Conditions that have been checked. It has its own copy of them, and no shot changes it.
 pub type Course {
   pub readonly ground: Ground,
   pub readonly air: Air,
+  pub readonly cup: Flat?,
   wind_heights: List<F64>,
   wind_velocities: List<Vector>,
 }
   claim @wind_heights.size == @wind_velocities.size
 
 export fn Course.new(conditions: Conditions) -> Course fails Problem {
-  Conditions { ground, air, wind } = conditions
+  Conditions { air, wind, cup, .. } = conditions
   if not is_positive(air.density) or not is_positive(air.viscosity) { fail :bad_air }
 
   wind_heights = wind.map(layer => layer.height)
   wind_velocities = wind.map(layer => layer.velocity)
   if not is_rising(wind_heights) { fail :bad_wind }
   if not wind_velocities.all(velocity => velocity.is_finite()) { fail :bad_wind }
-  Course { ground: Ground.new(ground), air, wind_heights, wind_velocities }
+
+  ground = Ground.new(conditions.ground)
+  if cup is some(place) and not ground.has(place) { fail :cup_off_map }
+  Course { ground, air, cup, wind_heights, wind_velocities }
 }
 
 // Returns how far a position is above the ground that's directly below it.

@@ -1,4 +1,4 @@
-import vectors { vec3 }
+import vectors { vec2, vec3 }
 import ./samples { calm, course_on, fairway, is_close, plane, sea_level }
 
 const low = WindLayer { height: 2.0, velocity: vec3(4.0, 0.0, 0.0) }
@@ -29,6 +29,13 @@ test "impossible wind is refused" {
   )
 
   expect course_on(plane(fairway), wind) fails :bad_wind
+}
+
+test "the cup has to be on the map" {
+  expect Course.new(Conditions {
+    ..calm(plane(fairway)),
+    cup: vec2(0.0, 1001.0),
+  }) fails :cup_off_map
 }
 
 test "impossible air is refused" {

@@ -3,6 +3,7 @@
 import ./ball { Ball }
 import ./bounce { Dent, bounce, min_hop_speed }
 import ./course { Course }
+import ./cup { drops }
 import ./flight { fly, load_on }
 import ./launch { Launch }
 import ./motion { Motion }
@@ -21,6 +22,8 @@ pub type Stage =
 pub type Ending =
   // The ball is at rest, where friction holds it.
   | stopped
+  // It dropped into the cup. Its last point is the middle of the cup, which it gets to by a roll.
+  | holed
   // It reached the edge of the surveyed ground, so its distances are only those up to there.
   | left_map
   // It hadn't stopped after `max_steps`, so its distances are only those up to then.
@@ -116,6 +119,10 @@ fn step_in_air(ball: Ball, course: Course, from: Point, max_seconds: F64) -> Ste
     :in_air => Step { reached }
     :at_edge => Step { reached, ending: :left_map }
     :landed => {
+      if holed(ball, course, flown.motion, 0.0) is some(in_cup) {
+        return Step { reached, next: on_ground(seconds, in_cup), ending: :holed }
+      }
+
       after = bounce(ball, course.ground.surface_at(flown.motion.position.xy()), flown.motion)
       next = if after.is_airborne {
         in_air(ball, course, seconds, :bounce, after.motion)
@@ -131,6 +138,12 @@ fn step_in_air(ball: Ball, course: Course, from: Point, max_seconds: F64) -> Ste
 fn step_on_ground(ball: Ball, course: Course, from: Point, seconds: F64) -> Step {
   rolled = roll(ball, course.ground, from.motion, seconds)
   reached = on_ground(from.seconds + seconds, rolled.motion)
+  reach = (rolled.motion.position.xy() - from.motion.position.xy()).length()
+  if (holed(ball, course, from.motion, reach) else holed(ball, course, rolled.motion, 0.0))
+      is some(in_cup) {
+    return Step { reached: on_ground(reached.seconds, in_cup), ending: :holed }
+  }
+
   match rolled.progress {
     :rolling => Step { reached }
     :at_rest => Step { reached, ending: :stopped }
@@ -140,6 +153,14 @@ fn step_on_ground(ball: Ball, course: Course, from: Point, seconds: F64) -> Step
       next: in_air(ball, course, reached.seconds, :bounce, rolled.motion),
     }
   }
+}
+
+// Returns the ball at rest in the cup, if it drops there within `reach` meters.
+fn holed(ball: Ball, course: Course, motion: Motion, reach: F64) -> Motion? {
+  cup = try course.cup
+  normal = course.ground.surface_at(cup).normal()
+  if not drops(cup, ball.radius, motion, normal, reach) { return none }
+  Motion.still_at(course.ground.point_at(cup))
 }
 
 fn in_air(

@@ -1,6 +1,7 @@
 import vectors { vec2 }
+import ./course { Conditions }
 import ./ground { Survey, Turf }
-import ./samples { course_on, drive, fairway, green, plane, putt, survey_of, tour_ball }
+import ./samples { calm, course_on, drive, fairway, green, plane, putt, survey_of, tour_ball }
 
 fn path_on(ground: Survey, launch: Launch, settings: Settings = Settings.standard()) -> Path {
   follow(tour_ball(), course_on(ground), launch, settings)
@@ -66,6 +67,30 @@ test "a ball that never stops runs out of steps" {
   bowl = survey_of(10, 1.0, Turf { ..green, rolling_resistance: 0.0 }, at => at.dot(at) / 20.0)
   path = path_on(bowl, putt(1.0), Settings { time_step: 0.01, max_steps: 2000 })
   expect path.ending == :out_of_steps and path.points.size == 2001
+}
+
+fn path_to_cup(x: F64, launch: Launch, time_step: F64 = 0.01) -> Path {
+  course = Course.new(Conditions { ..calm(plane(green)), cup: vec2(x, 0.0) })
+  follow(tour_ball(), course, launch, Settings { ..Settings.standard(), time_step })
+}
+
+test "a putt drops unless it's too weak or too strong" {
+  (speed, ending) = each((2.0, Ending.stopped), (2.8, :holed), (3.2, :holed), (3.6, :stopped))
+  path = path_to_cup(3.0, putt(speed), each(0.001, 0.05))
+  expect path.ending == ending and (path.end().position.x == 3.0) == (ending == :holed)
+}
+
+test "a ball that would stop over the cup drops" {
+  rest = path_on(plane(green), putt(2.0)).end().position.x
+  expect path_to_cup(rest + 0.05399, putt(2.0)).ending == :holed
+  expect path_to_cup(rest + 0.05401, putt(2.0)).ending == :stopped
+}
+
+test "a ball can land in the cup, but doesn't drop as it flies over" {
+  carry = path_on(plane(green), drive).dents[0].position.x
+  dunk = path_to_cup(carry, drive)
+  expect dunk.ending == :holed and dunk.dents.is_empty()
+  expect path_to_cup(carry - 1.0, drive).ending == :stopped
 }
 
 test "impossible settings are refused" {

@@ -18,6 +18,7 @@ pub table Problem | reason: Str {
   bad_launch      | "a launch needs finite numbers, with a speed and a tee height of 0 or more"
   tee_off_map     | "the tee is off the map"
   bad_settings    | "time_step has to be above 0 and at most 0.05, and max_steps at least 1"
+  cup_off_map     | "the cup is off the map"
 }
 
 // Says what's wrong, in English. The text is a constant, so it's never freed.

@@ -76,7 +76,9 @@ pub fn plane(turf: Turf, x_slope: F64 = 0.0, y_slope: F64 = 0.0) -> Survey {
   survey_of(2, 1000.0, turf, place => place.dot(vec2(x_slope, y_slope)))
 }
 
-pub fn calm(ground: Survey) -> Conditions { Conditions { ground, air: sea_level, wind: [] } }
+pub fn calm(ground: Survey) -> Conditions {
+  Conditions { ground, air: sea_level, wind: [], cup: none }
+}
 
 pub fn course_on(ground: Survey, wind: [WindLayer] = []) -> Course {
   Course.new(Conditions { ..calm(ground), wind })
