@@ -44,6 +44,45 @@ export fn play(ball: Ball, course: Course, launch: Launch, settings: Settings) -
   }
 }
 
+pub data Comparison {
+  baseline: Shot,
+  design: Shot,
+  // The design's distances, less the baseline's.
+  extra_forward: Distances,
+  extra_left: Distances,
+  // The worse of the two shots' marks.
+  coverage: Coverage,
+  // Whether both balls stopped or were holed. If not, the extras only cover part of a shot.
+  is_complete: Bool,
+}
+
+// Gives two balls the same shot, and says in which stages the design gained or lost its distance.
+export fn compare(
+  baseline: Ball,
+  design: Ball,
+  course: Course,
+  launch: Launch,
+  settings: Settings,
+) -> Comparison fails Problem {
+  before = play(baseline, course, launch, settings)
+  after = play(design, course, launch, settings)
+  Comparison {
+    extra_forward: after.forward.beyond(before.forward),
+    extra_left: after.left.beyond(before.left),
+    coverage: worse(before.coverage, after.coverage),
+    is_complete: before.ending is :stopped | :holed and after.ending is :stopped | :holed,
+    baseline: before,
+    design: after,
+  }
+}
+
+table worse(a: Coverage, b: Coverage) -> Coverage {
+  :left_in_flight | _               => :left_in_flight
+  _               | :left_in_flight => :left_in_flight
+  :measured       | :measured       => :measured
+  _               | _               => :left_in_bounce
+}
+
 fn coverage_of(points: [Point]) -> Coverage {
   if points.any(point => point.is_unmeasured and point.stage == :flight) { return :left_in_flight }
   if points.any(point => point.is_unmeasured) { :left_in_bounce } else { :measured }

@@ -1,6 +1,8 @@
 import vectors { vec2, vec3 }
 import ./model/course { WindLayer }
-import ./model/samples { constant_ball, course_on, drive, fairway, plane, putt, tour_ball }
+import ./model/samples {
+  constant_ball, course_on, drive, fairway, plane, putt, survey_of, tour_ball,
+}
 
 fn shot_of(launch: Launch, wind: [WindLayer] = [], ball: Ball = tour_ball()) -> Shot {
   play(ball, course_on(plane(fairway), wind), launch, Settings.standard())
@@ -75,4 +77,50 @@ test "a lob that's too slow only at its top is marked" {
 
 test "it's airspeed that counts, so a headwind can take a drive out of the tables" {
   expect shot_of(drive, [steady(-10.0, 0.0)]).coverage == :left_in_flight
+}
+
+fn compared(baseline: Ball, design: Ball, launch: Launch = drive) -> Comparison {
+  compare(baseline, design, course_on(plane(fairway)), launch, Settings.standard())
+}
+
+test "a ball gains nothing on itself" {
+  same = compared(tour_ball(), tour_ball())
+  expect same.baseline == same.design and same.is_complete
+  expect same.extra_forward == Distances { flight: 0, bounce: 0, roll: 0, total: 0 }
+}
+
+test "less drag gains in every stage, and each ball's shot is the one that it gets alone" {
+  (baseline, design) = (constant_ball(0.16, 0.26), constant_ball(0.16, 0.24))
+  hook = Launch { ..drive, axis_degrees: 5.0 }
+  both = compared(baseline, design, hook)
+  expect both.baseline == shot_of(hook, [], baseline) and both.design == shot_of(hook, [], design)
+
+  Distances { flight, bounce, roll, total } = both.extra_forward
+  expect flight > 500 and bounce > 0 and roll > 0 and flight + bounce + roll == total
+  expect both.extra_left.total == both.design.left.total - both.baseline.left.total
+}
+
+test "more lift gains in flight, and gives some back on the ground" {
+  extra = compared(constant_ball(0.12, 0.25), constant_ball(0.16, 0.25)).extra_forward
+  expect extra.flight > extra.total > 0 and extra.bounce < 0
+}
+
+test "a comparison is marked if either shot is" {
+  (inside, outside) = (constant_ball(0.2, 0.25), tour_ball())
+  (launch, mark) = each(
+    (drive, Coverage.left_in_bounce),
+    (Launch { ..drive, speed: 90.0 }, Coverage.left_in_flight),
+  )
+
+  expect compared(inside, outside, launch).coverage == mark
+  expect compared(outside, inside, launch).coverage == mark
+  expect compared(inside, inside, launch).coverage == :measured
+}
+
+test "a comparison isn't complete if either ball leaves the map" {
+  range = course_on(survey_of(2, 200.0, fairway, _ => 0.0))
+  (short, long) = (constant_ball(0.2, 0.6), tour_ball())
+  expect compare(short, short, range, drive, Settings.standard()).is_complete
+  expect not compare(short, long, range, drive, Settings.standard()).is_complete
+  expect not compare(long, short, range, drive, Settings.standard()).is_complete
 }

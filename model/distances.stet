@@ -37,6 +37,16 @@ pub fn centimeters(point: Point, tee: Flat, axis: Flat) -> Int? {
   ((point.motion.position.xy() - tee).dot(axis) * 100.0).round().to_int()
 }
 
+// Returns how much further than `baseline` this went, stage by stage.
+pub fn Distances.beyond(self, baseline: Distances) -> Distances fails Problem {
+  Distances {
+    flight: @flight.checked_sub(baseline.flight) else fail :overflow,
+    bounce: @bounce.checked_sub(baseline.bounce) else fail :overflow,
+    roll: @roll.checked_sub(baseline.roll) else fail :overflow,
+    total: @total.checked_sub(baseline.total) else fail :overflow,
+  }
+}
+
 // Moves the end of a shot to `total`, and credits the move to one stage.
 fn Distances.extended(self, stage: Stage, total: Int) -> Distances? {
   gain = try total.checked_sub(@total)
