@@ -40,9 +40,10 @@ pub fn bounce(ball: Ball, surface: Surface, from: Motion) -> Bounce {
   depth = sinking * (ball.mass / (2.0 * pi * ball.radius * surface.turf.firmness)).sqrt()
   rim_angle = max(1.0 - depth / ball.radius, 0.0).acos()
 
-  // The push on the front half of a shallow dent leans back by 4 / (3 pi) of its rim's angle. The
-  // steeper the landing, the more the back half pushes too, and evens that out.
-  tilt = if speed > 0.0 { 4.0 / (3.0 * pi) * rim_angle * sliding.length() / speed } else { 0.0 }
+  // The wall is steeper in a deeper dent. The steeper the landing, the more the back of the dent
+  // pushes too, and evens that out. Tilt has to fade in step with depth, as Penner's does, or
+  // shallow dents would keep a slow ball skipping.
+  tilt = if speed > 0.0 { (depth / ball.radius).atan() * sliding.length() / speed } else { 0.0 }
   wall = normal * tilt.cos() - sliding.normalize_or_zero() * tilt.sin()
   turf = Turf {
     ..surface.turf,

@@ -30,6 +30,12 @@ test "each landing leaves a dent, and each is shallower than the last" {
   for i in 1..dents.size { expect dents[i].depth < dents[i - 1].depth }
 }
 
+test "a drive settles into a real roll after a few bounces, and doesn't skip on" {
+  path = path_on(plane(fairway), drive)
+  expect path.dents.size <= 8
+  expect path.end().position.x - path.dents[path.dents.size - 1].position.x > 4.0
+}
+
 test "steps a tenth as long move the end of a drive by under a centimeter" {
   ground = plane(fairway, -0.02, 0.03)
   fine = path_on(ground, drive, Settings { ..Settings.standard(), time_step: 0.001 })

@@ -1,15 +1,15 @@
 driver    flight  bounce    roll   total
-  old     234.62   26.07    1.40  262.09  stopped
-  new     241.43   25.58    1.38  268.39  stopped
-  extra     6.81   -0.49   -0.02    6.30  hops outside the tables
+  old     234.62   11.55    8.12  254.29  stopped
+  new     241.43   11.55    7.96  260.94  stopped
+  extra     6.81    0.00   -0.16    6.65  hops outside the tables
 8 iron    flight  bounce    roll   total
-  old     136.63    0.20    0.15  136.98  stopped
-  new     136.02    0.12    0.09  136.23  stopped
-  extra    -0.61   -0.08   -0.06   -0.75  hops outside the tables
+  old     136.63   -0.23   -0.01  136.39  stopped
+  new     136.02   -0.30   -0.02  135.70  stopped
+  extra    -0.61   -0.07   -0.01   -0.69  hops outside the tables
 chip      flight  bounce    roll   total
-  old      11.57   11.02    3.52   26.11  stopped
-  new      11.53   10.88    3.49   25.90  stopped
-  extra    -0.04   -0.14   -0.03   -0.21  FLIGHT OUTSIDE THE TABLES
+  old      11.57    5.33   18.27   35.17  stopped
+  new      11.53    5.27   18.03   34.83  stopped
+  extra    -0.04   -0.06   -0.24   -0.34  FLIGHT OUTSIDE THE TABLES
 putt      flight  bounce    roll   total
   old       0.00    0.00    3.00    3.00  holed
   new       0.00    0.00    3.00    3.00  holed
