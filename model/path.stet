@@ -124,6 +124,7 @@ fn step_in_air(ball: Ball, course: Course, from: Point, max_seconds: F64) -> Ste
       }
 
       after = bounce(ball, course.ground.surface_at(flown.motion.position.xy()), flown.motion)
+      if not after.dent.depth.is_finite() or not after.dent.speed.is_finite() { fail :overflow }
       next = if after.is_airborne {
         in_air(ball, course, seconds, :bounce, after.motion)
       } else {

@@ -99,6 +99,10 @@ test "a ball can land in the cup, but doesn't drop as it flies over" {
   expect path_to_cup(carry - 1.0, drive).ending == :stopped
 }
 
+test "a dent that's too deep for a number is reported" {
+  expect path_on(plane(Turf { ..fairway, firmness: 5e-324 }), drive) fails :overflow
+}
+
 test "impossible settings are refused" {
   (time_step, max_steps) = each((0.0, 9), (0.051, 9), (F64.nan(), 9), (0.01, 0))
   expect path_on(plane(green), drive, Settings { time_step, max_steps }) fails :bad_settings

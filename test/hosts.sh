@@ -10,3 +10,6 @@ compile() {
 compile lab
 dist/lab | diff hosts/c/lab.expected -
 dist/lab --paths | tail -n 1 | grep '^putt,new,roll,[0-9.]*,380.000,0.000,'
+
+compile tests
+dist/tests
