@@ -3,9 +3,9 @@
 import ./model/ball { Ball }
 import ./model/bounce { Dent }
 import ./model/course { Course }
-import ./model/distances { Distances, measure }
+import ./model/distances { Distances, adds_up, centimeters, measure }
 import ./model/launch { Launch, direction }
-import ./model/path { Ending, Point, Settings, Stage, follow }
+import ./model/path { Ending, Point, Settings, Stage, follow, is_held, is_outside_tables }
 import ./model/problem { Problem }
 
 // Whether a shot kept to the range that its lift and drag were measured over. Where it didn't, the
@@ -32,6 +32,33 @@ pub data Shot {
 // Plays one shot to its end. The same arguments always give the same shot.
 export fn play(ball: Ball, course: Course, launch: Launch, settings: Settings) -> Shot
     fails Problem {
+  // **Marked.** A point outside the tables is marked, and a shot is marked just if a point is.
+  claim if succeeds {
+    every point in result.path {
+      if is_outside_tables(ball, course, point) {
+        point.is_unmeasured
+          and result.coverage != :measured
+          and (point.stage != :flight or result.coverage == :left_in_flight)
+      }
+    }
+  }
+
+  claim if succeeds {
+    (result.coverage != :measured) == result.path.any(point => point.is_unmeasured)
+  }
+
+  // **Held.**
+  claim if succeeds and result.ending == :stopped {
+    result.path.last() is some(end) and is_held(course, end.motion)
+  }
+
+  // **Adds up,** and the total is where the ball ended.
+  claim if succeeds { adds_up(result.forward) and adds_up(result.left) }
+  claim if succeeds {
+    result.path.last() is some(end)
+      and centimeters(end, launch.tee, direction(launch.aim_degrees)) == result.forward.total
+  }
+
   path = follow(ball, course, launch, settings)
   aim = direction(launch.aim_degrees)
   Shot {
@@ -64,6 +91,28 @@ export fn compare(
   launch: Launch,
   settings: Settings,
 ) -> Comparison fails Problem {
+  // **Same shot.**
+  claim if succeeds {
+    identical(result.baseline, play(baseline, course, launch, settings))
+  }
+
+  claim if succeeds {
+    identical(result.design, play(design, course, launch, settings))
+  }
+
+  // **Adds up.**
+  claim if succeeds { adds_up(result.extra_forward) and adds_up(result.extra_left) }
+  claim if succeeds {
+    is_difference(result.extra_forward, result.design.forward, result.baseline.forward)
+      and is_difference(result.extra_left, result.design.left, result.baseline.left)
+  }
+
+  // **Marked.**
+  claim if succeeds {
+    (result.coverage == :measured)
+      == (result.baseline.coverage == :measured and result.design.coverage == :measured)
+  }
+
   before = play(baseline, course, launch, settings)
   after = play(design, course, launch, settings)
   Comparison {
@@ -74,6 +123,13 @@ export fn compare(
     baseline: before,
     design: after,
   }
+}
+
+spec fn is_difference(extra: Distances, design: Distances, baseline: Distances) -> Bool {
+  baseline.flight + extra.flight == design.flight
+    and baseline.bounce + extra.bounce == design.bounce
+    and baseline.roll + extra.roll == design.roll
+    and baseline.total + extra.total == design.total
 }
 
 table worse(a: Coverage, b: Coverage) -> Coverage {

@@ -9,7 +9,7 @@ import ./launch { Launch }
 import ./motion { Motion }
 import ./problem { Problem }
 import ./roll { roll }
-import ./tables { Flow }
+import ./tables { Flow, Table }
 
 pub type Stage =
   // In the air, before the first landing.
@@ -56,14 +56,52 @@ pub data Point {
 
 pub data Path { points: List<Point>, dents: List<Dent>, ending: Ending }
 
+// Says whether a ball is in the air at a point, with a flow that one of its tables doesn't reach.
+pub spec fn is_outside_tables(ball: Ball, course: Course, point: Point) -> Bool {
+  flow = load_on(ball, course, point.motion).flow
+  point.stage != :roll and (is_beyond(ball.lift, flow) or is_beyond(ball.drag, flow))
+}
+
+spec fn is_beyond(table: Table, flow: Flow) -> Bool {
+  is_off_axis(table.reynolds, flow.reynolds) or is_off_axis(table.spin_ratios, flow.spin_ratio)
+}
+
+spec fn is_off_axis(axis: [F64], x: F64) -> Bool {
+  not (any mark in axis { mark <= x }) or not (any mark in axis { mark >= x })
+}
+
+// Says whether a ball is still, on a slope that it can neither roll nor slide down.
+pub spec fn is_held(course: Course, motion: Motion) -> Bool {
+  surface = course.ground.surface_at(motion.position.xy())
+  motion.velocity.x == 0.0
+    and motion.velocity.y == 0.0
+    and motion.velocity.z == 0.0
+    and surface.slope.length() <= surface.turf.rolling_resistance
+    and surface.slope.length() <= surface.turf.grip
+}
+
 pub fn follow(ball: Ball, course: Course, launch: Launch, settings: Settings) -> Path
     fails Problem {
+  claim if succeeds {
+    every point in result.points {
+      point.is_unmeasured or not is_outside_tables(ball, course, point)
+    }
+  }
+
+  claim if succeeds {
+    result.points.last() is some(end) and (result.ending != :stopped or is_held(course, end.motion))
+  }
+
   if not 0.0 < settings.time_step <= max_time_step or settings.max_steps < 1 { fail :bad_settings }
 
   var path = Path { points: [], dents: [], ending: :out_of_steps }
   var now = start(ball, course, launch)
   path.points.push(now)
   for _ in 0..settings.max_steps {
+    invariant every point in path.points {
+      point.is_unmeasured or not is_outside_tables(ball, course, point)
+    }
+
     seconds = step_seconds(course, now.motion, settings.time_step)
     step = if now.stage == :roll {
       step_on_ground(ball, course, now, seconds)
