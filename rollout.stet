@@ -1,5 +1,8 @@
 // Flies a spinning golf ball through layered wind and onto yielding turf, for a program in C.
 
+// A panic would end the lab's whole program.
+must not panic
+
 import ./model/ball { Ball }
 import ./model/bounce { Dent }
 import ./model/course { Course }
@@ -32,6 +35,8 @@ pub data Shot {
 // Plays one shot to its end. The same arguments always give the same shot.
 export fn play(ball: Ball, course: Course, launch: Launch, settings: Settings) -> Shot
     fails Problem {
+  claim terminates
+
   // **Marked.** A point outside the tables is marked, and a shot is marked just if a point is.
   claim if succeeds {
     every point in result.path {
@@ -91,6 +96,8 @@ export fn compare(
   launch: Launch,
   settings: Settings,
 ) -> Comparison fails Problem {
+  claim terminates
+
   // **Same shot.**
   claim if succeeds {
     identical(result.baseline, play(baseline, course, launch, settings))
