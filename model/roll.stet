@@ -13,7 +13,8 @@ pub data RollStep { motion: Motion, progress: Progress }
 // Moves for half of the time, applies all of the forces there, and moves for the other half.
 pub fn roll(ball: Ball, ground: Ground, from: Motion, seconds: F64) -> RollStep {
   middle = from.position.xy() + from.velocity.xy() * (seconds / 2.0)
-  pushed = apply_forces(ball, ground.surface_at(middle), from, seconds)
+  surface = ground.surface_at(middle)
+  pushed = apply_forces(ball, surface, from, seconds)
   end = middle + pushed.velocity.xy() * (seconds / 2.0)
 
   position = ground.point_at(ground.nearest(end))
@@ -22,12 +23,22 @@ pub fn roll(ball: Ball, ground: Ground, from: Motion, seconds: F64) -> RollStep 
   if not ground.has(end) { return RollStep { motion, progress: :at_edge } }
 
   // A ball also has no speed as it turns around on a slope, so having none isn't enough.
-  if pushed.velocity == Vector.zero() and ground.surface_at(motion.position.xy()).can_hold() {
+  if is_still(ball, pushed, surface.normal())
+      and ground.surface_at(motion.position.xy()).can_hold() {
     return RollStep { motion: Motion.still_at(motion.position), progress: :at_rest }
   }
 
   is_airborne = is_lifting(ground, motion, seconds)
   RollStep { motion, progress: if is_airborne { :lifted_off } else { :rolling } }
+}
+
+// In m/s. Where friction exactly matches the slope, rounding leaves a ball less speed than this.
+const speed_rounding = 1e-12
+
+// A ball with no speed may still have the backspin to pull it away, so its spin has to be gone too.
+fn is_still(ball: Ball, motion: Motion, normal: Vector) -> Bool {
+  rim = motion.spin.cross(normal) * ball.radius
+  motion.velocity.length() < speed_rounding and rim.length() < speed_rounding
 }
 
 // In J/kg. Without this, rounding could keep a ball from starting down a slope.

@@ -53,6 +53,21 @@ test "a ball stays on a slope just under its resistance, and leaves one just ove
   expect roll_on(plane(green, 0.06, 0.06), 0.0).progress == :rolling
 }
 
+test "a ball stays on a slope that exactly matches its friction" {
+  slope = F64(each(1..=24)) / 64.0
+  turf = each(
+    Turf { ..green, rolling_resistance: slope },
+    Turf { ..green, grip: slope, rolling_resistance: 1.0 },
+  )
+  expect roll_on(plane(turf, slope), 0.0, true, 1).progress == :at_rest
+}
+
+test "a ball whose backspin has just used up its speed hasn't stopped" {
+  velocity = vec3(0.4 * (gravity * 0.01), 0.0, 0.0)
+  skidding = Motion { position: Vector.zero(), velocity, spin: vec3(0.0, -500.0, 0.0) }
+  expect roll(tour_ball(), Ground.new(plane(green)), skidding, 0.01).progress == :rolling
+}
+
 test "a ball that runs out of speed on a steep slope comes back down" {
   // This speed is gone after exactly 100 steps.
   speed = gravity * (0.2 + 0.08) / 1.04.sqrt() / 1.4
