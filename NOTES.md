@@ -17,3 +17,21 @@
    roll add up exactly to the extra distance.
 5. The turf never gives the ball energy, and the ball never goes through it.
 6. Bad numbers are refused with a reason, and no shot hangs or crashes the lab's program.
+
+## Other rules
+- A table is a full grid, with no gaps. Its edges count as measured.
+- Below a table's least spin ratio, lift falls evenly to zero. Spin about the line of flight doesn't
+  count toward the spin ratio.
+- A ball on the ground feels no wind and doesn't use the tables, so a roll never marks a shot. The
+  turf's `drag` stands in for the air there.
+- A ball that would hop under 5 mm rolls instead. One that's launched that flat from the ground has
+  no flight.
+- A dent is reported, but doesn't change the course, so the order of shots never matters.
+- The ground is a smooth curve through the heights, so it dips and swells a little beside a sharp
+  ledge. The ball is treated as a point on it.
+- A shot ends at the edge of the map even if it's in the air, and might have curved back.
+- A ball either drops into the cup or runs straight on. There are no lip-outs, and no flagstick.
+- Where a slope equals its friction the ball stays. If rounding makes the slope the steeper, the ball
+  is never reported as stopped there, and the shot may run out of steps.
+- `time_step` is at most 0.05 s. Steps are shortened on a fine grid, and each counts toward
+  `max_steps`.
