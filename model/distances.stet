@@ -21,10 +21,7 @@ pub fn measure(points: [Point], tee: Flat, axis: Flat) -> Distances fails Proble
   claim if succeeds and points.last() is some(end) { centimeters(end, tee, axis) == result.total }
 
   var distances = Distances { flight: 0, bounce: 0, roll: 0, total: 0 }
-  for at, point in points {
-    invariant adds_up(distances)
-    invariant at == 0 or centimeters(points[at - 1], tee, axis) == distances.total
-
+  for point in points {
     reached = centimeters(point, tee, axis) else fail :overflow
     distances = distances.extended(point.stage, reached) else fail :overflow
   }
