@@ -1,6 +1,5 @@
 // The shape of the ground, and the turf that covers it.
 
-import arrays
 import vectors { vec2, vec3 }
 import ./numbers { Flat, Vector, is_positive, is_zero_or_more }
 import ./problem { Problem }
@@ -97,11 +96,13 @@ pub fn Ground.surface_at(self, place: Flat) -> Surface {
 
   // At an edge of the map, the row or column that's missing is stood in for by its neighbor here,
   // and `spline` doesn't use it.
-  lines = [max(row - 1, 0), row, row + 1, min(row + 2, @rows - 1)]
-  curves = arrays.map(lines, line => @along_row(line, column, within.x))
+  before = @along_row(max(row - 1, 0), column, within.x)
+  from = @along_row(row, column, within.x)
+  to = @along_row(row + 1, column, within.x)
+  after = @along_row(min(row + 2, @rows - 1), column, within.x)
   (is_first, is_last) = (row == 0, row == @rows - 2)
-  height = spline(arrays.map(curves, curve => curve.value), within.y, is_first, is_last)
-  x_rise = spline(arrays.map(curves, curve => curve.rise), within.y, is_first, is_last)
+  height = spline([before.value, from.value, to.value, after.value], within.y, is_first, is_last)
+  x_rise = spline([before.rise, from.rise, to.rise, after.rise], within.y, is_first, is_last)
 
   Surface {
     height: height.value,
@@ -127,8 +128,13 @@ data Curve { value: F64, rise: F64 }
 fn Ground.along_row(self, row: Size, column: Size, within: F64) -> Curve {
   require row < @rows, column < @columns - 1
 
-  posts = [max(column - 1, 0), column, column + 1, min(column + 2, @columns - 1)]
-  values = arrays.map(posts, post => @heights[row * @columns + post])
+  line = @heights[row * @columns..(row + 1) * @columns]
+  values = [
+    line[max(column - 1, 0)],
+    line[column],
+    line[column + 1],
+    line[min(column + 2, @columns - 1)],
+  ]
   spline(values, within, column == 0, column == @columns - 2)
 }
 

@@ -23,7 +23,3 @@ pub table Problem | reason: Str {
 
 // Says what's wrong, in English. The text is a constant, so it's never freed.
 export fn Problem.message(self) -> Str { @reason }
-
-Problem is Shown {
-  fn text(self) -> Text { @reason }
-}
