@@ -52,6 +52,16 @@ test "a ball that's struck into the ground bounces at the tee" {
   expect path.dents[0].position.length() < 1e-9 and path.ending == :stopped
 }
 
+test "a ball that's let go above the ground falls straight down, and stays there" {
+  path = path_on(plane(green), Launch { ..putt(0.0), tee_height: 1.0 })
+  expect path.stages() == [:flight, :bounce, :roll] and path.ending == :stopped
+  expect path.dents[0].speed.is_near(4.4, 0.05) and path.end().position.length() == 0.0
+}
+
+test "a putt whose speed overflows is reported" {
+  expect path_on(plane(green), putt(1e308)) fails :overflow
+}
+
 test "a ball that rolls off a ledge drops, and rolls on below" {
   ledge = survey_of(100, 0.2, fairway, at => if at.x < 1.1 { 1.0 } else { 0.0 })
   path = path_on(ledge, putt(4.0))
