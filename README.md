@@ -45,18 +45,19 @@ to your own drop and roll tests. The tables in the caller are made up.
 
 ## What's proved
 For every shot that's returned:
-- If the ball is in the air outside either table at any point of its path, the shot is marked, and
-  as `left_in_flight` if that's before its first landing. A comparison is marked if either shot is.
-  Working out the Reynolds number and spin ratio is only tested, as is marking between two points.
+- If any flight or bounce point of its path is outside either table, the shot is marked, and as
+  `left_in_flight` for a flight point. A comparison is marked if either shot is. Working out a
+  point's stage, Reynolds number and spin ratio is only tested, as is marking between two points.
 - A ball that's reported as stopped has no speed, on a slope no steeper than both its turf's grip
   and its rolling resistance. Finding that slope and turf from the grid is only tested.
 - Flight, bounce and roll add up exactly to the total, forward and sideways, and the forward total
-  is the path's last point in whole centimeters. Which stage gets each centimeter is only tested.
+  is measured to the path's last point. Turning a point into centimeters, and which stage gets each
+  of them, are only tested.
 - A comparison holds exactly the shots that each ball gets alone. Its extras are their differences,
   and add up exactly too.
 
 Also, every shot ends, and no numbers can make a call panic. Running out of memory still ends the
-process, and a path takes about 110 bytes for each step.
+process, and a path takes about 120 bytes for each step.
 
 ## What's only tested
 - The physics. Flight, bounce, roll and the cup are checked against known formulas, and flight also
