@@ -24,7 +24,7 @@ pub type Ball {
   pub readonly mass: F64,
   pub readonly radius: F64,
   pub readonly inertia: F64,
-  spin_decay: F64,
+  pub readonly spin_decay: F64,
   pub readonly lift: Table,
   pub readonly drag: Table,
 }
@@ -46,6 +46,16 @@ const sea_level_density = 1.225
 const max_inertia = 2.0 / 3.0
 
 export fn Ball.new(design: Design) -> Ball fails Problem {
+  // **The lab's own ball.** No number of the design is lost or replaced.
+  claim if succeeds {
+    result.mass == design.mass
+      and result.radius == design.diameter / 2.0
+      and result.inertia == design.inertia
+      and result.spin_decay == design.spin_decay
+      and result.lift.holds(design.lift)
+      and result.drag.holds(design.drag)
+  }
+
   if not is_positive(design.mass) or not is_positive(design.diameter) { fail :bad_ball }
   if not 0.0 < design.inertia <= max_inertia { fail :bad_inertia }
   if not is_zero_or_more(design.spin_decay) { fail :bad_spin_decay }

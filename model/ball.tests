@@ -1,5 +1,7 @@
 import vectors { vec3 }
-import ./samples { constant, constant_ball, is_close, sea_level, tour_ball, tour_design }
+import ./samples {
+  constant, constant_ball, is_close, odd_design, sea_level, tour_ball, tour_design,
+}
 
 const forward: Vector = vec3(50.0, 0.0, 0.0)
 const backspin: Vector = vec3(0.0, -300.0, 0.0)
@@ -11,6 +13,16 @@ test "drag opposes the motion, and backspin lifts" {
   expect is_close(load.acceleration, vec3(-0.25, 0.0, 0.2) * 47.773, 0.001)
   expect load.flow.reynolds.is_near(145_298.6, 0.1) and load.flow.spin_ratio.is_near(0.1281, 1e-9)
   expect load.fade_rate.is_near(0.04684, 1e-5)
+}
+
+test "the load follows the design's own mass, size and spin decay" {
+  ball = Ball.new(Design { ..odd_design(), lift: constant(0.2), drag: constant(0.25) })
+  load = ball.air_load(sea_level, forward, backspin)
+
+  // By hand, 1531.25 Pa on 19.635 square centimeters is 100.220 N for each kilogram.
+  expect is_close(load.acceleration, vec3(-0.25, 0.0, 0.2) * 100.220, 0.001)
+  expect load.flow.reynolds.is_near(170_138.9, 0.1) and load.flow.spin_ratio.is_near(0.15, 1e-9)
+  expect load.fade_rate.is_near(0.1, 1e-9)
 }
 
 test "spin about the line of flight gives no lift" {

@@ -1,12 +1,19 @@
 import vectors { vec2, vec3 }
-import ./samples { energy, fairway, green, is_close, tour_ball }
+import ./ball { Design }
+import ./samples { either_design, energy, fairway, green, is_close, odd_design, tour_design }
 
 const concrete = Turf { ..fairway, firmness: 1e30, restitution: 0.8 }
 
-fn land(turf: Turf, forward: F64, down: F64, backspin: F64 = 0.0) -> Bounce {
+fn land(
+  turf: Turf,
+  forward: F64,
+  down: F64,
+  backspin: F64 = 0.0,
+  design: Design = tour_design(),
+) -> Bounce {
   velocity = vec3(forward, 0.0, -down)
   motion = Motion { position: Vector.zero(), velocity, spin: vec3(0.0, -backspin, 0.0) }
-  bounce(tour_ball(), Surface { height: 0.0, slope: vec2(0.0, 0.0), turf }, motion)
+  bounce(Ball.new(design), Surface { height: 0.0, slope: vec2(0.0, 0.0), turf }, motion)
 }
 
 test "on a hard surface, a ball that grips leaves rolling, at 5/7 of its speed" {
@@ -15,15 +22,25 @@ test "on a hard surface, a ball that grips leaves rolling, at 5/7 of its speed" 
   expect is_close(after.spin, vec3(0.0, 5.0 / 0.02135, 0.0), 1e-2)
 }
 
+test "a ball with more inertia leaves more slowly, and carries more of its backspin into the turf" {
+  // Angular momentum about the point of contact is kept: (8 - 0.6 * 0.025 * backspin) / 1.6.
+  (backspin, speed) = each((0.0, 5.0), (320.0, 2.0))
+  after = land(concrete, 8.0, 10.0, backspin, odd_design()).motion
+  expect is_close(after.velocity, vec3(speed, 0.0, 8.0), 1e-4)
+  expect is_close(after.spin, vec3(0.0, speed / 0.025, 0.0), 1e-2)
+}
+
 test "a glancing ball skids, and loses only what friction can take" {
   expect is_close(land(concrete, 30.0, 2.0).motion.velocity, vec3(30.0 - 0.4 * 3.6, 0.0, 1.6), 1e-4)
 }
 
 test "the work of making the dent is the energy that the ball came down with" {
-  dent = land(fairway, 20.0, 15.0).dent
-  expect (1e6 * pi * 0.02135 * dent.depth * dent.depth).is_near(0.0459 * 15.0 * 15.0 / 2.0, 1e-9)
+  (design, turf) = (either_design(), each(fairway, green))
+  dent = land(turf, 20.0, 15.0, design: design).dent
+  work = turf.firmness * pi * design.diameter / 2.0 * dent.depth * dent.depth
+  expect work.is_near(design.mass * 15.0 * 15.0 / 2.0, 1e-9)
   expect dent.speed == 25.0 and dent.angle_degrees.is_near(36.87, 0.01)
-  expect dent.width.is_near(2.0 * (dent.depth * (0.0427 - dent.depth)).sqrt(), 1e-12)
+  expect dent.width.is_near(2.0 * (dent.depth * (design.diameter - dent.depth)).sqrt(), 1e-12)
 }
 
 test "a ball that's dropped on a fairway bounces as Penner's curve says" {
@@ -31,6 +48,14 @@ test "a ball that's dropped on a fairway bounces as Penner's curve says" {
   after = land(fairway, 0.0, speed).motion.velocity
   expect after.x == 0.0
   expect (after.z / speed).is_near(0.510 - 0.0375 * speed + 0.000903 * speed * speed, 0.06)
+}
+
+test "a ball twice as wide and eight times as heavy makes twice the dent, and bounces the same" {
+  large = Design { ..tour_design(), mass: 8.0 * 0.0459, diameter: 2.0 * 0.0427 }
+  (usual, scaled) = (land(fairway, 22.0, 17.0, 200.0), land(fairway, 22.0, 17.0, 100.0, large))
+  expect scaled.dent.depth.is_near(2.0 * usual.dent.depth, 1e-12)
+  expect is_close(scaled.motion.velocity, usual.motion.velocity, 1e-9)
+  expect is_close(scaled.motion.spin, usual.motion.spin / 2.0, 1e-9)
 }
 
 test "softer turf is dented more, and takes more forward speed" {
@@ -74,7 +99,8 @@ test "no bounce adds energy, or sends the ball into the ground" (
     spin: spin.vector() * 10.0,
   }
 
-  after = bounce(tour_ball(), surface, before).motion
-  expect energy(after) <= energy(before) + 1e-9
+  design = either_design()
+  after = bounce(Ball.new(design), surface, before).motion
+  expect energy(design, after) <= energy(design, before) + 1e-9
   expect after.velocity.dot(surface.normal()) >= -1e-12
 }

@@ -3,7 +3,8 @@ import ./ball { Design }
 import ./course { WindLayer }
 import ./numbers { Vector }
 import ./samples {
-  constant, constant_ball, course_on, fairway, is_close, plane, survey_of, tour_ball, tour_design,
+  constant, constant_ball, course_on, either_design, fairway, is_close, plane, survey_of, tour_ball,
+  tour_design,
 }
 
 const backspin: Vector = vec3(0.0, -300.0, 0.0)
@@ -45,12 +46,14 @@ test "a dropped ball nears its terminal speed as theory says" {
 }
 
 test "spin fades by the same share for each meter flown" {
-  end = fly_on(tour_ball(), course_on(plane(fairway)), Motion {
+  design = either_design()
+  end = fly_on(Ball.new(design), course_on(plane(fairway)), Motion {
     ..thrown(vec3(0.0, 0.0, -40.0), 200.0),
     spin: vec3(0.0, 0.0, 300.0),
   })
 
-  expect end.motion.spin.z.is_near(300.0 * (-2e-5 * 200.0 / 0.02135).exp(), 1e-6)
+  radii = 200.0 / (design.diameter / 2.0)
+  expect end.motion.spin.z.is_near(300.0 * (-design.spin_decay * radii).exp(), 1e-6)
 }
 
 test "a flight in a steady wind is a calm one that's carried along" {

@@ -1,11 +1,20 @@
 import vectors { vec2 }
+import ./ball { Design }
 import ./ground { Survey, Turf }
-import ./samples { energy, green, is_close, plane, survey_of, tour_ball }
+import ./samples {
+  either_design, energy, green, is_close, odd_design, plane, survey_of, tour_ball, tour_design,
+}
 
 // Starts a ball at (0, 0), along x. It's either rolling already, or has no spin. Returns the step
 // that ends its roll, or the one after `seconds`.
-fn roll_on(survey: Survey, speed: F64, is_rolling: Bool = true, seconds: Int = 60) -> RollStep {
-  (ball, ground) = (tour_ball(), Ground.new(survey))
+fn roll_on(
+  survey: Survey,
+  speed: F64,
+  is_rolling: Bool = true,
+  seconds: Int = 60,
+  design: Design = tour_design(),
+) -> RollStep {
+  (ball, ground) = (Ball.new(design), Ground.new(survey))
   surface = ground.surface_at(vec2(0.0, 0.0))
   velocity = vec3(1.0, 0.0, surface.slope.x).normalize_or_zero() * speed
   spin = if is_rolling { surface.normal().cross(velocity) / ball.radius } else { Vector.zero() }
@@ -13,7 +22,7 @@ fn roll_on(survey: Survey, speed: F64, is_rolling: Bool = true, seconds: Int = 6
   var motion = Motion { position: vec3(0.0, 0.0, surface.height), velocity, spin }
   for _ in 0..seconds * 100 {
     step = roll(ball, ground, motion, 0.01)
-    expect energy(step.motion) <= energy(motion) + 1e-9
+    expect energy(design, step.motion) <= energy(design, motion) + 1e-9
     if step.progress != :rolling { return step }
     motion = step.motion
   }
@@ -22,9 +31,9 @@ fn roll_on(survey: Survey, speed: F64, is_rolling: Bool = true, seconds: Int = 6
 }
 
 test "a putt up or down a plane goes as far as its energy lasts" {
-  slope = each(-0.05, 0.0, 0.05)
-  end = roll_on(plane(green, slope), 1.83)
-  expected = 1.4 * 1.83 * 1.83 / (2.0 * gravity * (0.08 + slope))
+  (design, slope) = (either_design(), each(-0.05, 0.0, 0.05))
+  end = roll_on(plane(green, slope), 1.83, design: design)
+  expected = (1.0 + design.inertia) * 1.83 * 1.83 / (2.0 * gravity * (0.08 + slope))
   expect end.progress == :at_rest and end.motion.position.x.is_near(expected, 1e-4)
 }
 
@@ -35,6 +44,30 @@ test "a ball with no spin skids until it rolls at 5/7 of its speed" {
 
   skid_seconds = 2.0 / (0.4 * gravity)
   expect end.position.x.is_near(5.0 + skid_seconds, 1e-4)
+}
+
+test "a ball with more inertia skids for longer, and rolls at 5/8 of its speed" {
+  end = roll_on(
+    plane(Turf { ..green, rolling_resistance: 0.0 }),
+    8.0,
+    false,
+    1,
+    odd_design(),
+  ).motion
+  expect is_close(end.velocity, vec3(5.0, 0.0, 0.0), 1e-9)
+  expect end.spin.y.is_near(5.0 / 0.025, 1e-6)
+
+  skid_seconds = 3.0 / (0.4 * gravity)
+  expect end.position.x.is_near(5.0 + 1.5 * skid_seconds, 1e-4)
+}
+
+test "a skid spins a ball up by its grip, less its rolling resistance, over its inertia" {
+  design = either_design()
+  end = roll_on(plane(green), 20.0, false, 1, design).motion
+  expect end.velocity.x.is_near(20.0 - 0.4 * gravity, 1e-9)
+
+  rim_speed = end.spin.y * design.diameter / 2.0
+  expect rim_speed.is_near((0.4 - 0.08) * gravity / design.inertia, 1e-9)
 }
 
 test "drag shortens a fast roll as theory says" {

@@ -40,6 +40,14 @@ pub fn tour_design() -> Design {
 
 pub fn tour_ball() -> Ball { Ball.new(tour_design()) }
 
+// It shares no number with the tour ball but its tables, so a test with it notices a usual value
+// that's used in place of the design's own.
+pub fn odd_design() -> Design {
+  Design { ..tour_design(), mass: 0.03, diameter: 0.05, inertia: 0.6, spin_decay: 5e-5 }
+}
+
+pub fn either_design() -> Design { each(tour_design(), odd_design()) }
+
 pub fn constant_ball(lift: F64, drag: F64) -> Ball {
   Ball.new(Design { ..tour_design(), lift: constant(lift), drag: constant(drag) })
 }
@@ -99,9 +107,9 @@ pub fn putt(speed: F64) -> Launch {
   Launch { ..drive, tee_height: 0.0, speed, elevation_degrees: 0.0, spin_rpm: 0.0 }
 }
 
-// The energy that a tour ball has from its speed, its spin and its height, for each kilogram.
-pub fn energy(motion: Motion) -> F64 {
-  turning = 0.4 * 0.02135 * 0.02135 * motion.spin.length_squared()
+// The energy that a ball has from its speed, its spin and its height, for each kilogram.
+pub fn energy(design: Design, motion: Motion) -> F64 {
+  turning = design.inertia * (design.diameter / 2.0).powi(2) * motion.spin.length_squared()
   (motion.velocity.length_squared() + turning) / 2.0 + 9.80665 * motion.position.z
 }
 

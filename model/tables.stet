@@ -20,16 +20,19 @@ pub data Flow { reynolds: F64, spin_ratio: F64 }
 pub type Table {
   pub readonly reynolds: List<F64>,
   pub readonly spin_ratios: List<F64>,
-  values: List<F64>,
+  pub readonly values: List<F64>,
 }
   claim @reynolds.size > 0 and @spin_ratios.size > 0
   claim @values.size == @reynolds.size * @spin_ratios.size
 
+pub spec fn Table.holds(self, measured: Measurements) -> Bool {
+  identical(@reynolds, measured.reynolds)
+    and identical(@spin_ratios, measured.spin_ratios)
+    and identical(@values, measured.values)
+}
+
 pub fn Table.new(measured: Measurements) -> Table fails Problem {
-  claim if succeeds {
-    identical(result.reynolds, measured.reynolds)
-      and identical(result.spin_ratios, measured.spin_ratios)
-  }
+  claim if succeeds { result.holds(measured) }
 
   Measurements { reynolds, spin_ratios, values } = measured
   if reynolds.is_empty() or not is_rising(reynolds) { fail :bad_table_axis }

@@ -7,7 +7,7 @@ import /model/course { Course }
 import /model/ground { Survey, Turf }
 import /model/launch { Launch }
 import /model/path { Settings }
-import /model/samples { course_on, energy, tour_ball }
+import /model/samples { course_on, energy, tour_ball, tour_design }
 
 fn between(edit rng: Rng, low: F64, high: F64) -> F64 { low + (high - low) * rng.float() }
 
@@ -68,7 +68,7 @@ test "a ball stays above the ground, gains no energy from it, and stops where it
     (before, point) = (shot.path[i - 1], shot.path[i])
     expect point.seconds >= before.seconds
     expect course.clearance(point.motion.position) >= 0.0
-    expect energy(point.motion) <= energy(before.motion) + 1e-6
+    expect energy(tour_design(), point.motion) <= energy(tour_design(), before.motion) + 1e-6
     if point.stage == :roll { expect course.clearance(point.motion.position) == 0.0 }
   }
 }
