@@ -1,7 +1,8 @@
 import vectors { vec2, vec3 }
-import ./model/course { WindLayer }
+import ./model/ball { Air }
+import ./model/course { Conditions, WindLayer }
 import ./model/samples {
-  constant_ball, course_on, drive, fairway, plane, putt, survey_of, tour_ball,
+  calm, constant_ball, course_on, drive, fairway, plane, putt, survey_of, tour_ball,
 }
 
 fn shot_of(launch: Launch, wind: [WindLayer] = [], ball: Ball = tour_ball()) -> Shot {
@@ -32,9 +33,9 @@ test "a slice is the mirror image of a hook" {
 }
 
 test "a headwind costs more than a tailwind gives, and a crosswind pushes the ball aside" {
-  calm = shot_of(drive).forward.flight
-  gain = shot_of(drive, [steady(5.0, 0.0)]).forward.flight - calm
-  loss = calm - shot_of(drive, [steady(-5.0, 0.0)]).forward.flight
+  still = shot_of(drive).forward.flight
+  gain = shot_of(drive, [steady(5.0, 0.0)]).forward.flight - still
+  loss = still - shot_of(drive, [steady(-5.0, 0.0)]).forward.flight
   expect 0 < gain < loss and shot_of(drive, [steady(0.0, 5.0)]).left.flight > 1000
 }
 
@@ -77,6 +78,18 @@ test "a lob that's too slow only at its top is marked" {
 
 test "it's airspeed that counts, so a headwind can take a drive out of the tables" {
   expect shot_of(drive, [steady(-10.0, 0.0)]).coverage == :left_in_flight
+}
+
+test "the lab's own air decides whether a drive is in the tables" {
+  // The tables end at a Reynolds number of 240,000. These start at 238,900, 240,400 and 240,500.
+  (density, viscosity, coverage) = each(
+    (1.225, 1.62e-5, Coverage.left_in_bounce),
+    (1.225, 1.61e-5, :left_in_flight),
+    (1.233, 1.62e-5, :left_in_flight),
+  )
+
+  course = Course.new(Conditions { ..calm(plane(fairway)), air: Air { density, viscosity } })
+  expect play(tour_ball(), course, drive, Settings.standard()).coverage == coverage
 }
 
 fn compared(baseline: Ball, design: Ball, launch: Launch = drive) -> Comparison {

@@ -1,6 +1,6 @@
 import vectors { vec3 }
 import ./samples {
-  constant, constant_ball, is_close, odd_design, sea_level, tour_ball, tour_design,
+  constant, constant_ball, is_close, odd_design, sea_level, thin_air, tour_ball, tour_design,
 }
 
 const forward: Vector = vec3(50.0, 0.0, 0.0)
@@ -23,6 +23,15 @@ test "the load follows the design's own mass, size and spin decay" {
   expect is_close(load.acceleration, vec3(-0.25, 0.0, 0.2) * 100.220, 0.001)
   expect load.flow.reynolds.is_near(170_138.9, 0.1) and load.flow.spin_ratio.is_near(0.15, 1e-9)
   expect load.fade_rate.is_near(0.1, 1e-9)
+}
+
+test "the load follows the air's own density and viscosity" {
+  load = constant_ball(0.2, 0.25).air_load(thin_air, forward, backspin)
+
+  // By hand, 1125 Pa on 14.320 square centimeters is 35.098 N for each kilogram.
+  expect is_close(load.acceleration, vec3(-0.25, 0.0, 0.2) * 35.098, 0.001)
+  expect load.flow.reynolds.is_near(101_131.6, 0.1) and load.flow.spin_ratio.is_near(0.1281, 1e-9)
+  expect load.fade_rate.is_near(0.03441, 1e-5)
 }
 
 test "spin about the line of flight gives no lift" {

@@ -29,6 +29,14 @@ pub type Course {
   claim @wind_heights.size == @wind_velocities.size
 
 export fn Course.new(conditions: Conditions) -> Course fails Problem {
+  // **The lab's own conditions.** The air, the wind and the cup are the ones that were given.
+  claim if succeeds {
+    identical(result.air, conditions.air)
+      and identical(result.cup, conditions.cup)
+      and identical(result.wind_heights, conditions.wind.map(layer => layer.height))
+      and identical(result.wind_velocities, conditions.wind.map(layer => layer.velocity))
+  }
+
   Conditions { air, wind, cup, .. } = conditions
   if not is_positive(air.density) or not is_positive(air.viscosity) { fail :bad_air }
 

@@ -11,6 +11,9 @@ import ./tables { Measurements }
 
 pub const sea_level = Air { density: 1.225, viscosity: 1.8e-5 }
 
+// A hot day, high in the mountains.
+pub const thin_air = Air { density: 0.9, viscosity: 1.9e-5 }
+
 // A table that has one value everywhere, and that no shot can leave.
 pub fn constant(value: F64) -> Measurements {
   Measurements { reynolds: [0.0, 1e9], spin_ratios: [0.0, 1e9], values: List.filled(4, value) }
