@@ -12,8 +12,16 @@ pub fn is_positive(x: F64) -> Bool { x.is_finite() and x > 0.0 }
 
 pub fn is_zero_or_more(x: F64) -> Bool { x.is_finite() and x >= 0.0 }
 
-// Returns whether the numbers are finite, start at 0 or more, and rise with no repeats.
+// Says whether the numbers are finite, start at 0 or more, and rise with no repeats.
+pub spec fn rises(axis: [F64]) -> Bool {
+  (every mark in axis { mark.is_finite() and mark >= 0.0 }) and every i in 0..axis.size {
+    every j in 0..i { axis[j] < axis[i] }
+  }
+}
+
 pub fn is_rising(axis: [F64]) -> Bool {
+  claim result == rises(axis)
+
   for i in 1..axis.size {
     if axis[i] <= axis[i - 1] { return false }
   }

@@ -9,7 +9,7 @@ import ./launch { Launch }
 import ./motion { Motion }
 import ./problem { Problem }
 import ./roll { roll }
-import ./tables { Flow, Table }
+import ./tables { Flow }
 
 pub type Stage =
   // In the air, before the first landing.
@@ -59,15 +59,7 @@ pub data Path { points: List<Point>, dents: List<Dent>, ending: Ending }
 // Says whether a ball is in the air at a point, with a flow that one of its tables doesn't reach.
 pub spec fn is_outside_tables(ball: Ball, course: Course, point: Point) -> Bool {
   flow = load_on(ball, course, point.motion).flow
-  point.stage != :roll and (is_beyond(ball.lift, flow) or is_beyond(ball.drag, flow))
-}
-
-spec fn is_beyond(table: Table, flow: Flow) -> Bool {
-  is_off_axis(table.reynolds, flow.reynolds) or is_off_axis(table.spin_ratios, flow.spin_ratio)
-}
-
-spec fn is_off_axis(axis: [F64], x: F64) -> Bool {
-  not (any mark in axis { mark <= x }) or not (any mark in axis { mark >= x })
+  point.stage != :roll and (ball.lift.misses(flow) or ball.drag.misses(flow))
 }
 
 // Says whether a ball is still, on a slope that it can neither roll nor slide down.

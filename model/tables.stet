@@ -1,6 +1,6 @@
 // A wind tunnel's table of lift or drag, and the range that it was measured over.
 
-import ./numbers { bracket, is_rising, mix }
+import ./numbers { bracket, is_rising, mix, rises }
 import ./problem { Problem }
 
 // A coefficient that was measured at each pair of a Reynolds number and a spin ratio.
@@ -23,6 +23,7 @@ pub type Table {
   pub readonly values: List<F64>,
 }
   claim @reynolds.size > 0 and @spin_ratios.size > 0
+  claim rises(@reynolds) and rises(@spin_ratios)
   claim @values.size == @reynolds.size * @spin_ratios.size
 
 pub spec fn Table.holds(self, measured: Measurements) -> Bool {
@@ -42,8 +43,19 @@ pub fn Table.new(measured: Measurements) -> Table fails Problem {
   Table { reynolds, spin_ratios, values }
 }
 
+// Says whether a flow has no measurement on one side of it, along either axis.
+pub spec fn Table.misses(self, flow: Flow) -> Bool {
+  is_off_axis(@reynolds, flow.reynolds) or is_off_axis(@spin_ratios, flow.spin_ratio)
+}
+
+spec fn is_off_axis(axis: [F64], x: F64) -> Bool {
+  not (any mark in axis { mark <= x }) or not (any mark in axis { mark >= x })
+}
+
 // Returns whether the flow is in the measured range, whose edges count as inside.
 pub fn Table.covers(self, flow: Flow) -> Bool {
+  claim result == not @misses(flow)
+
   @reynolds[0] <= flow.reynolds <= @reynolds[@reynolds.size - 1]
     and @spin_ratios[0] <= flow.spin_ratio <= @spin_ratios[@spin_ratios.size - 1]
 }
