@@ -8,7 +8,9 @@ import ./model/bounce { Dent }
 import ./model/course { Course }
 import ./model/distances { Distances, adds_up, centimeters, measure }
 import ./model/launch { Launch, direction }
-import ./model/path { Ending, Point, Settings, Stage, follow, is_held, is_outside_tables }
+import ./model/path {
+  Ending, Point, Settings, Stage, follow, is_held, is_in_air_outside_tables, is_marked_exactly,
+}
 import ./model/problem { Problem }
 
 // Whether a shot kept to the range that its lift and drag were measured over. Where it didn't, the
@@ -40,7 +42,7 @@ export fn play(ball: Ball, course: Course, launch: Launch, settings: Settings) -
   // **Marked.** A point outside the tables is marked, and a shot is marked just if a point is.
   claim if succeeds {
     every point in result.path {
-      if is_outside_tables(ball, course, point) {
+      if is_in_air_outside_tables(ball, course, point) {
         point.is_unmeasured
           and result.coverage != :measured
           and (point.stage != :flight or result.coverage == :left_in_flight)
@@ -50,6 +52,17 @@ export fn play(ball: Ball, course: Course, launch: Launch, settings: Settings) -
 
   claim if succeeds {
     (result.coverage != :measured) == result.path.any(point => point.is_unmeasured)
+  }
+
+  // **No mark is missing or false,** at a point or on the way to it, and only a mark in the flight
+  // puts the carry in doubt.
+  claim if succeeds {
+    is_marked_exactly(ball, course, settings.time_step, result.path)
+  }
+
+  claim if succeeds {
+    (result.coverage == :left_in_flight)
+      == result.path.any(point => point.stage == :flight and point.is_unmeasured)
   }
 
   // **Held.**

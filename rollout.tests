@@ -1,9 +1,10 @@
 import vectors { vec2, vec3 }
-import ./model/ball { Air }
+import ./model/ball { Air, Design }
 import ./model/course { Conditions, WindLayer }
 import ./model/samples {
-  calm, constant_ball, course_on, drive, fairway, plane, putt, survey_of, tour_ball,
+  calm, constant_ball, course_on, drive, fairway, plane, putt, survey_of, tour_ball, tour_design,
 }
+import ./model/tables { Measurements }
 
 fn shot_of(launch: Launch, wind: [WindLayer] = [], ball: Ball = tour_ball()) -> Shot {
   play(ball, course_on(plane(fairway), wind), launch, Settings.standard())
@@ -78,6 +79,36 @@ test "a lob that's too slow only at its top is marked" {
 
 test "it's airspeed that counts, so a headwind can take a drive out of the tables" {
   expect shot_of(drive, [steady(-10.0, 0.0)]).coverage == :left_in_flight
+}
+
+test "a gust marks a flight that's only outside the tables between two of its points" {
+  // The drive's first step rises from 3 cm to 17 cm, so only its middle is in the gust.
+  (headwind, coverage) = each((15.0, Coverage.left_in_flight), (5.0, :left_in_bounce))
+  gust = [(0.06, 0.0), (0.1, -headwind), (0.14, 0.0)].map(((height, x)) => WindLayer {
+    ..steady(x, 0.0),
+    height,
+  })
+
+  shot = shot_of(drive, gust)
+  expect shot.coverage == coverage
+
+  for i, point in shot.path.filter(point => point.stage == :flight) {
+    expect point.flow is some(flow) and tour_ball().is_measured_at(flow)
+    expect point.is_unmeasured == (i == 1 and coverage == :left_in_flight)
+  }
+}
+
+test "a flight isn't marked if it lands just before it would leave the tables" {
+  // With no drag, a ball falls 1 m to land at 4.429 m/s. Its last step would have ended at 4.511.
+  (top_speed, coverage) = each((4.44, Coverage.measured), (4.42, :left_in_flight))
+  nothing = Measurements {
+    reynolds: [0.0, 1.225 * top_speed * 0.0427 / 1.8e-5],
+    spin_ratios: [0.0],
+    values: [0.0, 0.0],
+  }
+
+  ball = Ball.new(Design { ..tour_design(), lift: nothing, drag: nothing })
+  expect shot_of(Launch { ..putt(0.0), tee_height: 1.0 }, [], ball).coverage == coverage
 }
 
 test "the lab's own air decides whether a drive is in the tables" {

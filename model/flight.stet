@@ -23,8 +23,31 @@ const max_change = 0.1
 // This finds the moment of a landing to a trillionth of a step.
 const halvings = 40
 
+// Says whether a ball in the air has a flow that one of its tables doesn't reach.
+pub spec fn is_outside_tables(ball: Ball, course: Course, motion: Motion) -> Bool {
+  flow = load_on(ball, course, motion).flow
+  ball.lift.misses(flow) or ball.drag.misses(flow)
+}
+
+// Says whether a step is outside the tables at any of the four places where it looks them up: its
+// start, two estimates of its middle, and one of its end.
+pub spec fn strays(ball: Ball, course: Course, from: Motion, seconds: F64) -> Bool {
+  middle = from + trend_of(ball, course, from).change * (seconds / 2.0)
+  better_middle = from + trend_of(ball, course, middle).change * (seconds / 2.0)
+  end = from + trend_of(ball, course, better_middle).change * seconds
+  is_outside_tables(ball, course, from)
+    or is_outside_tables(ball, course, middle)
+    or is_outside_tables(ball, course, better_middle)
+    or is_outside_tables(ball, course, end)
+}
+
 // Flies for up to `max_seconds`, and stops early at the ground or at the edge of the map.
 pub fn fly(ball: Ball, course: Course, from: Motion, max_seconds: F64) -> AirStep fails Problem {
+  // Only the part that was flown counts, and not a longer step that was tried and cut short.
+  claim if succeeds {
+    result.is_measured == not strays(ball, course, from, result.seconds)
+  }
+
   rate = rate_of_change(ball, course, from)
   seconds = if rate * max_seconds > max_change { max_change / rate } else { max_seconds }
   whole = advance(ball, course, from, seconds)
@@ -33,6 +56,8 @@ pub fn fly(ball: Ball, course: Course, from: Motion, max_seconds: F64) -> AirSte
 
   var clear = advance(ball, course, from, 0.0), blocked = whole
   for _ in 0..halvings {
+    invariant clear.is_measured == not strays(ball, course, from, clear.seconds)
+
     middle = advance(ball, course, from, (clear.seconds + blocked.seconds) / 2.0)
     if is_clear(course, middle.motion) { clear = middle } else { blocked = middle }
   }

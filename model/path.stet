@@ -4,7 +4,7 @@ import ./ball { Ball }
 import ./bounce { Dent, bounce, min_hop_speed }
 import ./course { Course }
 import ./cup { drops }
-import ./flight { fly, load_on }
+import ./flight { fly, is_outside_tables, load_on, strays }
 import ./launch { Launch }
 import ./motion { Motion }
 import ./problem { Problem }
@@ -56,10 +56,43 @@ pub data Point {
 
 pub data Path { points: List<Point>, dents: List<Dent>, ending: Ending }
 
-// Says whether a ball is in the air at a point, with a flow that one of its tables doesn't reach.
-pub spec fn is_outside_tables(ball: Ball, course: Course, point: Point) -> Bool {
-  flow = load_on(ball, course, point.motion).flow
-  point.stage != :roll and (ball.lift.misses(flow) or ball.drag.misses(flow))
+// Says whether every point of a path has the mark that it should, with none missing and none false.
+pub spec fn is_marked_exactly(ball: Ball, course: Course, time_step: F64, points: [Point]) -> Bool {
+  points.first() is some(first)
+    and first.is_unmeasured == is_in_air_outside_tables(ball, course, first)
+    and every i in 1..points.size {
+      has_its_mark(ball, course, time_step, points[i - 1], points[i])
+    }
+}
+
+pub spec fn is_in_air_outside_tables(ball: Ball, course: Course, point: Point) -> Bool {
+  point.stage != :roll and is_outside_tables(ball, course, point.motion)
+}
+
+// A ball gets to a point on the ground, or by leaving the ground there, or by a step in the air.
+spec fn has_its_mark(
+  ball: Ball,
+  course: Course,
+  time_step: F64,
+  before: Point,
+  point: Point,
+) -> Bool {
+  if point.stage == :roll { return not point.is_unmeasured }
+
+  is_outside = is_outside_tables(ball, course, point.motion)
+  if is_takeoff(before, point) and point.is_unmeasured == is_outside { return true }
+
+  max_seconds = step_seconds(course, before.motion, time_step)
+  fly(ball, course, before.motion, max_seconds) returns flown
+    and identical(point.motion, flown.motion)
+    and point.stage == before.stage
+    and point.is_unmeasured == (is_outside or strays(ball, course, before.motion, flown.seconds))
+}
+
+spec fn is_takeoff(before: Point, point: Point) -> Bool {
+  point.stage == :bounce
+    and identical(point.seconds, before.seconds)
+    and identical(point.motion.position, before.motion.position)
 }
 
 // Says whether a ball is still, on a slope that it can neither roll nor slide down.
@@ -75,8 +108,12 @@ pub spec fn is_held(course: Course, motion: Motion) -> Bool {
 pub fn follow(ball: Ball, course: Course, launch: Launch, settings: Settings) -> Path
     fails Problem {
   claim if succeeds {
+    is_marked_exactly(ball, course, settings.time_step, result.points)
+  }
+
+  claim if succeeds {
     every point in result.points {
-      point.is_unmeasured or not is_outside_tables(ball, course, point)
+      point.is_unmeasured or not is_in_air_outside_tables(ball, course, point)
     }
   }
 
@@ -90,8 +127,10 @@ pub fn follow(ball: Ball, course: Course, launch: Launch, settings: Settings) ->
   var now = start(ball, course, launch)
   path.points.push(now)
   for _ in 0..settings.max_steps {
+    invariant identical(path.points.last(), now)
+    invariant is_marked_exactly(ball, course, settings.time_step, path.points)
     invariant every point in path.points {
-      point.is_unmeasured or not is_outside_tables(ball, course, point)
+      point.is_unmeasured or not is_in_air_outside_tables(ball, course, point)
     }
 
     seconds = step_seconds(course, now.motion, settings.time_step)
@@ -99,6 +138,12 @@ pub fn follow(ball: Ball, course: Course, launch: Launch, settings: Settings) ->
       step_on_ground(ball, course, now, seconds)
     } else {
       step_in_air(ball, course, now, seconds)
+    }
+
+    // These two steps keep the search for the invariant's proof short.
+    prove has_its_mark(ball, course, settings.time_step, now, step.reached)
+    prove if step.next is some(next) {
+      has_its_mark(ball, course, settings.time_step, step.reached, next)
     }
 
     if not step.reached.motion.is_finite() { fail :overflow }
