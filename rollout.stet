@@ -133,6 +133,16 @@ export fn compare(
       == (result.baseline.coverage == :measured and result.design.coverage == :measured)
   }
 
+  claim if succeeds {
+    (result.coverage == :left_in_flight)
+      == (result.baseline.coverage == :left_in_flight or result.design.coverage == :left_in_flight)
+  }
+
+  // **Complete** just if neither shot was cut short.
+  claim if succeeds {
+    result.is_complete == not (is_cut_short(result.baseline) or is_cut_short(result.design))
+  }
+
   before = play(baseline, course, launch, settings)
   after = play(design, course, launch, settings)
   Comparison {
@@ -150,6 +160,10 @@ spec fn is_difference(extra: Distances, design: Distances, baseline: Distances) 
     and baseline.bounce + extra.bounce == design.bounce
     and baseline.roll + extra.roll == design.roll
     and baseline.total + extra.total == design.total
+}
+
+spec fn is_cut_short(shot: Shot) -> Bool {
+  shot.ending == :left_map or shot.ending == :out_of_steps
 }
 
 table worse(a: Coverage, b: Coverage) -> Coverage {

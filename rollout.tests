@@ -2,7 +2,8 @@ import vectors { vec2, vec3 }
 import ./model/ball { Air, Design }
 import ./model/course { Conditions, WindLayer }
 import ./model/samples {
-  calm, constant_ball, course_on, drive, fairway, plane, putt, survey_of, tour_ball, tour_design,
+  calm, constant_ball, course_on, drive, fairway, green, plane, putt, survey_of, tour_ball,
+  tour_design,
 }
 import ./model/tables { Measurements }
 
@@ -167,4 +168,22 @@ test "a comparison isn't complete if either ball leaves the map" {
   expect compare(short, short, range, drive, Settings.standard()).is_complete
   expect not compare(short, long, range, drive, Settings.standard()).is_complete
   expect not compare(long, short, range, drive, Settings.standard()).is_complete
+}
+
+test "a comparison is complete if one ball is holed, or both are" {
+  // By hand, this putt would take the tour ball 3.2 m, and the hollow one 2.8 m.
+  course = Course.new(Conditions { ..calm(plane(green)), cup: vec2(3.0, 0.0) })
+  hollow = Ball.new(Design { ..tour_design(), inertia: 0.66 })
+  (baseline, baseline_ending) = each((tour_ball(), Ending.holed), (hollow, Ending.stopped))
+  (design, design_ending) = each((tour_ball(), Ending.holed), (hollow, Ending.stopped))
+
+  both = compare(baseline, design, course, putt(2.62), Settings.standard())
+  expect both.baseline.ending == baseline_ending and both.design.ending == design_ending
+  expect both.is_complete
+}
+
+test "a comparison isn't complete if the balls run out of steps" {
+  settings = Settings { ..Settings.standard(), max_steps: 100 }
+  both = compare(tour_ball(), tour_ball(), course_on(plane(fairway)), drive, settings)
+  expect both.design.ending == :out_of_steps and not both.is_complete
 }
