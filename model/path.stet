@@ -69,7 +69,6 @@ pub spec fn is_in_air_outside_tables(ball: Ball, course: Course, point: Point) -
   point.stage != :roll and is_outside_tables(ball, course, point.motion)
 }
 
-// A ball gets to a point on the ground, or by leaving the ground there, or by a step in the air.
 spec fn has_its_mark(
   ball: Ball,
   course: Course,
@@ -77,22 +76,39 @@ spec fn has_its_mark(
   before: Point,
   point: Point,
 ) -> Bool {
-  if point.stage == :roll { return not point.is_unmeasured }
-
-  is_outside = is_outside_tables(ball, course, point.motion)
-  if is_takeoff(before, point) and point.is_unmeasured == is_outside { return true }
-
   max_seconds = step_seconds(course, before.motion, time_step)
-  fly(ball, course, before.motion, max_seconds) returns flown
-    and identical(point.motion, flown.motion)
-    and point.stage == before.stage
-    and point.is_unmeasured == (is_outside or strays(ball, course, before.motion, flown.seconds))
+  is_marked_on_ground(point)
+    or is_marked_at_takeoff(ball, course, before, point)
+    or is_marked_after_flying(ball, course, max_seconds, before, point)
 }
 
-spec fn is_takeoff(before: Point, point: Point) -> Bool {
+spec fn is_marked_on_ground(point: Point) -> Bool {
+  point.stage == :roll and not point.is_unmeasured
+}
+
+// The ball has just left the ground, so there's no way here to account for.
+spec fn is_marked_at_takeoff(ball: Ball, course: Course, before: Point, point: Point) -> Bool {
   point.stage == :bounce
     and identical(point.seconds, before.seconds)
     and identical(point.motion.position, before.motion.position)
+    and point.is_unmeasured == is_outside_tables(ball, course, point.motion)
+}
+
+spec fn is_marked_after_flying(
+  ball: Ball,
+  course: Course,
+  max_seconds: F64,
+  before: Point,
+  point: Point,
+) -> Bool {
+  opaque
+
+  fly(ball, course, before.motion, max_seconds) returns flown
+    and identical(point.motion, flown.motion)
+    and point.stage == before.stage
+    and point.is_unmeasured
+      == (is_outside_tables(ball, course, point.motion)
+        or strays(ball, course, before.motion, flown.seconds))
 }
 
 // Says whether a ball is still, on a slope that it can neither roll nor slide down.
@@ -140,12 +156,6 @@ pub fn follow(ball: Ball, course: Course, launch: Launch, settings: Settings) ->
       step_in_air(ball, course, now, seconds)
     }
 
-    // These two steps keep the search for the invariant's proof short.
-    prove has_its_mark(ball, course, settings.time_step, now, step.reached)
-    prove if step.next is some(next) {
-      has_its_mark(ball, course, settings.time_step, step.reached, next)
-    }
-
     if not step.reached.motion.is_finite() { fail :overflow }
     path.points.push(step.reached)
     now = step.reached
@@ -186,7 +196,24 @@ fn step_seconds(course: Course, motion: Motion, time_step: F64) -> F64 {
 // Where one step led. `next` is there if the ball then bounced, or changed its stage.
 data Step { reached: Point, next: Point? = none, dent: Dent? = none, ending: Ending? = none }
 
+spec fn is_next_marked(ball: Ball, course: Course, step: Step) -> Bool {
+  next = step.next else return true
+  is_marked_on_ground(next) or is_marked_at_takeoff(ball, course, step.reached, next)
+}
+
 fn step_in_air(ball: Ball, course: Course, from: Point, max_seconds: F64) -> Step fails Problem {
+  claim if succeeds {
+    is_marked_after_flying(ball, course, max_seconds, from, result.reached)
+      and is_next_marked(ball, course, result)
+  }
+
+  claim if succeeds { result.ending != :stopped }
+
+  // A ball bounces off the turf and the slope of the very place where it lands.
+  claim if succeeds and result.dent is some(dent) {
+    result.next is some(next) and is_bounce(ball, course, result.reached, dent, next)
+  }
+
   flown = fly(ball, course, from.motion, max_seconds)
   seconds = from.seconds + flown.seconds
   reached = in_air(ball, course, seconds, from.stage, flown.motion, not flown.is_measured)
@@ -211,7 +238,20 @@ fn step_in_air(ball: Ball, course: Course, from: Point, max_seconds: F64) -> Ste
   }
 }
 
+spec fn is_bounce(ball: Ball, course: Course, landing: Point, dent: Dent, next: Point) -> Bool {
+  after = bounce(ball, course.ground.surface_at(dent.position.xy()), landing.motion)
+  identical(dent.position, landing.motion.position)
+    and identical(dent, after.dent)
+    and identical(next.motion, after.motion)
+    and next.stage == if after.is_airborne { :bounce } else { :roll }
+}
+
 fn step_on_ground(ball: Ball, course: Course, from: Point, seconds: F64) -> Step {
+  claim is_marked_on_ground(result.reached) and is_next_marked(ball, course, result)
+  claim if result.ending == :stopped {
+    result.next is none and is_held(course, result.reached.motion)
+  }
+
   rolled = roll(ball, course.ground, from.motion, seconds)
   reached = on_ground(from.seconds + seconds, rolled.motion)
   reach = (rolled.motion.position.xy() - from.motion.position.xy()).length()

@@ -36,6 +36,33 @@ test "a drive settles into a real roll after a few bounces, and doesn't skip on"
   expect path.end().position.x - path.dents[path.dents.size - 1].position.x > 4.0
 }
 
+test "a ball that lands a millimeter onto the green bounces as it would in the middle of it" {
+  // The two turfs meet along a line that's just short of the landing, or just past it.
+  carry = path_on(plane(fairway), drive).dents[0].position.x
+  (border, turf) = each((carry - 0.001, green), (carry + 0.001, fairway))
+  split = Survey {
+    ..plane(fairway),
+    origin: vec2(border - 1000.0, -1000.0),
+    turfs: [fairway, green],
+    turf_map: [0, 1, 0, 1],
+  }
+
+  (path, uniform) = (path_on(split, drive), path_on(plane(turf), drive))
+  expect path.dents[0] == uniform.dents[0]
+  expect path.points.first_where(point => point.stage == :bounce)
+    == uniform.points.first_where(point => point.stage == :bounce)
+}
+
+test "a ball meets a curved hill at the slope of the place where it lands" {
+  bowl = survey_of(40, 1.0, fairway, at => at.x * at.x / 50.0)
+  path = path_on(bowl, Launch { ..drive, speed: 20.0 })
+  landing = path.points.last_where(point => point.stage == :flight) else panic("a drive flies")
+
+  Motion { position, velocity, .. } = landing.motion
+  angle = (position.x / 25.0).atan() - velocity.z.atan2(velocity.x)
+  expect path.dents[0].angle_degrees.is_near(angle.to_degrees(), 1e-9)
+}
+
 test "steps a tenth as long move the end of a drive by under a centimeter" {
   ground = plane(fairway, -0.02, 0.03)
   fine = path_on(ground, drive, Settings { ..Settings.standard(), time_step: 0.001 })
