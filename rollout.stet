@@ -6,7 +6,7 @@ must not panic
 import ./model/ball { Ball }
 import ./model/bounce { Dent }
 import ./model/course { Course }
-import ./model/distances { Distances, adds_up, centimeters, measure }
+import ./model/distances { Distances, adds_up, centimeters, is_shared_by_stage, measure }
 import ./model/launch { Launch, direction }
 import ./model/path {
   Ending, Point, Settings, Stage, follow, is_held, is_in_air_outside_tables, is_marked_exactly,
@@ -70,11 +70,18 @@ export fn play(ball: Ball, course: Course, launch: Launch, settings: Settings) -
     result.path.last() is some(end) and is_held(course, end.motion)
   }
 
-  // **Adds up,** and the total is where the ball ended.
+  // **Adds up,** the total is where the ball ended, and each stage has its own part of it.
+  spec ahead = direction(launch.aim_degrees)
   claim if succeeds { adds_up(result.forward) and adds_up(result.left) }
   claim if succeeds {
     result.path.last() is some(end)
-      and centimeters(end, launch.tee, direction(launch.aim_degrees)) == result.forward.total
+      and centimeters(end, launch.tee, ahead) == result.forward.total
+      and centimeters(end, launch.tee, ahead.perpendicular()) == result.left.total
+  }
+
+  claim if succeeds {
+    is_shared_by_stage(result.forward, result.path, launch.tee, ahead)
+      and is_shared_by_stage(result.left, result.path, launch.tee, ahead.perpendicular())
   }
 
   path = follow(ball, course, launch, settings)

@@ -11,6 +11,31 @@ pub spec fn adds_up(distances: Distances) -> Bool {
   distances.flight + distances.bounce + distances.roll == distances.total
 }
 
+// Says whether each stage has just the centimeters that the ball passed during it.
+pub spec fn is_shared_by_stage(
+  distances: Distances,
+  points: [Point],
+  tee: Flat,
+  axis: Flat,
+) -> Bool {
+  distances.flight == passed_during(:flight, points, tee, axis)
+    and distances.bounce == passed_during(:bounce, points, tee, axis)
+    and distances.roll == passed_during(:roll, points, tee, axis)
+}
+
+spec fn passed_during(stage: Stage, points: [Point], tee: Flat, axis: Flat) -> Int {
+  last = points.last() else return 0
+  earlier = points[..points.size - 1]
+  gain = end_of(points, tee, axis) - end_of(earlier, tee, axis)
+  passed_during(stage, earlier, tee, axis) + if last.stage == stage { gain } else { 0 }
+}
+
+// A path that has no points yet is at the tee.
+spec fn end_of(points: [Point], tee: Flat, axis: Flat) -> Int {
+  last = points.last() else return 0
+  centimeters(last, tee, axis) else 0
+}
+
 // Measures a path along the unit vector `axis`, starting from `tee`.
 //
 // Rounding each stage by itself could leave their sum a centimeter off. So it's the ball's
@@ -18,10 +43,14 @@ pub spec fn adds_up(distances: Distances) -> Bool {
 // it.
 pub fn measure(points: [Point], tee: Flat, axis: Flat) -> Distances fails Problem {
   claim if succeeds { adds_up(result) }
+  claim if succeeds { is_shared_by_stage(result, points, tee, axis) }
   claim if succeeds and points.last() is some(end) { centimeters(end, tee, axis) == result.total }
 
   var distances = Distances { flight: 0, bounce: 0, roll: 0, total: 0 }
-  for point in points {
+  for at, point in points {
+    invariant is_shared_by_stage(distances, points[..at], tee, axis)
+    invariant distances.total == end_of(points[..at], tee, axis)
+
     reached = centimeters(point, tee, axis) else fail :overflow
     distances = distances.extended(point.stage, reached) else fail :overflow
   }

@@ -33,3 +33,21 @@ test "a distance that's too large to count is reported" {
   expect along_x([(:flight, 1e18)]) fails :overflow
   expect along_x([(:flight, 9e16), (:roll, -9e16)]) fails :overflow
 }
+
+test "a point is rounded to the nearest centimeter, ahead of the tee or behind it" {
+  (x, total) = each((0.014, 1), (0.016, 2), (-0.014, -1), (-0.016, -2))
+  expect along_x([(:flight, x)]).total == total
+}
+
+test "an extra that's too large to count is reported" {
+  zero = Distances { flight: 0, bounce: 0, roll: 0, total: 0 }
+  least = Int.min_value()
+  baseline = each(
+    Distances { ..zero, flight: least },
+    Distances { ..zero, bounce: least },
+    Distances { ..zero, roll: least },
+    Distances { ..zero, total: least },
+  )
+
+  expect zero.beyond(baseline) fails :overflow
+}
