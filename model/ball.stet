@@ -19,6 +19,16 @@ pub data Design {
   drag: Measurements,
 }
 
+spec fn Design.is_valid(self) -> Bool {
+  is_positive(@mass)
+    and is_positive(@diameter)
+    and 0.0 < @inertia <= 2.0 / 3.0
+    and is_zero_or_more(@spin_decay)
+    and @lift.is_valid()
+    and @drag.is_valid()
+    and every value in @drag.values { value >= 0.0 }
+}
+
 // A design that has been checked. It has its own copy of the tables.
 pub type Ball {
   pub readonly mass: F64,
@@ -46,6 +56,8 @@ const sea_level_density = 1.225
 const max_inertia = 2.0 / 3.0
 
 export fn Ball.new(design: Design) -> Ball fails Problem {
+  claim succeeds == design.is_valid()
+
   // **The lab's own ball.** No number of the design is lost or replaced.
   claim if succeeds {
     result.mass == design.mass

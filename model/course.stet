@@ -2,7 +2,7 @@
 
 import ./ball { Air }
 import ./ground { Ground, Survey }
-import ./numbers { Flat, Vector, bracket, is_positive, is_rising }
+import ./numbers { Flat, Vector, bracket, is_positive, is_rising, rises }
 import ./problem { Problem }
 
 // The wind at some height above the ground. `velocity` is the way that it blows, in m/s.
@@ -18,6 +18,15 @@ pub data Conditions {
   cup: Flat?,
 }
 
+spec fn Conditions.is_valid(self) -> Bool {
+  is_positive(@air.density)
+    and is_positive(@air.viscosity)
+    and rises(@wind.map(layer => layer.height))
+    and (every layer in @wind { layer.velocity.is_finite() })
+    and @ground.is_valid()
+    and if @cup is some(place) { Ground.new(@ground) returns ground and ground.has(place) }
+}
+
 // Conditions that have been checked. It has its own copy of them, and no shot changes it.
 pub type Course {
   pub readonly ground: Ground,
@@ -29,9 +38,12 @@ pub type Course {
   claim @wind_heights.size == @wind_velocities.size
 
 export fn Course.new(conditions: Conditions) -> Course fails Problem {
-  // **The lab's own conditions.** The air, the wind and the cup are the ones that were given.
+  claim succeeds == conditions.is_valid()
+
+  // **The lab's own conditions.** The ground, the air, the wind and the cup are those it gave.
   claim if succeeds {
-    identical(result.air, conditions.air)
+    result.ground.holds(conditions.ground)
+      and identical(result.air, conditions.air)
       and identical(result.cup, conditions.cup)
       and identical(result.wind_heights, conditions.wind.map(layer => layer.height))
       and identical(result.wind_velocities, conditions.wind.map(layer => layer.velocity))

@@ -35,6 +35,27 @@ pub data Survey {
   turf_map: List<u8>,
 }
 
+pub spec fn Survey.is_valid(self) -> Bool {
+  if @columns < 2 { return false }
+  rows = @heights.size / @columns
+  is_mapped = @turf_map.size == (rows - 1) * (@columns - 1)
+    and every index in @turf_map { index < @turfs.size }
+
+  rows >= 2
+    and rows * @columns == @heights.size
+    and is_positive(@spacing)
+    and (@origin + vec2(F64(@columns), F64(rows)) * @spacing).is_finite()
+    and (every height in @heights { height.is_finite() })
+    and (every turf in @turfs { turf.is_valid() })
+    and (is_mapped or (@turfs.size == 1 and @turf_map.is_empty()))
+}
+
+spec fn Turf.is_valid(self) -> Bool {
+  is_positive(@firmness)
+    and 0.0 <= @restitution <= 1.0
+    and [@grip, @rolling_resistance, @drag].all(x => is_zero_or_more(x))
+}
+
 // A survey that has been checked.
 pub type Ground {
   origin: Flat,
@@ -52,7 +73,19 @@ pub type Ground {
 // The ground at one place. `slope` points uphill, and its length is the rise over the run.
 pub data Surface { height: F64, slope: Flat, turf: Turf }
 
+pub spec fn Ground.holds(self, survey: Survey) -> Bool {
+  identical(@origin, survey.origin)
+    and @spacing == survey.spacing
+    and @columns == survey.columns
+    and identical(@heights, survey.heights)
+    and identical(@turfs, survey.turfs)
+    and (survey.turf_map.is_empty() or @turf_map == survey.turf_map)
+}
+
 pub fn Ground.new(survey: Survey) -> Ground fails Problem {
+  claim succeeds == survey.is_valid()
+  claim if succeeds { result.holds(survey) }
+
   Survey { origin, spacing, columns, heights, turfs, .. } = survey
   if columns < 2 or heights.size % columns != 0 { fail :bad_grid }
   rows = heights.size / columns

@@ -8,9 +8,17 @@ pub type Vector = Vec3<F64>
 // A place on the map, or a vector that has no upward part.
 pub type Flat = Vec2<F64>
 
-pub fn is_positive(x: F64) -> Bool { x.is_finite() and x > 0.0 }
+pub fn is_positive(x: F64) -> Bool {
+  claim result == (0.0 < x < F64.infinity())
 
-pub fn is_zero_or_more(x: F64) -> Bool { x.is_finite() and x >= 0.0 }
+  x.is_finite() and x > 0.0
+}
+
+pub fn is_zero_or_more(x: F64) -> Bool {
+  claim result == (0.0 <= x < F64.infinity())
+
+  x.is_finite() and x >= 0.0
+}
 
 // Says whether the numbers are finite, start at 0 or more, and rise with no repeats.
 pub spec fn rises(axis: [F64]) -> Bool {

@@ -13,6 +13,14 @@ pub data Measurements {
   values: List<F64>,
 }
 
+pub spec fn Measurements.is_valid(self) -> Bool {
+  @values.size == @reynolds.size * @spin_ratios.size
+    and @values.size > 0
+    and rises(@reynolds)
+    and rises(@spin_ratios)
+    and every value in @values { value.is_finite() }
+}
+
 // How the air meets the ball, in the terms that the tables use.
 pub data Flow { reynolds: F64, spin_ratio: F64 }
 
@@ -33,6 +41,7 @@ pub spec fn Table.holds(self, measured: Measurements) -> Bool {
 }
 
 pub fn Table.new(measured: Measurements) -> Table fails Problem {
+  claim succeeds == measured.is_valid()
   claim if succeeds { result.holds(measured) }
 
   Measurements { reynolds, spin_ratios, values } = measured
