@@ -39,6 +39,17 @@ export fn play(ball: Ball, course: Course, launch: Launch, settings: Settings) -
     fails Problem {
   claim terminates
 
+  // **Refused** if its numbers are bad, and otherwise only if they grow too large.
+  claim if settings.is_valid() and launch.is_valid(course.ground) {
+    succeeds or fails :overflow
+  } else {
+    fails
+  }
+
+  // **Bounded** by `max_steps`, and not cut short before it.
+  claim if succeeds { result.path.size <= 1 + 2 * settings.max_steps }
+  claim if succeeds and result.ending == :out_of_steps { result.path.size > settings.max_steps }
+
   // **Marked.** A point outside the tables is marked, and a shot is marked just if a point is.
   claim if succeeds {
     every point in result.path {
@@ -117,6 +128,13 @@ export fn compare(
   settings: Settings,
 ) -> Comparison fails Problem {
   claim terminates
+
+  // **Refused** just as a shot is.
+  claim if settings.is_valid() and launch.is_valid(course.ground) {
+    succeeds or fails :overflow
+  } else {
+    fails
+  }
 
   // **Same shot.**
   claim if succeeds {

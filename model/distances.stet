@@ -42,6 +42,7 @@ spec fn end_of(points: [Point], tee: Flat, axis: Flat) -> Int {
 // positions that are rounded, and each stage gets the whole centimeters that the ball passes during
 // it.
 pub fn measure(points: [Point], tee: Flat, axis: Flat) -> Distances fails Problem {
+  claim succeeds or fails :overflow
   claim if succeeds { adds_up(result) }
   claim if succeeds { is_shared_by_stage(result, points, tee, axis) }
   claim if succeeds and points.last() is some(end) { centimeters(end, tee, axis) == result.total }

@@ -43,6 +43,8 @@ pub spec fn strays(ball: Ball, course: Course, from: Motion, seconds: F64) -> Bo
 
 // Flies for up to `max_seconds`, and stops early at the ground or at the edge of the map.
 pub fn fly(ball: Ball, course: Course, from: Motion, max_seconds: F64) -> AirStep fails Problem {
+  claim succeeds or fails :overflow
+
   // Only the part that was flown counts, and not a longer step that was tried and cut short.
   claim if succeeds {
     result.is_measured == not strays(ball, course, from, result.seconds)

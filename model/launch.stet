@@ -25,8 +25,21 @@ pub data Launch {
   axis_degrees: F64,
 }
 
+pub spec fn Launch.is_valid(self, ground: Ground) -> Bool {
+  ground.has(@tee)
+    and is_zero_or_more(@tee_height)
+    and is_zero_or_more(@speed)
+    and @aim_degrees.is_finite()
+    and @elevation_degrees.is_finite()
+    and @side_degrees.is_finite()
+    and @spin_rpm.is_finite()
+    and @axis_degrees.is_finite()
+}
+
 // Returns the ball's motion as it leaves the club.
 pub fn Launch.motion(self, ground: Ground) -> Motion fails Problem {
+  claim succeeds == @is_valid(ground)
+
   angles = [@aim_degrees, @elevation_degrees, @side_degrees, @axis_degrees]
   if not angles.all(angle => angle.is_finite()) or not @spin_rpm.is_finite() { fail :bad_launch }
   if not is_zero_or_more(@speed) or not is_zero_or_more(@tee_height) { fail :bad_launch }

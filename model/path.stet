@@ -7,6 +7,7 @@ import ./cup { drops }
 import ./flight { fly, is_outside_tables, load_on, strays }
 import ./launch { Launch }
 import ./motion { Motion }
+import ./numbers { Vector }
 import ./problem { Problem }
 import ./roll { roll }
 import ./tables { Flow }
@@ -35,6 +36,8 @@ pub data Settings {
   // This bounds a shot's time and memory, since some balls would never stop.
   max_steps: Int,
 }
+
+pub spec fn Settings.is_valid(self) -> Bool { 0.0 < @time_step <= 0.05 and @max_steps >= 1 }
 
 // Gives steps of 10 ms, and enough of them for about 15 minutes.
 export fn Settings.standard() -> Settings { Settings { time_step: 0.01, max_steps: 100_000 } }
@@ -114,9 +117,8 @@ spec fn is_marked_after_flying(
 // Says whether a ball is still, on a slope that it can neither roll nor slide down.
 pub spec fn is_held(course: Course, motion: Motion) -> Bool {
   surface = course.ground.surface_at(motion.position.xy())
-  motion.velocity.x == 0.0
-    and motion.velocity.y == 0.0
-    and motion.velocity.z == 0.0
+  motion.velocity == Vector.zero()
+    and motion.spin == Vector.zero()
     and surface.slope.length() <= surface.turf.rolling_resistance
     and surface.slope.length() <= surface.turf.grip
 }
@@ -137,12 +139,22 @@ pub fn follow(ball: Ball, course: Course, launch: Launch, settings: Settings) ->
     result.points.last() is some(end) and (result.ending != :stopped or is_held(course, end.motion))
   }
 
+  claim if settings.is_valid() and launch.is_valid(course.ground) {
+    succeeds or fails :overflow
+  } else {
+    fails
+  }
+
+  claim if succeeds { result.points.size <= 1 + 2 * settings.max_steps }
+  claim if succeeds and result.ending == :out_of_steps { result.points.size > settings.max_steps }
+
   if not 0.0 < settings.time_step <= max_time_step or settings.max_steps < 1 { fail :bad_settings }
 
   var path = Path { points: [], dents: [], ending: :out_of_steps }
   var now = start(ball, course, launch)
   path.points.push(now)
-  for _ in 0..settings.max_steps {
+  for steps in 0..settings.max_steps {
+    invariant steps < path.points.size <= 1 + 2 * steps
     invariant identical(path.points.last(), now)
     invariant is_marked_exactly(ball, course, settings.time_step, path.points)
     invariant every point in path.points {
@@ -177,6 +189,8 @@ pub fn follow(ball: Ball, course: Course, launch: Launch, settings: Settings) ->
 
 // A ball that's struck along the ground, as in a putt, has no flight.
 fn start(ball: Ball, course: Course, launch: Launch) -> Point fails Problem {
+  claim succeeds == launch.is_valid(course.ground)
+
   motion = launch.motion(course.ground)
   normal = course.ground.surface_at(launch.tee).normal()
   if launch.tee_height == 0.0 and motion.velocity.dot(normal).abs() < min_hop_speed {
@@ -207,7 +221,8 @@ fn step_in_air(ball: Ball, course: Course, from: Point, max_seconds: F64) -> Ste
       and is_next_marked(ball, course, result)
   }
 
-  claim if succeeds { result.ending != :stopped }
+  claim succeeds or fails :overflow
+  claim if succeeds { result.ending != :stopped and result.ending != :out_of_steps }
 
   // A ball bounces off the turf and the slope of the very place where it lands.
   claim if succeeds and result.dent is some(dent) {
