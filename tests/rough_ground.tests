@@ -1,18 +1,23 @@
 // Plays random shots over random hills, and checks each path against the rules in NOTES.md.
 
+import math { pi }
 import random { Rng }
 import vectors { vec2, vec3 }
 import /rollout { Shot, play }
-import /model/course { Course }
+import /model/ball { Air, Ball, Design }
+import /model/bounce { Dent }
+import /model/course { Conditions, Course, WindLayer }
 import /model/ground { Survey, Turf }
 import /model/launch { Launch }
-import /model/path { Settings }
+import /model/motion { Motion }
+import /model/numbers { Vector }
+import /model/path { Point, Settings }
 import /model/samples { course_on, energy, tour_ball, tour_design }
 
 fn between(edit rng: Rng, low: F64, high: F64) -> F64 { low + (high - low) * rng.float() }
 
 // The ground ranges from nearly level to jagged, and each cell has one of three turfs.
-fn random_course(edit rng: Rng) -> Course {
+fn random_survey(edit rng: Rng) -> Survey {
   spacing = between(edit rng, 0.5, 2.5).powi(3)
   relief = spacing * rng.float().powi(3)
   turfs = List.filled_by(3, _ => Turf {
@@ -23,14 +28,14 @@ fn random_course(edit rng: Rng) -> Course {
     drag: between(edit rng, 0.0, 0.1),
   })
 
-  course_on(Survey {
+  Survey {
     origin: vec2(-20.0, -20.0) * spacing,
     spacing,
     columns: 41,
     heights: List.filled_by(41 * 41, _ => relief * rng.float()),
     turfs,
     turf_map: List.filled_by(40 * 40, _ => u8(rng.below(3))),
-  })
+  }
 }
 
 fn random_launch(edit rng: Rng, course: Course) -> Launch {
@@ -59,7 +64,7 @@ fn check_resting_place(course: Course, shot: Shot) {
 
 test "a ball stays above the ground, gains no energy from it, and stops where it can" (seed: u32) {
   var rng = random.new(seed)
-  course = random_course(edit rng)
+  course = course_on(random_survey(edit rng))
   shot = play(tour_ball(), course, random_launch(edit rng, course), Settings.standard())
   expect shot.ending == :stopped or shot.ending == :left_map
   if shot.ending == :stopped { check_resting_place(course, shot) }
@@ -71,4 +76,94 @@ test "a ball stays above the ground, gains no energy from it, and stops where it
     expect energy(tour_design(), point.motion) <= energy(tour_design(), before.motion) + 1e-6
     if point.stage == :roll { expect course.clearance(point.motion.position) == 0.0 }
   }
+}
+
+fn random_design(edit rng: Rng) -> Design {
+  Design {
+    ..tour_design(),
+    mass: between(edit rng, 0.02, 0.1),
+    diameter: between(edit rng, 0.03, 0.06),
+    inertia: between(edit rng, 0.1, 0.66),
+    spin_decay: between(edit rng, 0.0, 1e-4),
+  }
+}
+
+fn random_conditions(edit rng: Rng) -> Conditions {
+  Conditions {
+    ground: random_survey(edit rng),
+    air: Air { density: between(edit rng, 0.8, 1.4), viscosity: between(edit rng, 1.5e-5, 2e-5) },
+    wind: [0.0, 1.0, 10.0].map(height => {
+      velocity = vec3(between(edit rng, -6.0, 6.0), between(edit rng, -6.0, 6.0), 0.0)
+      WindLayer { height, velocity }
+    }),
+    cup: none,
+  }
+}
+
+// Works out a point's flow from the lab's own numbers, and checks its mark against that.
+fn check_flow(design: Design, air: Air, course: Course, point: Point) {
+  flow = point.flow else {
+    expect point.stage == :roll and not point.is_unmeasured
+    return
+  }
+
+  Motion { position, velocity, spin } = point.motion
+  through_air = velocity - course.wind_at(position)
+  reynolds = through_air.length() * design.diameter / (air.viscosity / air.density)
+  spin_ratio =
+    spin.cross(through_air).length() * design.diameter / 2.0 / through_air.length_squared()
+  expect point.stage != :roll
+  expect flow.reynolds.is_near(reynolds, 1e-6)
+    and flow.spin_ratio.is_near(spin_ratio, 1e-9 * (1.0 + spin_ratio))
+  if not (40e3 <= reynolds <= 240e3 and 0.02 <= spin_ratio <= 1.0) { expect point.is_unmeasured }
+}
+
+// Takes the turf straight from the survey, and the slope from the heights around the landing.
+fn check_dent(design: Design, survey: Survey, course: Course, dent: Dent, velocity: Vector) {
+  cell = (dent.position.xy() - survey.origin) / survey.spacing
+  (column, row) = (cell.x.floor().to_int_clamped(0, 39), cell.y.floor().to_int_clamped(0, 39))
+  turf = survey.turfs[survey.turf_map[row * 40 + column]]
+
+  normal = vec3(
+    course.clearance(dent.position + vec3(1e-7, 0.0, 0.0)),
+    course.clearance(dent.position + vec3(0.0, 1e-7, 0.0)),
+    1e-7,
+  ).normalize_or_zero()
+
+  sinking = dent.depth * (pi * design.diameter * turf.firmness / design.mass).sqrt()
+  expect sinking.is_near(max(-velocity.dot(normal), 0.0), 1e-3)
+}
+
+test "with any ball, air and wind, flows and dents are right, and turf gives no energy" (
+  seed: u32,
+) {
+  var rng = random.new(seed)
+  (design, conditions) = (random_design(edit rng), random_conditions(edit rng))
+  course = Course.new(conditions)
+  shot = play(Ball.new(design), course, random_launch(edit rng, course), Settings.standard())
+  expect shot.ending == :stopped or shot.ending == :left_map
+  if shot.ending == :stopped { check_resting_place(course, shot) }
+
+  for point in shot.path {
+    check_flow(design, conditions.air, course, point)
+    expect course.clearance(point.motion.position) >= 0.0
+  }
+
+  var landings = 0
+  for i in 1..shot.path.size {
+    (before, point) = (shot.path[i - 1], shot.path[i])
+    is_on_turf = point.stage == :roll or point.seconds == before.seconds
+    if is_on_turf {
+      expect energy(design, point.motion) <= energy(design, before.motion) + 1e-9
+    }
+
+    if shot.dents.get(landings) is some(dent)
+        and dent.position == before.motion.position
+        and before.stage != :roll {
+      check_dent(design, conditions.ground, course, dent, before.motion.velocity)
+      landings += 1
+    }
+  }
+
+  expect landings == shot.dents.size
 }
