@@ -33,5 +33,6 @@
 - A ball either drops into the cup or runs straight on. There are no lip-outs, and no flagstick.
 - Where a slope equals its friction the ball stays. If rounding makes the slope the steeper, the ball
   is never reported as stopped there, and the shot may run out of steps.
+- A ball on the ground keeps any spin about the upright, like a top's, until it first has no speed.
 - `time_step` is at most 0.05 s. Steps are shortened on a fine grid, and each counts toward
   `max_steps`.

@@ -23,9 +23,16 @@ pub fn roll(ball: Ball, ground: Ground, from: Motion, seconds: F64) -> RollStep 
   if not ground.has(end) { return RollStep { motion, progress: :at_edge } }
 
   // A ball also has no speed as it turns around on a slope, so having none isn't enough.
-  if is_still(ball, pushed, surface.normal())
-      and ground.surface_at(motion.position.xy()).can_hold() {
-    return RollStep { motion: Motion.still_at(motion.position), progress: :at_rest }
+  if is_still(ball, pushed, surface.normal()) {
+    here = ground.surface_at(motion.position.xy())
+    if here.can_hold() {
+      return RollStep { motion: Motion.still_at(motion.position), progress: :at_rest }
+    }
+
+    // Nothing else slows a ball that spins like a top. On curved ground that spin can brake it, so
+    // that it creeps toward a slope that would hold it and never gets there.
+    spin = along_plane(motion.spin, here.normal())
+    return RollStep { motion: Motion { ..motion, spin }, progress: :rolling }
   }
 
   is_airborne = is_lifting(ground, motion, seconds)

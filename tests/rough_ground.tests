@@ -62,7 +62,7 @@ fn check_resting_place(course: Course, shot: Shot) {
   expect end.velocity.length() == 0.0 and course.clearance(end.position) == 0.0
 }
 
-test "a ball stays above the ground, gains no energy from it, and stops where it can" (seed: u32) {
+fn check_calm_shot(seed: u32) {
   var rng = random.new(seed)
   course = course_on(random_survey(edit rng))
   shot = play(tour_ball(), course, random_launch(edit rng, course), Settings.standard())
@@ -77,6 +77,13 @@ test "a ball stays above the ground, gains no energy from it, and stops where it
     if point.stage == :roll { expect course.clearance(point.motion.position) == 0.0 }
   }
 }
+
+test "a ball stays above the ground, gains no energy from it, and stops where it can" (seed: u32) {
+  check_calm_shot(seed)
+}
+
+// These two once crept toward a slope that could hold them, until they ran out of steps.
+test "a ball that's spinning like a top comes to rest" { check_calm_shot(each(12_705, 270_063)) }
 
 fn random_design(edit rng: Rng) -> Design {
   Design {
