@@ -54,9 +54,9 @@ pub fn fly(ball: Ball, course: Course, from: Motion, max_seconds: F64) -> AirSte
   seconds = if rate * max_seconds > max_change { max_change / rate } else { max_seconds }
   whole = advance(ball, course, from, seconds)
   if not whole.motion.is_finite() { fail :overflow }
-  if is_clear(course, whole.motion) { return whole }
+  obstructed = obstruction(ball, course, from, whole) else return whole
 
-  var clear = advance(ball, course, from, 0.0), blocked = whole
+  var clear = advance(ball, course, from, 0.0), blocked = obstructed
   for _ in 0..halvings {
     invariant clear.is_measured == not strays(ball, course, from, clear.seconds)
 
@@ -82,6 +82,47 @@ fn rate_of_change(ball: Ball, course: Course, motion: Motion) -> F64 {
   if airspeed == 0.0 { return 0.0 }
   load = load_on(ball, course, motion)
   max(load.acceleration.length() / airspeed, load.fade_rate)
+}
+
+// In m/s. A ball that lifts off is moving along the ground, but rounding may tip it in by this
+// much.
+const growth_rounding = 1e-9
+
+// Returns a step, or the first part of it, that ends in the ground or off the map, if there is one.
+// A step that ends in the clear may still have cut through a crest on its way.
+fn obstruction(ball: Ball, course: Course, from: Motion, whole: AirStep) -> AirStep? {
+  gap = gap_below(course, whole.motion)
+  if not (course.ground.has(whole.motion.position.xy()) and gap.height > 0.0) { return whole }
+
+  // The gap opens faster as the ball leaves a crest behind, so at this rate it would have been
+  // closed within the step. Twice the step allows for ground that's leveling out again.
+  if gap.height > 2.0 * gap.growth * whole.seconds { return none }
+  if gap_below(course, from).growth > -growth_rounding { return none }
+
+  // This closes in on the moment when the gap was least.
+  var closing = 0.0, opening = whole.seconds
+  for _ in 0..halvings {
+    part = advance(ball, course, from, (closing + opening) / 2.0)
+    if not is_clear(course, part.motion) { return part }
+    if gap_below(course, part.motion).growth < 0.0 {
+      closing = part.seconds
+    } else {
+      opening = part.seconds
+    }
+  }
+
+  none
+}
+
+// How far a ball is above the ground, in meters, and how fast that's growing, in m/s.
+data Gap { height: F64, growth: F64 }
+
+fn gap_below(course: Course, motion: Motion) -> Gap {
+  surface = course.ground.surface_at(motion.position.xy())
+  Gap {
+    height: motion.position.z - surface.height,
+    growth: motion.velocity.z - motion.velocity.xy().dot(surface.slope),
+  }
 }
 
 fn is_clear(course: Course, motion: Motion) -> Bool {

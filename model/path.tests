@@ -96,10 +96,25 @@ test "a ball that rolls off a ledge drops, and rolls on below" {
   expect path.end().position.z == 0.0
 }
 
+test "a ball that lifts off a crest doesn't dent it as it leaves" {
+  crest = survey_of(20, 1.0, green, at => -at.x * at.x / 10.0)
+  path = path_on(crest, putt(8.0 + F64(each(0..20)) / 10.0))
+  expect path.stages()[..2] == [:roll, :bounce]
+  expect path.dents.all(dent => dent.position.x > 1.0)
+}
+
 test "a fast ball can't pass through a thin wall" {
   wall = survey_of(100, 0.2, fairway, at => if at.x.is_near(5.0, 0.01) { 3.0 } else { 0.0 })
   path = path_on(wall, drive, Settings { ..Settings.standard(), time_step: 0.05 })
   expect 4.8 < path.dents[0].position.x < 5.0
+}
+
+test "a ball can't cut through the top of a wall between two of its points" {
+  // The drive gets there 1 m up. Moving the tee moves its points, which are 10 cm apart.
+  (height, is_hit) = each((1.1, true), (1.02, true), (0.98, false))
+  wall = survey_of(60, 0.2, fairway, at => if at.x.is_near(5.0, 0.01) { height } else { 0.0 })
+  path = path_on(wall, Launch { ..drive, tee: vec2(F64(each(0..10)) / 100.0, 0.0) })
+  expect path.dents.any(dent => 4.9 < dent.position.x < 5.0) == is_hit
 }
 
 test "a ball on a slope that can't hold it runs off the map" {

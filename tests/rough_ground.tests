@@ -62,6 +62,15 @@ fn check_resting_place(course: Course, shot: Shot) {
   expect end.velocity.length() == 0.0 and course.clearance(end.position) == 0.0
 }
 
+// Joins two points in the air by a parabola, which mustn't cut a millimeter into the ground.
+fn check_way_between(course: Course, from: Point, to: Point) {
+  bulge = (from.motion.velocity - to.motion.velocity) * ((to.seconds - from.seconds) / 2.0)
+  for t in [0.25, 0.5, 0.75] {
+    position = from.motion.position.mix(to.motion.position, t) + bulge * (t * (1.0 - t))
+    expect course.clearance(position) > -0.001
+  }
+}
+
 fn check_calm_shot(seed: u32) {
   var rng = random.new(seed)
   course = course_on(random_survey(edit rng))
@@ -74,7 +83,11 @@ fn check_calm_shot(seed: u32) {
     expect point.seconds >= before.seconds
     expect course.clearance(point.motion.position) >= 0.0
     expect energy(tour_design(), point.motion) <= energy(tour_design(), before.motion) + 1e-6
-    if point.stage == :roll { expect course.clearance(point.motion.position) == 0.0 }
+    if point.stage == :roll {
+      expect course.clearance(point.motion.position) == 0.0
+    } else {
+      check_way_between(course, before, point)
+    }
   }
 }
 
