@@ -31,7 +31,9 @@ test "a ball with more inertia leaves more slowly, and carries more of its backs
 }
 
 test "a glancing ball skids, and loses only what friction can take" {
-  expect is_close(land(concrete, 30.0, 2.0).motion.velocity, vec3(30.0 - 0.4 * 3.6, 0.0, 1.6), 1e-4)
+  grip = each(0.1, 0.4)
+  after = land(Turf { ..concrete, grip }, 30.0, 2.0).motion
+  expect is_close(after.velocity, vec3(30.0 - grip * 3.6, 0.0, 1.6), 1e-4)
 }
 
 test "the work of making the dent is the energy that the ball came down with" {
@@ -41,6 +43,19 @@ test "the work of making the dent is the energy that the ball came down with" {
   expect work.is_near(design.mass * 15.0 * 15.0 / 2.0, 1e-9)
   expect dent.speed == 25.0 and dent.angle_degrees.is_near(36.87, 0.01)
   expect dent.width.is_near(2.0 * (dent.depth * (design.diameter - dent.depth)).sqrt(), 1e-12)
+}
+
+test "a ball that buries itself makes a dent as wide as it is" {
+  dent = land(Turf { ..fairway, firmness: 1e4 }, 0.0, 20.0).dent
+  expect dent.depth > 0.0427 and dent.width.is_near(0.0427, 1e-12)
+}
+
+test "with no grip, a ball is pushed straight out of the dent's front wall" {
+  // The dent is one radius deep, so the wall's tilt is 45 degrees times the sliding share, 4/5.
+  firmness = 0.0459 * 15.0 * 15.0 / (2.0 * pi * 0.02135.powi(3))
+  after = land(Turf { ..fairway, firmness, grip: 0.0 }, 20.0, 15.0).motion
+  push = after.velocity - vec3(20.0, 0.0, -15.0)
+  expect (-push.x).atan2(push.z).to_degrees().is_near(36.0, 1e-9)
 }
 
 test "a ball that's dropped on a fairway bounces as Penner's curve says" {

@@ -36,7 +36,7 @@ test "with no lift or drag, a ball follows a parabola to a sloping plane" {
 }
 
 test "a dropped ball nears its terminal speed as theory says" {
-  mass = each(0.0459, 1e-6)  // A plain step would be unstable for the lighter one.
+  mass = each(0.0459, 1e-6, 1e-8)  // A plain step would be unstable for the lightest.
   ball = Ball.new(Design { ..tour_design(), mass, lift: constant(0.0), drag: constant(0.5) })
   end = fly_on(ball, course_on(plane(fairway)), thrown(vec3(0.0, 0.0, -1e-9), 500.0), 300)
 
@@ -54,6 +54,19 @@ test "spin fades by the same share for each meter flown" {
 
   radii = 200.0 / (design.diameter / 2.0)
   expect end.motion.spin.z.is_near(300.0 * (-design.spin_decay * radii).exp(), 1e-6)
+}
+
+test "a spin that fades within a step doesn't turn around or grow" {
+  ball = Ball.new(Design { ..tour_design(), spin_decay: 1.0 })
+  step = fly(ball, course_on(plane(fairway)), thrown(vec3(60.0, 0.0, 15.0)), 0.01)
+  expect -300.0 < step.motion.spin.y < 0.0
+}
+
+test "a very light ball is carried off at the wind's speed" {
+  ball = Ball.new(Design { ..tour_design(), mass: 1e-7, lift: constant(0.0), drag: constant(0.5) })
+  course = course_on(plane(fairway), [WindLayer { height: 0.0, velocity: vec3(9.0, 0.0, 0.0) }])
+  end = fly_on(ball, course, thrown(vec3(-9.0, 0.0, 0.0), 50.0), 300)
+  expect end.motion.velocity.x.is_near(9.0, 1e-3)
 }
 
 test "a flight in a steady wind is a calm one that's carried along" {

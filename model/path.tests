@@ -1,7 +1,10 @@
 import vectors { vec2 }
+import ./ball { Design }
 import ./course { Conditions }
 import ./ground { Survey, Turf }
-import ./samples { calm, course_on, drive, fairway, green, plane, putt, survey_of, tour_ball }
+import ./samples {
+  calm, course_on, drive, fairway, green, plane, putt, survey_of, tour_ball, tour_design,
+}
 
 fn path_on(ground: Survey, launch: Launch, settings: Settings = Settings.standard()) -> Path {
   follow(tour_ball(), course_on(ground), launch, settings)
@@ -74,6 +77,12 @@ test "a putt only rolls, uphill or down" {
   expect path.stages() == [:roll] and path.dents.is_empty() and path.ending == :stopped
 }
 
+test "a putt starts at time 0, and along the slope" {
+  first = path_on(plane(green, 0.05), putt(2.0)).points[0]
+  expect first.seconds == 0.0
+    and first.motion.velocity.z.is_near(0.05 * first.motion.velocity.x, 1e-12)
+}
+
 test "a ball that's struck into the ground bounces at the tee" {
   path = path_on(plane(fairway), Launch { ..putt(30.0), elevation_degrees: -10.0 })
   expect path.dents[0].position.length() < 1e-9 and path.ending == :stopped
@@ -142,6 +151,24 @@ test "a ball that would stop over the cup drops" {
   rest = path_on(plane(green), putt(2.0)).end().position.x
   expect path_to_cup(rest + 0.05399, putt(2.0)).ending == :holed
   expect path_to_cup(rest + 0.05401, putt(2.0)).ending == :stopped
+}
+
+test "a putt that the usual ball holes is too fast for a larger one" {
+  // It gets to the cup at 1.57 m/s. A ball of 5 cm has further to fall, and drops at up to 1.51.
+  (diameter, is_holed) = each((0.0427, true), (0.05, false))
+  course = Course.new(Conditions {
+    ..calm(plane(Turf { ..green, rolling_resistance: 0.0 })),
+    cup: vec2(3.0, 0.0),
+  })
+
+  ball = Ball.new(Design { ..tour_design(), diameter })
+  path = follow(ball, course, putt(1.57 * 1.4), Settings { time_step: 0.01, max_steps: 300 })
+  expect (path.ending == :holed) == is_holed
+}
+
+test "a ball that lands just short of the cup bounces" {
+  carry = path_on(plane(green), drive).dents[0].position.x
+  expect not path_to_cup(carry + 0.06, drive).dents.is_empty()
 }
 
 test "a ball can land in the cup, but doesn't drop as it flies over" {

@@ -70,6 +70,48 @@ test "a skid spins a ball up by its grip, less its rolling resistance, over its 
   expect rim_speed.is_near((0.4 - 0.08) * gravity / design.inertia, 1e-9)
 }
 
+test "friction never changes a ball's speed by more than its grip allows" {
+  (speed, backspin) = (each(0.0, 0.5, 1.0, 3.0), F64(each(-4..=12)) * 70.0)
+  from = Motion {
+    position: Vector.zero(),
+    velocity: vec3(speed, 0.0, 0.0),
+    spin: vec3(0.0, -backspin, 0.0),
+  }
+
+  to = roll(
+    tour_ball(),
+    Ground.new(plane(Turf { ..green, rolling_resistance: 0.0 })),
+    from,
+    0.01,
+  ).motion
+  expect is_close(to.velocity, from.velocity, 0.4 * gravity * 0.01 + 1e-12)
+}
+
+test "a step that would add energy is cut back to just what the ball had" {
+  design = either_design()
+  from = Motion {
+    position: Vector.zero(),
+    velocity: vec3(2.0, 0.0, 0.0),
+    spin: vec3(0.0, 30.0, 0.0),
+  }
+
+  to = Motion {
+    position: vec3(0.1, 0.0, 0.05),
+    velocity: vec3(1.9, 0.0, 0.0),
+    spin: vec3(0.0, 80.0, 0.0),
+  }
+
+  kept = without_gain(Ball.new(design), from, to)
+  expect kept.position == to.position and energy(design, kept).is_near(energy(design, from), 1e-9)
+}
+
+test "with no rolling resistance, a ball keeps its energy as it rocks in a bowl" {
+  design = either_design()
+  bowl = survey_of(20, 1.0, Turf { ..green, rolling_resistance: 0.0 }, at => at.x * at.x / 20.0)
+  end = roll_on(bowl, 1.0, true, 20, design).motion
+  expect energy(design, end).is_near((1.0 + design.inertia) / 2.0, 0.002)
+}
+
 test "drag shortens a fast roll as theory says" {
   end = roll_on(plane(Turf { ..green, drag: 0.04 }), 8.0)
   expected = 1.4 * (1.0 + 0.04 * 64.0 / (0.08 * gravity)).ln() / 0.08
@@ -125,6 +167,13 @@ test "a fast ball leaves a crest, and a slow one follows it" {
   crest = survey_of(20, 1.0, green, at => -at.x * at.x / 10.0)
   expect roll_on(crest, 7.3).progress == :lifted_off
   expect roll_on(crest, 6.7, true, 1).progress == :rolling
+}
+
+test "it's the ground ahead that decides whether a ball lifts off" {
+  ground = Ground.new(survey_of(20, 1.0, green, at => -at.x.powi(3)))
+  speed = each(10.0, -10.0)
+  motion = Motion { ..Motion.still_at(Vector.zero()), velocity: vec3(speed, 0.0, 0.0) }
+  expect is_lifting(ground, motion, 0.1) == (speed > 0.0)
 }
 
 test "a roll ends at the edge of the map" {
