@@ -9,7 +9,8 @@ import ./model/course { Course }
 import ./model/distances { Distances, adds_up, centimeters, is_shared_by_stage, measure }
 import ./model/launch { Launch, direction }
 import ./model/path {
-  Ending, Point, Settings, Stage, follow, is_held, is_in_air_outside_tables, is_marked_exactly,
+  Ending, Point, Settings, Stage, follow, has_finite_motion, is_held, is_in_air_outside_tables,
+  is_marked_exactly,
 }
 import ./model/problem { Problem }
 
@@ -44,6 +45,10 @@ export fn play(ball: Ball, course: Course, launch: Launch, settings: Settings) -
     succeeds or fails :overflow
   } else {
     fails
+  }
+
+  claim if succeeds {
+    every point in result.path { has_finite_motion(point) }
   }
 
   // **Bounded** by `max_steps`, and not cut short before it.
@@ -81,9 +86,12 @@ export fn play(ball: Ball, course: Course, launch: Launch, settings: Settings) -
     result.path.last() is some(end) and is_held(course, end.motion)
   }
 
-  // **Adds up,** the total is where the ball ended, and each stage has its own part of it.
-  spec ahead = direction(launch.aim_degrees)
+  // **Adds up.**
   claim if succeeds { adds_up(result.forward) and adds_up(result.left) }
+
+  spec ahead = direction(launch.aim_degrees)
+
+  // The totals are where the ball ended, and each stage has its own part of them.
   claim if succeeds {
     result.path.last() is some(end)
       and centimeters(end, launch.tee, ahead) == result.forward.total

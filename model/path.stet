@@ -123,6 +123,11 @@ pub spec fn is_held(course: Course, motion: Motion) -> Bool {
     and surface.slope.length() <= surface.turf.grip
 }
 
+pub spec fn has_finite_motion(point: Point) -> Bool {
+  Motion { position, velocity, spin } = point.motion
+  position.is_finite() and velocity.is_finite() and spin.is_finite()
+}
+
 pub fn follow(ball: Ball, course: Course, launch: Launch, settings: Settings) -> Path
     fails Problem {
   claim if succeeds {
@@ -145,6 +150,10 @@ pub fn follow(ball: Ball, course: Course, launch: Launch, settings: Settings) ->
     fails
   }
 
+  claim if succeeds {
+    every point in result.points { has_finite_motion(point) }
+  }
+
   claim if succeeds { result.points.size <= 1 + 2 * settings.max_steps }
   claim if succeeds and result.ending == :out_of_steps { result.points.size > settings.max_steps }
 
@@ -152,9 +161,11 @@ pub fn follow(ball: Ball, course: Course, launch: Launch, settings: Settings) ->
 
   var path = Path { points: [], dents: [], ending: :out_of_steps }
   var now = start(ball, course, launch)
+  if not now.motion.is_finite() { fail :overflow }
   path.points.push(now)
   for steps in 0..settings.max_steps {
     invariant steps < path.points.size <= 1 + 2 * steps
+    invariant every point in path.points { has_finite_motion(point) }
     invariant identical(path.points.last(), now)
     invariant is_marked_exactly(ball, course, settings.time_step, path.points)
     invariant every point in path.points {

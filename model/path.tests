@@ -98,6 +98,11 @@ test "a putt whose speed overflows is reported" {
   expect path_on(plane(green), putt(1e308)) fails :overflow
 }
 
+test "a tee that's too high for a number is reported" {
+  plateau = survey_of(2, 1.0, green, _ => 1e307)
+  expect path_on(plateau, Launch { ..drive, tee_height: F64.max_value() }) fails :overflow
+}
+
 test "a ball that rolls off a ledge drops, and rolls on below" {
   ledge = survey_of(100, 0.2, fairway, at => if at.x < 1.1 { 1.0 } else { 0.0 })
   path = path_on(ledge, putt(4.0))
