@@ -49,6 +49,7 @@ pub fn measure(points: [Point], tee: Flat, axis: Flat) -> Distances fails Proble
 
   var distances = Distances { flight: 0, bounce: 0, roll: 0, total: 0 }
   for at, point in points {
+    // The points so far are shared out rightly, and the next gain is counted from the last of them.
     invariant is_shared_by_stage(distances, points[..at], tee, axis)
     invariant distances.total == end_of(points[..at], tee, axis)
 

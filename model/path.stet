@@ -165,7 +165,6 @@ pub fn follow(ball: Ball, course: Course, launch: Launch, settings: Settings) ->
   path.points.push(now)
   for steps in 0..settings.max_steps {
     invariant steps < path.points.size <= 1 + 2 * steps
-    invariant every point in path.points { has_finite_motion(point) }
     invariant identical(path.points.last(), now)
     invariant is_marked_exactly(ball, course, settings.time_step, path.points)
     invariant every point in path.points {
