@@ -10,7 +10,8 @@
   says whether the flight left the tables, or only the bounce.
 
 ## Rules that must always hold
-1. A shot that leaves the measured range of the tables is marked.
+1. A shot that leaves the measured range of the tables is marked, and no other is. It's marked as
+   `left_in_flight` only if its flight left them.
 2. A ball stops only where friction can hold it on the slope.
 3. Flight, bounce and roll add up exactly to the total, in whole centimeters.
 4. Balls that are compared get the same shot on the same course, and the extra flight, bounce and
@@ -31,6 +32,7 @@
   ledge. The ball is treated as a point on it.
 - A shot ends at the edge of the map even if it's in the air, and might have curved back.
 - A ball either drops into the cup or runs straight on. There are no lip-outs, and no flagstick.
+  One that drops is put at the cup's middle, at ground level, even if that's a little uphill.
 - Where a slope equals its friction the ball stays. If rounding makes the slope the steeper, the ball
   is never reported as stopped there, and the shot may run out of steps.
 - A ball on the ground keeps any spin about the upright, like a top's, until it first has no speed.

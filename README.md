@@ -44,24 +44,41 @@ The bounce is a simple model, after Penner's "The run of a golf ball" (2002). Fi
 to your own drop and roll tests. The tables in the caller are made up.
 
 ## What's proved
-For every shot that's returned:
-- If any flight or bounce point of its path is outside either table, the shot is marked, and as
-  `left_in_flight` for a flight point. A comparison is marked if either shot is. Working out a
-  point's stage, Reynolds number and spin ratio is only tested, as is marking between two points.
-- A ball that's reported as stopped has no speed, on a slope no steeper than both its turf's grip
-  and its rolling resistance. Finding that slope and turf from the grid is only tested.
-- Flight, bounce and roll add up exactly to the total, forward and sideways, and the forward total
-  is measured to the path's last point. Turning a point into centimeters, and which stage gets each
-  of them, are only tested.
-- A comparison holds exactly the shots that each ball gets alone. Its extras are their differences,
-  and add up exactly too.
+Each line says where its proof stops. What's left there is only tested.
 
-Also, every shot ends, and no numbers can make a call panic. Running out of memory still ends the
-process, and a path takes about 120 bytes for each step.
+- **Marks.** A flight or bounce point is marked just if it's outside either table, or the step that
+  led to it looked up a flow that is. A roll is never marked. A shot is marked just if a point is,
+  and as `left_in_flight` just if a flight point is. A comparison has the worse of its shots' marks.
+  Working out the wind, the Reynolds number and the spin ratio is only tested. A step looks at its
+  start, its middle and its end, so it neither feels nor marks a gust that lies between those.
+- **Stopping.** A ball that's reported as stopped has no speed or spin, on a slope no steeper than
+  both its turf's grip and its rolling resistance. Finding that slope and turf from the grid is only
+  tested, as is that the ball is on the ground, and that it does stop where it can.
+- **Distances.** Flight, bounce and roll add up exactly to the total, forward and sideways. The total
+  is measured to the path's last point, and each stage gets the centimeters that were passed on the
+  way to its points. Turning a point into centimeters is only tested, as is when each stage begins.
+- **Comparisons.** One holds exactly the shots that each ball gets alone. Its extras are their
+  differences, and add up exactly too. It's complete just if each ball stopped or was holed.
+- **Bounces.** A bounce is worked out from the turf and slope at the place where the ball lands.
+  Finding that place, and what the bounce does, are only tested.
+- **The lab's own numbers.** A ball or a course is accepted just if its numbers are valid, and then
+  holds the ones that it was given. A shot or a comparison is refused if its launch or settings
+  aren't valid, and otherwise only for `overflow`. That ordinary shots don't overflow is only tested,
+  as are the reason that a refusal gives, and finding whether the tee or the cup is on the map.
+- **Limits.** Every shot ends, and no numbers can make a call panic. A shot isn't `out_of_steps`
+  with `max_steps` points or fewer, and has at most two points for each step, plus one. Running out
+  of memory still ends the process, and a point takes about 120 bytes.
+
+## What's checked on every call
+A shot is refused with `overflow` if a position, a velocity or a spin isn't finite, and it's proved
+that no such point is returned.
 
 ## What's only tested
 - The physics. Flight, bounce, roll and the cup are checked against known formulas, and flight also
-  against a plain version. Nothing has been compared with real shots.
-- On random hills, the ball never goes below the ground or gains energy from it.
-- Good input is accepted, and bad input is refused with its reason.
+  against a plain version. Those tests use two designs that share no mass, size, inertia or spin
+  decay, and two kinds of air. Nothing has been compared with real shots.
+- On random hills, with random balls, air and wind: no point is below the ground, the turf gives no
+  energy, and each flow and dent agrees with one that's worked out again from the lab's numbers.
+- Between two points in the air, the ball doesn't cut a millimeter into random hills, or go through
+  the top of a thin wall.
 - From C: threads that share a course of ten million heights, and 10,000 sets of wild numbers.
