@@ -118,6 +118,21 @@ test "drag shortens a fast roll as theory says" {
   expect end.motion.position.x.is_near(expected, 0.02)
 }
 
+test "a step feels the turf that most of it is on" {
+  // The rough begins at x = 0, and a step is 2 cm long.
+  (x, resistance) = each((-0.015, 0.08), (-0.005, 0.3))
+  rough = Turf { ..green, rolling_resistance: 0.3 }
+  ground = Ground.new(Survey { ..plane(green), turfs: [green, rough], turf_map: [0, 1, 0, 1] })
+  from = Motion {
+    position: vec3(x, 0.0, 0.0),
+    velocity: vec3(2.0, 0.0, 0.0),
+    spin: vec3(0.0, 2.0 / 0.02135, 0.0),
+  }
+
+  to = roll(tour_ball(), ground, from, 0.01).motion
+  expect to.velocity.x.is_near(2.0 - resistance * gravity * 0.01 / 1.4, 1e-12)
+}
+
 test "a putt breaks downhill" {
   expect roll_on(plane(green, 0.0, 0.03), 2.0).motion.position.y < -0.3
 }
