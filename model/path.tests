@@ -131,6 +131,13 @@ test "a ball can't cut through the top of a wall between two of its points" {
   expect path.dents.any(dent => 4.9 < dent.position.x < 5.0) == is_hit
 }
 
+test "a ball that sets off up the face of a wall can't cut through where the face is steeper" {
+  // The face rises at 81.2 degrees at the tee, and at 81.8 a little higher. Then it levels out.
+  wall = survey_of(60, 0.2, fairway, at => if at.x.is_near(5.0, 0.01) { 1.0 } else { 0.0 })
+  launch = Launch { ..drive, tee: vec2(4.86, 0.0), tee_height: 0.001, elevation_degrees: 81.3 }
+  expect path_on(wall, launch).dents.any(dent => 4.86 < dent.position.x < 4.92)
+}
+
 test "a ball on a slope that can't hold it runs off the map" {
   expect path_on(survey_of(2, 10.0, green, at => 0.1 * at.x), putt(1.0)).ending == :left_map
 }
