@@ -8,7 +8,7 @@ import /model/ball { Air, Ball, Design }
 import /model/bounce { Dent }
 import /model/course { Conditions, Course, WindLayer }
 import /model/ground { Survey, Turf }
-import /model/launch { Launch }
+import /model/launch { Launch, direction }
 import /model/motion { Motion }
 import /model/numbers { Vector }
 import /model/path { Point, Settings }
@@ -62,12 +62,15 @@ fn check_resting_place(course: Course, shot: Shot) {
   expect end.velocity.length() == 0.0 and course.clearance(end.position) == 0.0
 }
 
-// Joins two points in the air by a parabola, which mustn't cut a millimeter into the ground.
+// Joins two points in the air by a cubic, which mustn't cut 0.1 mm into the ground.
 fn check_way_between(course: Course, from: Point, to: Point) {
-  bulge = (from.motion.velocity - to.motion.velocity) * ((to.seconds - from.seconds) / 2.0)
-  for t in [0.25, 0.5, 0.75] {
-    position = from.motion.position.mix(to.motion.position, t) + bulge * (t * (1.0 - t))
-    expect course.clearance(position) > -0.001
+  chord = to.motion.position - from.motion.position
+  seconds = to.seconds - from.seconds
+  (early, late) = (from.motion.velocity * seconds - chord, chord - to.motion.velocity * seconds)
+  for i in 1..16 {
+    t = F64(i) / 16.0
+    position = from.motion.position + chord * t + early.mix(late, t) * (t * (1.0 - t))
+    expect course.clearance(position) > -1e-4
   }
 }
 
@@ -97,6 +100,33 @@ test "a ball stays above the ground, gains no energy from it, and stops where it
 
 // These two once crept toward a slope that could hold them, until they ran out of steps.
 test "a ball that's spinning like a top comes to rest" { check_calm_shot(each(12_705, 270_063)) }
+
+// Starts on the ground or just above it, and sets off nearly along it.
+fn skimming_launch(edit rng: Rng, course: Course) -> Launch {
+  launch = random_launch(edit rng, course)
+  tee = (launch.tee - vec2(0.5, 0.5)) * (20.0 * course.ground.spacing)
+  slope = course.ground.surface_at(tee).slope.dot(direction(launch.aim_degrees))
+  Launch {
+    ..launch,
+    tee,
+    tee_height: max(between(edit rng, -0.01, 0.03), 0.0),
+    speed: between(edit rng, 5.0, 80.0),
+    elevation_degrees: slope.atan().to_degrees() + between(edit rng, -1.0, 2.0),
+    side_degrees: 0.0,
+  }
+}
+
+test "a ball that skims the hills doesn't cut into them, whatever the time step" (seed: u32) {
+  var rng = random.new(seed)
+  course = course_on(random_survey(edit rng))
+  for _ in 0..40 {
+    settings = Settings { time_step: between(edit rng, 0.005, 0.05), max_steps: 4 }
+    path = play(tour_ball(), course, skimming_launch(edit rng, course), settings).path
+    for i in 1..path.size {
+      if path[i].stage != :roll { check_way_between(course, path[i - 1], path[i]) }
+    }
+  }
+}
 
 fn random_design(edit rng: Rng) -> Design {
   Design {
