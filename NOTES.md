@@ -29,7 +29,7 @@
   no flight.
 - A dent is reported, but doesn't change the course, so the order of shots never matters.
 - The ground is a smooth curve through the heights, so it dips and swells a little beside a sharp
-  ledge. The ball is treated as a point on it.
+  ledge. The ball is treated as a point on it, which may brush it by 0.1 mm and not land.
 - A shot ends at the edge of the map even if it's in the air, and might have curved back.
 - A ball either drops into the cup or runs straight on. There are no lip-outs, and no flagstick.
   One that drops is put at the cup's middle, at ground level, even if that's a little uphill.

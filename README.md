@@ -79,6 +79,6 @@ that no such point is returned.
   decay, and two kinds of air. Nothing has been compared with real shots.
 - On random hills, with random balls, air and wind: no point is below the ground, the turf gives no
   energy, and each flow and dent agrees with one that's worked out again from the lab's numbers.
-- Between two points in the air, the ball doesn't cut a millimeter into random hills, or go through
-  the top of a thin wall.
+- Between two points in the air, the ball doesn't cut 0.1 mm into random hills, even if it skims
+  them with long steps, or go through the top or the face of a thin wall.
 - From C: threads that share a course of ten million heights, and 10,000 sets of wild numbers.

@@ -84,45 +84,37 @@ fn rate_of_change(ball: Ball, course: Course, motion: Motion) -> F64 {
   max(load.acceleration.length() / airspeed, load.fade_rate)
 }
 
-// In m/s. A ball that lifts off is moving along the ground, but rounding may tip it in by this
-// much.
-const growth_rounding = 1e-9
+// In meters. A ball may brush the ground by this much between two looks, and not land.
+const max_cut = 1e-4
+
+// This bounds a step's work. It's enough for `max_cut` beside a cliff of 15 m.
+const max_looks = 256
 
 // Returns a step, or the first part of it, that ends in the ground or off the map, if there is one.
 // A step that ends in the clear may still have cut through a crest on its way.
 fn obstruction(ball: Ball, course: Course, from: Motion, whole: AirStep) -> AirStep? {
-  gap = gap_below(course, whole.motion)
-  if not (course.ground.has(whole.motion.position.xy()) and gap.height > 0.0) { return whole }
+  wander = max_wander(course, from, whole)
+  lowest = min(course.clearance(from.position), course.clearance(whole.motion.position)) - wander
+  if lowest > 0.0 and course.ground.has(whole.motion.position.xy()) { return none }
 
-  // The gap opens faster as the ball leaves a crest behind, so at this rate it would have been
-  // closed within the step. Twice the step allows for ground that's leveling out again.
-  if gap.height > 2.0 * gap.growth * whole.seconds { return none }
-  if gap_below(course, from).growth > -growth_rounding { return none }
-
-  // This closes in on the moment when the gap was least.
-  var closing = 0.0, opening = whole.seconds
-  for _ in 0..halvings {
-    part = advance(ball, course, from, (closing + opening) / 2.0)
+  // A part of a step that's half as long can wander a quarter as far.
+  looks = (wander / max_cut).sqrt().ceil().to_int_clamped(1, max_looks)
+  for look in 1..=looks {
+    part = advance(ball, course, from, whole.seconds * (F64(look) / F64(looks)))
     if not is_clear(course, part.motion) { return part }
-    if gap_below(course, part.motion).growth < 0.0 {
-      closing = part.seconds
-    } else {
-      opening = part.seconds
-    }
   }
 
   none
 }
 
-// How far a ball is above the ground, in meters, and how fast that's growing, in m/s.
-data Gap { height: F64, growth: F64 }
-
-fn gap_below(course: Course, motion: Motion) -> Gap {
-  surface = course.ground.surface_at(motion.position.xy())
-  Gap {
-    height: motion.position.z - surface.height,
-    growth: motion.velocity.z - motion.velocity.xy().dot(surface.slope),
-  }
+// Returns how far a ball's height above the ground can be, during a step, from one that changes
+// evenly between the step's ends. Both the ball's own curve and the ground's add to that.
+fn max_wander(course: Course, from: Motion, step: AirStep) -> F64 {
+  to = step.motion
+  most = course.ground.unevenness_near(from.position.xy().mix(to.position.xy(), 0.5))
+  swerve = (to.velocity - from.velocity).length() * step.seconds
+  run = max(from.velocity.xy().length(), to.velocity.xy().length()) * step.seconds
+  (swerve * (1.0 + most.slope) + most.curvature * run * run) / 8.0
 }
 
 fn is_clear(course: Course, motion: Motion) -> Bool {

@@ -146,6 +146,28 @@ pub fn Ground.surface_at(self, place: Flat) -> Surface {
 
 pub fn Ground.point_at(self, place: Flat) -> Vector { Vector.of(place, @surface_at(place).height) }
 
+// Upper bounds on the ground's slope, and on how much that changes in a meter, in any direction.
+pub data Unevenness { slope: F64, curvature: F64 }
+
+// The bounds hold within half a cell of a place, where the surface depends on 5 by 5 heights. Their
+// factors come from adding up the sizes of the weights that `spline` gives to those heights.
+pub fn Ground.unevenness_near(self, place: Flat) -> Unevenness {
+  grid = (@nearest(place) - @origin) / @spacing
+  column = grid.x.round().to_int_clamped(0, @columns - 1)
+  row = grid.y.round().to_int_clamped(0, @rows - 1)
+
+  var lowest = F64.infinity(), highest = -F64.infinity()
+  for near_row in max(row - 2, 0)..min(row + 3, @rows) {
+    for height in @line(near_row)[max(column - 2, 0)..min(column + 3, @columns)] {
+      lowest = min(lowest, height)
+      highest = max(highest, height)
+    }
+  }
+
+  steepness = (highest - lowest) / @spacing
+  Unevenness { slope: 3.0 * steepness, curvature: 12.0 * steepness / @spacing }
+}
+
 // Returns the unit vector that points straight out of the ground.
 pub fn Surface.normal(self) -> Vector { vec3(-@slope.x, -@slope.y, 1.0).normalize_or_zero() }
 
@@ -158,10 +180,17 @@ pub fn Surface.can_hold(self) -> Bool {
 // A curve's value at one place, and how fast it's rising there for each cell.
 data Curve { value: F64, rise: F64 }
 
+fn Ground.line(self, row: Size) -> [F64] {
+  require row < @rows
+  claim result.size == @columns
+
+  @heights[row * @columns..(row + 1) * @columns]
+}
+
 fn Ground.along_row(self, row: Size, column: Size, within: F64) -> Curve {
   require row < @rows, column < @columns - 1
 
-  line = @heights[row * @columns..(row + 1) * @columns]
+  line = @line(row)
   values = [
     line[max(column - 1, 0)],
     line[column],

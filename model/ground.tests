@@ -29,6 +29,24 @@ test "the slope is how fast the height changes, even across a cell's edge" (x: T
   expect (rise / 2.0).is_near(ground.surface_at(place).slope.dot(nudge), 1e-11)
 }
 
+test "no slope or curvature is beyond the bounds for half a cell around" (
+  is_raised: [Bool; 49],
+  x: Tenths,
+  y: Tenths,
+) {
+  heights = is_raised.map(raised => if raised { 1.0 } else { 0.0 })
+  ground = Ground.new(Survey { ..survey_of(6, 2.0, fairway, hill), heights })
+  most = ground.unevenness_near(vec2(F64(x), F64(y)) / 10.0)
+  for i in 0..25 {
+    place = vec2(F64(x), F64(y)) / 10.0 + vec2(F64(i % 5 - 2), F64(i / 5 - 2)) * 0.49
+    slope = ground.surface_at(place).slope
+    expect slope.length() <= most.slope
+    for nudge in [vec2(1e-4, 0.0), vec2(0.0, 1e-4), vec2(7e-5, 7e-5), vec2(7e-5, -7e-5)] {
+      expect (ground.surface_at(place + nudge).slope - slope).length() <= most.curvature * 1e-4
+    }
+  }
+}
+
 test "each cell has its own turf" {
   ground = Ground.new(Survey {
     origin: vec2(10.0, 20.0),
