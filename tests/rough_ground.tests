@@ -74,12 +74,22 @@ fn check_way_between(course: Course, from: Point, to: Point) {
   }
 }
 
+// A ball that goes from a roll to a hop is above the ground at its next point.
+fn check_lift_offs(course: Course, path: [Point]) {
+  for i in 2..path.size {
+    if path[i - 2].stage == :roll and path[i - 1].stage != :roll {
+      expect course.clearance(path[i].motion.position) > 0.0
+    }
+  }
+}
+
 fn check_calm_shot(seed: u32) {
   var rng = random.new(seed)
   course = course_on(random_survey(edit rng))
   shot = play(tour_ball(), course, random_launch(edit rng, course), Settings.standard())
   expect shot.ending == :stopped or shot.ending == :left_map
   if shot.ending == :stopped { check_resting_place(course, shot) }
+  check_lift_offs(course, shot.path)
 
   for i in 1..shot.path.size {
     (before, point) = (shot.path[i - 1], shot.path[i])
@@ -122,6 +132,7 @@ test "a ball that skims the hills doesn't cut into them, whatever the time step"
   for _ in 0..40 {
     settings = Settings { time_step: between(edit rng, 0.005, 0.05), max_steps: 4 }
     path = play(tour_ball(), course, skimming_launch(edit rng, course), settings).path
+    check_lift_offs(course, path)
     for i in 1..path.size {
       if path[i].stage != :roll { check_way_between(course, path[i - 1], path[i]) }
     }
@@ -193,6 +204,7 @@ test "with any ball, air and wind, flows and dents are right, and turf gives no 
   shot = play(Ball.new(design), course, random_launch(edit rng, course), Settings.standard())
   expect shot.ending == :stopped or shot.ending == :left_map
   if shot.ending == :stopped { check_resting_place(course, shot) }
+  check_lift_offs(course, shot.path)
 
   for point in shot.path {
     check_flow(design, conditions.air, course, point)
