@@ -27,6 +27,7 @@
   turf's `drag` stands in for the air there.
 - A ball that would hop under 5 mm rolls instead. One that's launched that flat from the ground has
   no flight.
+- A rolling ball lifts off a crest if it would then stay in the air for a step, however low.
 - A dent is reported, but doesn't change the course, so the order of shots never matters.
 - The ground is a smooth curve through the heights, so it dips and swells a little beside a sharp
   ledge. The ball is treated as a point on it, which may brush it by 0.1 mm and not land.

@@ -60,7 +60,9 @@ test "a putt that never leaves a crest has no mark and no dent" {
   // In a vacuum it would lift off at over 7 m/s, but the air presses a rolling ball down.
   crest = course_on(survey_of(20, 1.0, green, at => -at.x * at.x / 10.0))
   rolling = Launch { ..putt(7.08), spin_rpm: -3167.0 }
-  shot = play(tour_ball(), crest, rolling, Settings.standard())
+
+  // This ends before the map's last cell, which is curved more sharply.
+  shot = play(tour_ball(), crest, rolling, Settings { ..Settings.standard(), max_steps: 120 })
   expect shot.coverage == :measured and shot.dents.is_empty()
   expect shot.path.all(point => point.stage == :roll)
 }

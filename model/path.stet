@@ -79,10 +79,9 @@ spec fn has_its_mark(
   before: Point,
   point: Point,
 ) -> Bool {
-  max_seconds = step_seconds(course, before.motion, time_step)
   is_marked_on_ground(point)
     or is_marked_at_takeoff(ball, course, before, point)
-    or is_marked_after_flying(ball, course, max_seconds, before, point)
+    or is_marked_after_flying(ball, course, time_step, before, point)
 }
 
 spec fn is_marked_on_ground(point: Point) -> Bool {
@@ -100,13 +99,13 @@ spec fn is_marked_at_takeoff(ball: Ball, course: Course, before: Point, point: P
 spec fn is_marked_after_flying(
   ball: Ball,
   course: Course,
-  max_seconds: F64,
+  time_step: F64,
   before: Point,
   point: Point,
 ) -> Bool {
   opaque
 
-  fly(ball, course, before.motion, max_seconds) returns flown
+  fly(ball, course, before.motion, step_seconds(course, before.motion, time_step)) returns flown
     and identical(point.motion, flown.motion)
     and point.stage == before.stage
     and point.is_unmeasured
@@ -171,11 +170,10 @@ pub fn follow(ball: Ball, course: Course, launch: Launch, settings: Settings) ->
       point.is_unmeasured or not is_in_air_outside_tables(ball, course, point)
     }
 
-    seconds = step_seconds(course, now.motion, settings.time_step)
     step = if now.stage == :roll {
-      step_on_ground(ball, course, now, seconds)
+      step_on_ground(ball, course, now, settings.time_step)
     } else {
-      step_in_air(ball, course, now, seconds)
+      step_in_air(ball, course, now, settings.time_step)
     }
 
     if not step.reached.motion.is_finite() { fail :overflow }
@@ -225,9 +223,9 @@ spec fn is_next_marked(ball: Ball, course: Course, step: Step) -> Bool {
   is_marked_on_ground(next) or is_marked_at_takeoff(ball, course, step.reached, next)
 }
 
-fn step_in_air(ball: Ball, course: Course, from: Point, max_seconds: F64) -> Step fails Problem {
+fn step_in_air(ball: Ball, course: Course, from: Point, time_step: F64) -> Step fails Problem {
   claim if succeeds {
-    is_marked_after_flying(ball, course, max_seconds, from, result.reached)
+    is_marked_after_flying(ball, course, time_step, from, result.reached)
       and is_next_marked(ball, course, result)
   }
 
@@ -239,7 +237,7 @@ fn step_in_air(ball: Ball, course: Course, from: Point, max_seconds: F64) -> Ste
     result.next is some(next) and is_bounce(ball, course, result.reached, dent, next)
   }
 
-  flown = fly(ball, course, from.motion, max_seconds)
+  flown = fly(ball, course, from.motion, step_seconds(course, from.motion, time_step))
   seconds = from.seconds + flown.seconds
   reached = in_air(ball, course, seconds, from.stage, flown.motion, not flown.is_measured)
   match flown.arrival {
@@ -271,12 +269,17 @@ spec fn is_bounce(ball: Ball, course: Course, landing: Point, dent: Dent, next: 
     and next.stage == if after.is_airborne { :bounce } else { :roll }
 }
 
-fn step_on_ground(ball: Ball, course: Course, from: Point, seconds: F64) -> Step {
-  claim is_marked_on_ground(result.reached) and is_next_marked(ball, course, result)
-  claim if result.ending == :stopped {
+fn step_on_ground(ball: Ball, course: Course, from: Point, time_step: F64) -> Step fails Problem {
+  claim succeeds or fails :overflow
+  claim if succeeds {
+    is_marked_on_ground(result.reached) and is_next_marked(ball, course, result)
+  }
+
+  claim if succeeds and result.ending == :stopped {
     result.next is none and is_held(course, result.reached.motion)
   }
 
+  seconds = step_seconds(course, from.motion, time_step)
   rolled = roll(ball, course.ground, from.motion, seconds)
   reached = on_ground(from.seconds + seconds, rolled.motion)
   reach = (rolled.motion.position.xy() - from.motion.position.xy()).length()
@@ -286,14 +289,20 @@ fn step_on_ground(ball: Ball, course: Course, from: Point, seconds: F64) -> Step
   }
 
   match rolled.progress {
-    :rolling => Step { reached }
     :at_rest => Step { reached, ending: :stopped }
     :at_edge => Step { reached, ending: :left_map }
-    :lifted_off => Step {
+    :lifted_off if gets_clear(ball, course, rolled.motion, time_step) => Step {
       reached,
       next: in_air(ball, course, reached.seconds, :bounce, rolled.motion),
     }
+    :lifted_off | :rolling => Step { reached }
   }
+}
+
+// Returns whether a ball that's leaving the ground would stay off it for a step. The air may press
+// it down again, or the ground may rise before it falls away.
+fn gets_clear(ball: Ball, course: Course, motion: Motion, time_step: F64) -> Bool fails Problem {
+  fly(ball, course, motion, step_seconds(course, motion, time_step)).arrival == :in_air
 }
 
 // Returns the ball at rest in the cup, if it drops there within `reach` meters.
