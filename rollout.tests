@@ -110,6 +110,27 @@ test "a gust marks a flight that's only outside the tables between two of its po
   }
 }
 
+// A headwind that peaks at one height, and is gone `depth` above and below it.
+fn gust(headwind: F64, height: F64, depth: F64) -> List<WindLayer> {
+  [
+    WindLayer { ..steady(0.0, 0.0), height: height - depth },
+    WindLayer { ..steady(-headwind, 0.0), height },
+    WindLayer { ..steady(0.0, 0.0), height: height + depth },
+  ]
+}
+
+test "a drive is marked by a gust that's thinner than a step, or by the very peak of a deep one" {
+  // The drive rises 14 cm in a step.
+  wind = each(gust(15.0, 0.13, 0.02), gust(10.8, 1.0, 1.0))
+  expect shot_of(drive, wind).coverage == :left_in_flight
+}
+
+test "a gust that's thinner than a step slows a drive as it does with short steps" {
+  course = course_on(plane(fairway), gust(15.0, 0.13, 0.02))
+  fine = play(tour_ball(), course, drive, Settings { time_step: 0.0005, max_steps: 20_000 })
+  expect play(tour_ball(), course, drive, Settings.standard()).forward.flight == fine.forward.flight
+}
+
 test "a flight isn't marked if it lands just before it would leave the tables" {
   // With no drag, a ball falls 1 m to land at 4.429 m/s. Its last step would have ended at 4.511.
   (top_speed, coverage) = each((4.44, Coverage.measured), (4.42, :left_in_flight))
