@@ -1,5 +1,6 @@
 // Balls and conditions that several modules' tests use.
 
+import random { Rng }
 import vectors { vec2 }
 import ./ball { Air, Ball, Design }
 import ./course { Conditions, Course, WindLayer }
@@ -117,3 +118,5 @@ pub fn energy(design: Design, motion: Motion) -> F64 {
 }
 
 pub fn is_close(a: Vector, b: Vector, tolerance: F64) -> Bool { (a - b).length() <= tolerance }
+
+pub fn between(edit rng: Rng, low: F64, high: F64) -> F64 { low + (high - low) * rng.float() }

@@ -12,9 +12,7 @@ import /model/launch { Launch, direction }
 import /model/motion { Motion }
 import /model/numbers { Vector }
 import /model/path { Point, Settings }
-import /model/samples { course_on, energy, tour_ball, tour_design }
-
-fn between(edit rng: Rng, low: F64, high: F64) -> F64 { low + (high - low) * rng.float() }
+import /model/samples { between, course_on, energy, tour_ball, tour_design }
 
 // The ground ranges from nearly level to jagged, and each cell has one of three turfs.
 fn random_survey(edit rng: Rng) -> Survey {

@@ -1,0 +1,90 @@
+// Throws a ball with no lift or drag through random layers of wind. Its path is a known parabola,
+// so its least and greatest airspeeds can be worked out with none of the library's steps.
+
+import random { Rng }
+import vectors { vec3 }
+import /rollout { play }
+import /model/ball { Ball, Design }
+import /model/course { WindLayer }
+import /model/ground { Turf }
+import /model/launch { Launch }
+import /model/path { Settings }
+import /model/samples { between, course_on, drive, fairway, plane, tour_design }
+import /model/tables { Measurements }
+
+const gravity = 9.80665
+
+// The layers are from a tenth of a millimeter to a meter apart, and the highest is 100 m up.
+fn random_wind(edit rng: Rng) -> List<WindLayer> {
+  var wind = List<WindLayer>(), height = 0.0
+  for _ in 0..8 {
+    velocity = vec3(between(edit rng, -8.0, 8.0), between(edit rng, -8.0, 8.0), rng.float())
+    wind.push(WindLayer { height, velocity })
+    height += 10.0.pow(between(edit rng, -4.0, 0.0))
+  }
+
+  wind + [WindLayer { height: 100.0, velocity: vec3(0.0, 0.0, 0.0) }]
+}
+
+data Throw { forward: F64, up: F64 }
+
+fn Throw.top(self) -> F64 { @up * @up / (2.0 * gravity) }
+
+// Lists the airspeeds at many heights as far as `top`, on the way up and on the way down.
+fn Throw.airspeeds(self, wind: [WindLayer], top: F64) -> List<F64> {
+  var airspeeds = List<F64>()
+  for i in 1..wind.size {
+    (below, above) = (wind[i - 1], wind[i])
+    if below.height > top { break }
+    for part in 0..=400 {
+      height = below.height + (min(above.height, top) - below.height) * F64(part) / 400.0
+      air = below.velocity.mix(
+        above.velocity,
+        (height - below.height) / (above.height - below.height),
+      )
+      rising = (2.0 * gravity * max(@top() - height, 0.0)).sqrt()
+      for up in [rising, -rising] { airspeeds.push((vec3(@forward, 0.0, up) - air).length()) }
+    }
+  }
+
+  airspeeds
+}
+
+// Says whether the flight is marked, if the tables go from one airspeed to another.
+fn Throw.is_marked(self, wind: [WindLayer], time_step: F64, slowest: F64, fastest: F64) -> Bool {
+  nothing = Measurements {
+    reynolds: [slowest, fastest].map(airspeed => 1.225 * airspeed * 0.0427 / 1.8e-5),
+    spin_ratios: [0.0],
+    values: [0.0, 0.0],
+  }
+
+  ball = Ball.new(Design { ..tour_design(), lift: nothing, drag: nothing })
+  launch = Launch {
+    ..drive,
+    tee_height: 0.0,
+    speed: @forward.hypot(@up),
+    elevation_degrees: @up.atan2(@forward).to_degrees(),
+    spin_rpm: 0.0,
+  }
+
+  // This turf gives no hop to speak of, which keeps the test quick.
+  course = course_on(plane(Turf { ..fairway, firmness: 1e12, restitution: 0.0, drag: 1.0 }), wind)
+  play(ball, course, launch, Settings { time_step, max_steps: 2000 }).coverage == :left_in_flight
+}
+
+test "a flight is marked just if it's 1 cm/s outside the tables, at whatever height" (seed: u32) {
+  var rng = random.new(seed)
+  wind = random_wind(edit rng)
+  throw = Throw { forward: between(edit rng, 15.0, 40.0), up: between(edit rng, 1.0, 6.0) }
+  time_step = between(edit rng, 0.005, 0.05)
+
+  // The last 0.1 mm at the top may be missed.
+  surely = throw.airspeeds(wind, throw.top() - 1e-4).sorted()
+  expect throw.is_marked(wind, time_step, surely[0] + 0.01, 99.0)
+  expect throw.is_marked(wind, time_step, 0.0, surely[surely.size - 1] - 0.01)
+
+  // A step's first estimate of its middle is on a parabola that's a little higher.
+  higher = Throw { ..throw, up: throw.up.hypot(gravity * time_step / 2.0) }
+  perhaps = (surely + higher.airspeeds(wind, higher.top())).sorted()
+  expect not throw.is_marked(wind, time_step, perhaps[0] - 0.01, perhaps[perhaps.size - 1] + 0.01)
+}
