@@ -37,5 +37,7 @@
 - Where a slope equals its friction the ball stays. If rounding makes the slope the steeper, the ball
   is never reported as stopped there, and the shot may run out of steps.
 - A ball on the ground keeps any spin about the upright, like a top's, until it first has no speed.
-- `time_step` is at most 0.05 s. Steps are shortened on a fine grid, and each counts toward
-  `max_steps`.
+- `time_step` is at most 0.05 s. Steps are shortened on a fine grid, and end at each layer of wind
+  and wherever the wind has changed by 0.5 m/s. Each counts toward `max_steps`.
+- Marks come from three moments of each step. So one may be missing or false if the ball turns back
+  within about 1 cm/s of a table's edge, or 0.1 mm of a gust (3 mm with the longest step).

@@ -49,8 +49,8 @@ Each line says where its proof stops. What's left there is only tested.
 - **Marks.** A flight or bounce point is marked just if it's outside either table, or the step that
   led to it looked up a flow that is. A roll is never marked. A shot is marked just if a point is,
   and as `left_in_flight` just if a flight point is. A comparison has the worse of its shots' marks.
-  Working out the wind, the Reynolds number and the spin ratio is only tested. A step looks at its
-  start, its middle and its end, so it neither feels nor marks a gust that lies between those.
+  Working out the wind, the Reynolds number and the spin ratio is only tested. So is that a step's
+  lookups, at its start, its middle and its end, are close enough together to miss nothing.
 - **Stopping.** A ball that's reported as stopped has no speed or spin, on a slope no steeper than
   both its turf's grip and its rolling resistance. Finding that slope and turf from the grid is only
   tested, as is that the ball is on the ground, and that it does stop where it can.
@@ -79,6 +79,8 @@ that no such point is returned.
   decay, and two kinds of air. Nothing has been compared with real shots.
 - On random hills, with random balls, air and wind: no point is below the ground, the turf gives no
   energy, and each flow and dent agrees with one that's worked out again from the lab's numbers.
+- In random layers of wind, as thin as 0.1 mm, a flight is marked if its airspeed is ever 1 cm/s
+  outside the tables, and not if it stays that far inside.
 - Between two points in the air, the ball doesn't cut 0.1 mm into random hills, even if it skims
   them with long steps, or go through the top or the face of a thin wall.
 - From C: threads that share a course of ten million heights, and 10,000 sets of wild numbers.

@@ -93,23 +93,6 @@ test "it's airspeed that counts, so a headwind can take a drive out of the table
   expect shot_of(drive, [steady(-10.0, 0.0)]).coverage == :left_in_flight
 }
 
-test "a gust marks a flight that's only outside the tables between two of its points" {
-  // The drive's first step rises from 3 cm to 17 cm, so only its middle is in the gust.
-  (headwind, coverage) = each((15.0, Coverage.left_in_flight), (5.0, :left_in_bounce))
-  gust = [(0.06, 0.0), (0.1, -headwind), (0.14, 0.0)].map(((height, x)) => WindLayer {
-    ..steady(x, 0.0),
-    height,
-  })
-
-  shot = shot_of(drive, gust)
-  expect shot.coverage == coverage
-
-  for i, point in shot.path.filter(point => point.stage == :flight) {
-    expect point.flow is some(flow) and tour_ball().is_measured_at(flow)
-    expect point.is_unmeasured == (i == 1 and coverage == :left_in_flight)
-  }
-}
-
 // A headwind that peaks at one height, and is gone `depth` above and below it.
 fn gust(headwind: F64, height: F64, depth: F64) -> List<WindLayer> {
   [
@@ -117,6 +100,44 @@ fn gust(headwind: F64, height: F64, depth: F64) -> List<WindLayer> {
     WindLayer { ..steady(-headwind, 0.0), height },
     WindLayer { ..steady(0.0, 0.0), height: height + depth },
   ]
+}
+
+test "a gust marks just the steps on which it takes a drive out of the tables" {
+  // The tables end at 82.6 m/s, which takes a headwind of 8.8 m/s.
+  (headwind, coverage) = each((15.0, Coverage.left_in_flight), (5.0, :left_in_bounce))
+  shot = shot_of(drive, gust(headwind, 0.1, 0.04))
+  expect shot.coverage == coverage
+
+  flight = shot.path.filter(point => point.stage == :flight)
+  for i in 1..flight.size {
+    is_inside = flight[i - 1..=i].all(point => {
+      point.flow is some(flow) and tour_ball().is_measured_at(flow)
+    })
+
+    expect flight[i].is_unmeasured == not is_inside
+    expect is_inside or flight[i].motion.position.z.is_near(0.1, 0.02)
+  }
+}
+
+test "a flight is marked if it's only outside the tables between two of its points" {
+  // With no drag, the ball has 14 m/s halfway through its 11th step, and 14.002 at its ends.
+  (least_speed, coverage) = each((14.001, Coverage.left_in_flight), (13.999, :left_in_bounce))
+  nothing = Measurements {
+    reynolds: [1.225 * least_speed * 0.0427 / 1.8e-5, 1e9],
+    spin_ratios: [0.0],
+    values: [0.0, 0.0],
+  }
+
+  ball = Ball.new(Design { ..tour_design(), lift: nothing, drag: nothing })
+  up = 9.80665 * 0.525
+  lob = Launch { ..putt(up.hypot(14.0)), elevation_degrees: up.atan2(14.0).to_degrees() }
+  shot = play(ball, course_on(plane(fairway)), lob, Settings { time_step: 0.05, max_steps: 100 })
+  expect shot.coverage == coverage
+
+  for i, point in shot.path.filter(point => point.stage == :flight) {
+    expect point.flow is some(flow) and ball.is_measured_at(flow)
+    expect point.is_unmeasured == (i == 11 and coverage == :left_in_flight)
+  }
 }
 
 test "a drive is marked by a gust that's thinner than a step, or by the very peak of a deep one" {

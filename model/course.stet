@@ -72,3 +72,21 @@ pub fn Course.wind_at(self, position: Vector) -> Vector {
   layers = bracket(@wind_heights, @clearance(position))
   @wind_velocities[layers.below].mix(@wind_velocities[layers.above], layers.fraction)
 }
+
+// The heights above the ground from `low` up to, but not including, `high`.
+pub data Band { low: F64, high: F64 }
+
+// In m/s. It's about what gravity does to a ball in the longest step.
+const max_wind_change = 0.5
+
+// Returns the band around a height in which the wind changes evenly, and only a little.
+pub fn Course.wind_band(self, height: F64) -> Band {
+  above = @wind_heights.partition_point(layer => layer <= height)
+  high = @wind_heights.get(above) else F64.infinity()
+  low = @wind_heights.get(above - 1) else -F64.infinity()
+  if above == 0 or above == @wind_heights.size { return Band { low, high } }
+
+  change = (@wind_velocities[above] - @wind_velocities[above - 1]).length()
+  reach = (high - low) * (max_wind_change / change)
+  Band { low: max(low, height - reach), high: min(high, height + reach) }
+}

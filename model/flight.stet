@@ -2,7 +2,7 @@
 
 import vectors { vec3 }
 import ./ball { AirLoad, Ball }
-import ./course { Course }
+import ./course { Band, Course }
 import ./motion { Motion, gravity }
 import ./problem { Problem }
 
@@ -20,7 +20,7 @@ pub data AirStep {
 // since a longer one would be unstable. Only a ball far lighter than a golf ball needs that.
 const max_change = 0.1
 
-// This finds the moment of a landing to a trillionth of a step.
+// This finds the moment of a landing, or of leaving a band of wind, to a trillionth of a step.
 const halvings = 40
 
 // Says whether a ball in the air has a flow that one of its tables doesn't reach.
@@ -41,7 +41,8 @@ pub spec fn strays(ball: Ball, course: Course, from: Motion, seconds: F64) -> Bo
     or is_outside_tables(ball, course, end)
 }
 
-// Flies for up to `max_seconds`, and stops early at the ground or at the edge of the map.
+// Flies for up to `max_seconds`, and stops early at the ground or at the edge of the map. It also
+// stops where it leaves its band of wind, so that every layer is felt and can mark a shot.
 pub fn fly(ball: Ball, course: Course, from: Motion, max_seconds: F64) -> AirStep fails Problem {
   claim succeeds or fails :overflow
 
@@ -54,19 +55,23 @@ pub fn fly(ball: Ball, course: Course, from: Motion, max_seconds: F64) -> AirSte
   seconds = if rate * max_seconds > max_change { max_change / rate } else { max_seconds }
   whole = advance(ball, course, from, seconds)
   if not whole.motion.is_finite() { fail :overflow }
-  obstructed = obstruction(ball, course, from, whole) else return whole
+  band = course.wind_band(course.clearance(from.position))
+  obstructed = obstruction(ball, course, band, from, whole) else return whole
 
   var clear = advance(ball, course, from, 0.0), blocked = obstructed
   for _ in 0..halvings {
     invariant clear.is_measured == not strays(ball, course, from, clear.seconds)
+    invariant blocked.is_measured == not strays(ball, course, from, blocked.seconds)
 
     middle = advance(ball, course, from, (clear.seconds + blocked.seconds) / 2.0)
-    if is_clear(course, middle.motion) { clear = middle } else { blocked = middle }
+    if is_clear(course, band, middle.motion) { clear = middle } else { blocked = middle }
   }
 
   if not course.ground.has(blocked.motion.position.xy()) {
     return AirStep { ..clear, arrival: :at_edge }
   }
+
+  if course.clearance(blocked.motion.position) > 0.0 { return blocked }
 
   position = course.ground.point_at(clear.motion.position.xy())
   AirStep { ..clear, motion: Motion { ..clear.motion, position }, arrival: :landed }
@@ -84,24 +89,32 @@ fn rate_of_change(ball: Ball, course: Course, motion: Motion) -> F64 {
   max(load.acceleration.length() / airspeed, load.fade_rate)
 }
 
-// In meters. A ball may brush the ground by this much between two looks, and not land.
+// In meters. Between two looks, a ball may brush the ground or a layer of wind by this much unseen.
 const max_cut = 1e-4
 
 // This bounds a step's work. It's enough for `max_cut` beside a cliff of 15 m.
 const max_looks = 256
 
-// Returns a step, or the first part of it, that ends in the ground or off the map, if there is one.
-// A step that ends in the clear may still have cut through a crest on its way.
-fn obstruction(ball: Ball, course: Course, from: Motion, whole: AirStep) -> AirStep? {
+// Returns a step, or the first part of it, that doesn't end in the clear, if there is one. A step
+// that does may still have cut through a crest, or left its band, on its way.
+fn obstruction(ball: Ball, course: Course, band: Band, from: Motion, whole: AirStep) -> AirStep? {
+  claim if result is some(part) {
+    part.is_measured == not strays(ball, course, from, part.seconds)
+  }
+
+  (start, end) = (course.clearance(from.position), course.clearance(whole.motion.position))
   wander = max_wander(course, from, whole)
-  lowest = min(course.clearance(from.position), course.clearance(whole.motion.position)) - wander
-  if lowest > 0.0 and course.ground.has(whole.motion.position.xy()) { return none }
+  if min(start, end) - wander > max(band.low, 0.0)
+      and max(start, end) + wander < band.high
+      and course.ground.has(whole.motion.position.xy()) {
+    return none
+  }
 
   // A part of a step that's half as long can wander a quarter as far.
   looks = (wander / max_cut).sqrt().ceil().to_int_clamped(1, max_looks)
   for look in 1..=looks {
     part = advance(ball, course, from, whole.seconds * (F64(look) / F64(looks)))
-    if not is_clear(course, part.motion) { return part }
+    if not is_clear(course, band, part.motion) { return part }
   }
 
   none
@@ -117,8 +130,10 @@ fn max_wander(course: Course, from: Motion, step: AirStep) -> F64 {
   (swerve * (1.0 + most.slope) + most.curvature * run * run) / 8.0
 }
 
-fn is_clear(course: Course, motion: Motion) -> Bool {
-  course.ground.has(motion.position.xy()) and course.clearance(motion.position) > 0.0
+// Returns whether a ball is on the map, above the ground and in its band of wind.
+fn is_clear(course: Course, band: Band, motion: Motion) -> Bool {
+  height = course.clearance(motion.position)
+  course.ground.has(motion.position.xy()) and height > 0.0 and band.low <= height < band.high
 }
 
 // How fast each part of a motion is changing.
