@@ -24,9 +24,10 @@
 - Below a table's least spin ratio, lift falls evenly to zero. Spin about the line of flight doesn't
   count toward the spin ratio.
 - A ball on the ground feels no wind and doesn't use the tables, so a roll never marks a shot. The
-  turf's `drag` stands in for the air there.
-- A ball that would hop under 5 mm rolls instead. One that's launched that flat from the ground has
-  no flight.
+  turf's `drag` stands in for the air there. The air only has a say in whether a ball leaves the
+  ground, and that's not marked if it stays.
+- A ball that would hop under 5 mm, counting its lift, rolls instead. One that's launched that flat
+  from the ground has no flight. Nor has one whose lift can't keep it off ground that curves up.
 - A rolling ball lifts off a crest if it would then stay in the air for a step, however low.
 - A dent is reported, but doesn't change the course, so the order of shots never matters.
 - The ground is a smooth curve through the heights, so it dips and swells a little beside a sharp

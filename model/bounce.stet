@@ -21,11 +21,7 @@ pub data Dent {
   angle_degrees: F64,
 }
 
-pub data Bounce { motion: Motion, dent: Dent, is_airborne: Bool }
-
-// A ball that leaves the turf more slowly than this, in m/s, would rise under 5 mm. It stays in the
-// grass, and rolls.
-pub const min_hop_speed = 0.313
+pub data Bounce { motion: Motion, dent: Dent }
 
 // How fast restitution falls as the dent deepens, which is fitted to Penner's curve.
 const softening = 5.0
@@ -50,10 +46,8 @@ pub fn bounce(ball: Ball, surface: Surface, from: Motion) -> Bounce {
     restitution: surface.turf.restitution / (1.0 + softening * depth / ball.radius),
   }
 
-  rebound = collide(ball, turf, wall, from)
-  is_airborne = rebound.velocity.dot(normal) >= min_hop_speed
   Bounce {
-    motion: if is_airborne { rebound } else { rebound.along_ground(normal) },
+    motion: collide(ball, turf, wall, from).without_sinking(normal),
     dent: Dent {
       position: from.position,
       depth,
@@ -61,7 +55,6 @@ pub fn bounce(ball: Ball, surface: Surface, from: Motion) -> Bounce {
       speed,
       angle_degrees: sinking.atan2(sliding.length()).to_degrees(),
     },
-    is_airborne,
   }
 }
 

@@ -83,11 +83,6 @@ test "enough backspin brings a ball back" {
   expect land(green, 12.0, 19.0, 100.0).motion.velocity.x > 0.0
 }
 
-test "a ball that barely rebounds stays on the ground" {
-  after = land(green, 2.0, 0.3)
-  expect not after.is_airborne and after.motion.velocity.z == 0.0
-}
-
 data Triple { x: i8, y: i8, z: i8 }
 
 fn Triple.vector(self) -> Vector { vec3(F64(@x), F64(@y), F64(@z)) }

@@ -23,3 +23,8 @@ pub fn Motion.is_finite(self) -> Bool {
 pub fn Motion.along_ground(self, normal: Vector) -> Motion {
   Motion { ..self, velocity: along_plane(@velocity, normal) }
 }
+
+// Takes away any speed into the ground.
+pub fn Motion.without_sinking(self, normal: Vector) -> Motion {
+  if @velocity.dot(normal) < 0.0 { @along_ground(normal) } else { self }
+}

@@ -1,12 +1,12 @@
 // Follows a ball from its launch to its end, through flight, bounces and roll.
 
 import ./ball { Ball }
-import ./bounce { Dent, bounce, min_hop_speed }
+import ./bounce { Dent, bounce }
 import ./course { Course }
 import ./cup { drops }
 import ./flight { fly, is_outside_tables, load_on, strays }
 import ./launch { Launch }
-import ./motion { Motion }
+import ./motion { Motion, gravity }
 import ./numbers { Vector }
 import ./problem { Problem }
 import ./roll { roll }
@@ -159,7 +159,7 @@ pub fn follow(ball: Ball, course: Course, launch: Launch, settings: Settings) ->
   if not 0.0 < settings.time_step <= max_time_step or settings.max_steps < 1 { fail :bad_settings }
 
   var path = Path { points: [], dents: [], ending: :out_of_steps }
-  var now = start(ball, course, launch)
+  var now = start(ball, course, launch, settings.time_step)
   if not now.motion.is_finite() { fail :overflow }
   path.points.push(now)
   for steps in 0..settings.max_steps {
@@ -195,17 +195,57 @@ pub fn follow(ball: Ball, course: Course, launch: Launch, settings: Settings) ->
   path
 }
 
-// A ball that's struck along the ground, as in a putt, has no flight.
-fn start(ball: Ball, course: Course, launch: Launch) -> Point fails Problem {
-  claim succeeds == launch.is_valid(course.ground)
+// With no lift, a ball that leaves the turf more slowly than this, in m/s, would rise under 5 mm.
+const min_hop_speed = 0.313
+
+// A ball that's struck along the ground, as in a putt, has no flight unless its lift gives it one.
+fn start(ball: Ball, course: Course, launch: Launch, time_step: F64) -> Point fails Problem {
+  claim if launch.is_valid(course.ground) { succeeds or fails :overflow } else { fails }
 
   motion = launch.motion(course.ground)
   normal = course.ground.surface_at(launch.tee).normal()
   if launch.tee_height == 0.0 and motion.velocity.dot(normal).abs() < min_hop_speed {
-    return on_ground(0.0, motion.along_ground(normal))
+    return hop_or_roll(ball, course, 0.0, :flight, motion.without_sinking(normal), time_step)
   }
 
   in_air(ball, course, 0.0, :flight, motion)
+}
+
+// Puts a ball that's leaving the turf in the air as `stage`. If it would rise under 5 mm, it stays
+// in the grass and rolls.
+fn hop_or_roll(
+  ball: Ball,
+  course: Course,
+  seconds: F64,
+  stage: Stage,
+  motion: Motion,
+  time_step: F64,
+) -> Point fails Problem {
+  claim succeeds or fails :overflow
+  claim if succeeds {
+    identical(result, in_air(ball, course, seconds, stage, motion))
+      or (identical(result, on_ground(seconds, result.motion))
+        and is_roll_of(course, motion, result))
+  }
+
+  normal = course.ground.surface_at(motion.position.xy()).normal()
+  rising = motion.velocity.dot(normal)
+
+  // Lift bears a share of the ball's weight, and may bear all of it.
+  borne = load_on(ball, course, motion).acceleration.dot(normal) / gravity
+  is_lifted = rising * rising >= min_hop_speed * min_hop_speed * (1.0 - borne)
+  if rising >= min_hop_speed or (is_lifted and gets_clear(ball, course, motion, time_step)) {
+    return in_air(ball, course, seconds, stage, motion)
+  }
+
+  on_ground(seconds, motion.along_ground(normal))
+}
+
+// Says whether a ball was too slow to hop by itself, and has lost only its speed off the turf.
+spec fn is_roll_of(course: Course, leaving: Motion, point: Point) -> Bool {
+  normal = course.ground.surface_at(leaving.position.xy()).normal()
+  identical(point.motion, leaving.along_ground(normal))
+    and not leaving.velocity.dot(normal) >= min_hop_speed
 }
 
 // A step crosses at most half of a cell, so that it can't jump a ridge or a strip of turf.
@@ -250,12 +290,7 @@ fn step_in_air(ball: Ball, course: Course, from: Point, time_step: F64) -> Step 
 
       after = bounce(ball, course.ground.surface_at(flown.motion.position.xy()), flown.motion)
       if not after.dent.depth.is_finite() or not after.dent.speed.is_finite() { fail :overflow }
-      next = if after.is_airborne {
-        in_air(ball, course, seconds, :bounce, after.motion)
-      } else {
-        on_ground(seconds, after.motion)
-      }
-
+      next = hop_or_roll(ball, course, seconds, :bounce, after.motion, time_step)
       Step { reached, next, dent: after.dent }
     }
   }
@@ -265,8 +300,11 @@ spec fn is_bounce(ball: Ball, course: Course, landing: Point, dent: Dent, next: 
   after = bounce(ball, course.ground.surface_at(dent.position.xy()), landing.motion)
   identical(dent.position, landing.motion.position)
     and identical(dent, after.dent)
-    and identical(next.motion, after.motion)
-    and next.stage == if after.is_airborne { :bounce } else { :roll }
+    and if next.stage == :roll {
+      is_roll_of(course, after.motion, next)
+    } else {
+      next.stage == :bounce and identical(next.motion, after.motion)
+    }
 }
 
 fn step_on_ground(ball: Ball, course: Course, from: Point, time_step: F64) -> Step fails Problem {

@@ -88,6 +88,18 @@ test "a ball that's struck into the ground bounces at the tee" {
   expect path.dents[0].position.length() < 1e-9 and path.ending == :stopped
 }
 
+test "a ball that barely rebounds stays on the ground" {
+  path = path_on(plane(green), Launch { ..putt(2.0), tee_height: 0.0045 })
+  expect path.stages() == [:flight, :roll] and path.dents.size == 1
+  expect path.points.all(point => point.stage == :flight or point.motion.velocity.z == 0.0)
+}
+
+test "a flat drive rolls if the ground curves up faster than its lift can take it" {
+  bowl = survey_of(40, 10.0, fairway, at => at.x * at.x / 500.0)
+  path = path_on(bowl, Launch { ..drive, tee_height: 0.0, elevation_degrees: 0.0 })
+  expect path.stages() == [:roll] and path.ending == :stopped
+}
+
 test "a ball that's let go above the ground falls straight down, and stays there" {
   path = path_on(plane(green), Launch { ..putt(0.0), tee_height: 1.0 })
   expect path.stages() == [:flight, :bounce, :roll] and path.ending == :stopped
