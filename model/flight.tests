@@ -45,6 +45,12 @@ test "a dropped ball nears its terminal speed as theory says" {
   expect end.motion.velocity.z.is_near(-expected, 1e-7)
 }
 
+test "a very light ball that's let go falls, and isn't flung upward" {
+  ball = Ball.new(Design { ..tour_design(), mass: 1e-8 })
+  step = fly(ball, course_on(plane(fairway)), Motion.still_at(vec3(0.0, 0.0, 1.0)), 0.01)
+  expect -0.1 < step.motion.velocity.z < 0.0
+}
+
 test "spin fades by the same share for each meter flown" {
   design = either_design()
   end = fly_on(Ball.new(design), course_on(plane(fairway)), Motion {
