@@ -1,10 +1,11 @@
 import math { pi }
+import random
 import ./ball { Design }
 import ./course { WindLayer }
 import ./numbers { Vector }
 import ./samples {
-  constant, constant_ball, course_on, either_design, fairway, is_close, plane, survey_of, tour_ball,
-  tour_design,
+  between, constant, constant_ball, course_on, either_design, fairway, is_close, plane, survey_of,
+  tour_ball, tour_design,
 }
 
 const backspin: Vector = vec3(0.0, -300.0, 0.0)
@@ -49,6 +50,21 @@ test "a very light ball that's let go falls, and isn't flung upward" {
   ball = Ball.new(Design { ..tour_design(), mass: 1e-8 })
   step = fly(ball, course_on(plane(fairway)), Motion.still_at(vec3(0.0, 0.0, 1.0)), 0.01)
   expect -0.1 < step.motion.velocity.z < 0.0
+}
+
+test "drag never speeds a ball up, however light it is and however it starts" (seed: u32) {
+  var rng = random.new(seed)
+  mass = 10.0.pow(between(edit rng, -12.0, -1.0))
+  ball = Ball.new(Design { ..tour_design(), mass, lift: constant(0.0) })
+  velocity = vec3(between(edit rng, -1.0, 1.0), 0.0, between(edit rng, -1.0, 1.0))
+  (course, max_seconds) = (course_on(plane(fairway)), between(edit rng, 0.001, 0.05))
+
+  var from = thrown(velocity * 10.0.pow(between(edit rng, -6.0, 2.0)), 500.0)
+  for _ in 0..20 {
+    step = fly(ball, course, from, max_seconds)
+    expect step.motion.velocity.length() <= from.velocity.length() + gravity * step.seconds
+    from = step.motion
+  }
 }
 
 test "spin fades by the same share for each meter flown" {
