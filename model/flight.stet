@@ -81,11 +81,16 @@ pub fn load_on(ball: Ball, course: Course, motion: Motion) -> AirLoad {
   ball.air_load(course.air, motion.velocity - course.wind_at(motion.position), motion.spin)
 }
 
-// Returns the share of its airspeed or its spin, whichever is more, that's changing each second.
+// In m/s. Gravity and a change of wind can each add half of this to the airspeed within a step.
+const max_gain = 1.0
+
+// Returns the share of its airspeed or its spin, whichever is more, that may change each second. A
+// ball at rest feels nothing yet, so this goes by the airspeed that it could get to in a step.
 fn rate_of_change(ball: Ball, course: Course, motion: Motion) -> F64 {
-  airspeed = (motion.velocity - course.wind_at(motion.position)).length()
-  if airspeed == 0.0 { return 0.0 }
-  load = load_on(ball, course, motion)
+  through_air = motion.velocity - course.wind_at(motion.position)
+  heading = through_air.normalize() else vec3(0.0, 0.0, -1.0)
+  airspeed = through_air.length() + max_gain
+  load = ball.air_load(course.air, heading * airspeed, motion.spin)
   max(load.acceleration.length() / airspeed, load.fade_rate)
 }
 

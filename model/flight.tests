@@ -39,7 +39,7 @@ test "with no lift or drag, a ball follows a parabola to a sloping plane" {
 test "a dropped ball nears its terminal speed as theory says" {
   mass = each(0.0459, 1e-6, 1e-8)  // A plain step would be unstable for the lightest.
   ball = Ball.new(Design { ..tour_design(), mass, lift: constant(0.0), drag: constant(0.5) })
-  end = fly_on(ball, course_on(plane(fairway)), thrown(vec3(0.0, 0.0, -1e-9), 500.0), 300)
+  end = fly_on(ball, course_on(plane(fairway)), thrown(vec3(0.0, 0.0, -1e-9), 2000.0), 3000)
 
   terminal = (mass * gravity / (0.5 * 1.225 * 0.5 * pi * 0.02135 * 0.02135)).sqrt()
   expected = terminal * (gravity * end.seconds / terminal).tanh()
@@ -87,7 +87,7 @@ test "a spin that fades within a step doesn't turn around or grow" {
 test "a very light ball is carried off at the wind's speed" {
   ball = Ball.new(Design { ..tour_design(), mass: 1e-7, lift: constant(0.0), drag: constant(0.5) })
   course = course_on(plane(fairway), [WindLayer { height: 0.0, velocity: vec3(9.0, 0.0, 0.0) }])
-  end = fly_on(ball, course, thrown(vec3(-9.0, 0.0, 0.0), 50.0), 300)
+  end = fly_on(ball, course, thrown(vec3(-9.0, 0.0, 0.0), 50.0), 3000)
   expect end.motion.velocity.x.is_near(9.0, 1e-3)
 }
 
