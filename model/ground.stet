@@ -15,8 +15,10 @@ pub data Turf {
   // The force that slows a rolling ball, over the ball's weight on the turf. A green has about
   // 0.08.
   rolling_resistance: F64,
-  // How the grass and the air slow a fast ball on the ground: its deceleration over its speed
-  // squared, in 1/m. The air alone gives about 0.01, and a fairway about 0.04.
+  // How the grass and the air slow a fast ball on the ground: their force, over its mass times its
+  // speed squared, in 1/m. The air alone gives about 0.01, and a fairway about 0.04.
+  // This force and the last have to slow a rolling ball's spin too. So to fit either one to a roll
+  // test, take the force as mass times deceleration times (1 + the design's `inertia`).
   drag: F64,
 }
 
