@@ -53,14 +53,15 @@ Each line says where its proof stops. What's left there is only tested.
   lookups, at its start, its middle and its end, are close enough together to miss nothing.
 - **Stopping.** A ball that's reported as stopped has no speed or spin, on a slope no steeper than
   both its turf's grip and its rolling resistance. Finding that slope and turf from the grid is only
-  tested, as is that the ball is on the ground, and that it does stop where it can.
+  tested, as is that the ball is on the ground, and that it does stop where it can. A holed
+  ball ends at the lab's cup. Whether it should have dropped is only tested.
 - **Distances.** Flight, bounce and roll add up exactly to the total, forward and sideways. The total
   is measured to the path's last point, and each stage gets the centimeters that were passed on the
   way to its points. Turning a point into centimeters is only tested, as is when each stage begins.
 - **Comparisons.** One holds exactly the shots that each ball gets alone. Its extras are their
   differences, and add up exactly too. It's complete just if each ball stopped or was holed.
 - **Bounces.** A bounce is worked out from the turf and slope at the place where the ball lands.
-  Finding that place, and what the bounce does, are only tested.
+  Finding that place, what the bounce does, and whether a slow rebound hops, are only tested.
 - **The lab's own numbers.** A ball or a course is accepted just if its numbers are valid, and then
   holds the ones that it was given. A shot or a comparison is refused if its launch or settings
   aren't valid, and otherwise only for `overflow`. That ordinary shots don't overflow is only tested,
@@ -78,9 +79,11 @@ that no such point is returned.
   against a plain version. Those tests use two designs that share no mass, size, inertia or spin
   decay, and two kinds of air. Nothing has been compared with real shots.
 - On random hills, with random balls, air and wind: no point is below the ground, the turf gives no
-  energy, and each flow and dent agrees with one that's worked out again from the lab's numbers.
-- In random layers of wind, as thin as 0.1 mm, a flight is marked if its airspeed is ever 1 cm/s
-  outside the tables, and not if it stays that far inside.
+  energy, and each flow and dent agrees with one that's worked out again from the lab's numbers. A
+  ball that lifts off gets into the air, and one that leaves the map is at its edge.
+- A ball that's struck along a plane, or brushes it, doesn't roll if it would have risen 6 mm.
+- In random layers of wind, as thin as 0.1 mm, a throw of 15 to 40 m/s with no lift or drag is marked
+  if its airspeed is ever 1 cm/s outside the tables, and not if it stays that far inside.
 - Between two points in the air, the ball doesn't cut 0.1 mm into random hills, even if it skims
   them with long steps, or go through the top or the face of a thin wall.
 - From C: threads that share a course of ten million heights, and 10,000 sets of wild numbers.

@@ -10,7 +10,7 @@ import ./model/distances { Distances, adds_up, centimeters, is_shared_by_stage, 
 import ./model/launch { Launch, direction }
 import ./model/path {
   Ending, Point, Settings, Stage, follow, has_finite_motion, is_held, is_in_air_outside_tables,
-  is_marked_exactly,
+  is_in_cup, is_marked_exactly,
 }
 import ./model/problem { Problem }
 
@@ -84,6 +84,11 @@ export fn play(ball: Ball, course: Course, launch: Launch, settings: Settings) -
   // **Held.**
   claim if succeeds and result.ending == :stopped {
     result.path.last() is some(end) and is_held(course, end.motion)
+  }
+
+  // The only other way to finish is in the lab's own cup.
+  claim if succeeds and result.ending == :holed {
+    result.path.last() is some(end) and is_in_cup(course, end.motion)
   }
 
   // **Adds up.**

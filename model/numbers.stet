@@ -44,6 +44,9 @@ pub data Bracket { below: Size, above: Size, fraction: F64 }
 pub fn bracket(axis: [F64], x: F64) -> Bracket {
   require axis.size > 0
   claim result.below < axis.size and result.above < axis.size
+  claim if rises(axis) and axis[0] <= x < axis[axis.size - 1] {
+    result.above == result.below + 1 and axis[result.below] <= x < axis[result.above]
+  }
 
   above = axis.partition_point(mark => mark <= x)
   if above == 0 { return Bracket { below: 0, above: 0, fraction: 0.0 } }

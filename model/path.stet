@@ -122,6 +122,10 @@ pub spec fn is_held(course: Course, motion: Motion) -> Bool {
     and surface.slope.length() <= surface.turf.grip
 }
 
+pub spec fn is_in_cup(course: Course, motion: Motion) -> Bool {
+  identical(course.cup, motion.position.xy()) and motion.velocity == Vector.zero()
+}
+
 pub spec fn has_finite_motion(point: Point) -> Bool {
   Motion { position, velocity, spin } = point.motion
   position.is_finite() and velocity.is_finite() and spin.is_finite()
@@ -141,6 +145,10 @@ pub fn follow(ball: Ball, course: Course, launch: Launch, settings: Settings) ->
 
   claim if succeeds {
     result.points.last() is some(end) and (result.ending != :stopped or is_held(course, end.motion))
+  }
+
+  claim if succeeds and result.ending == :holed {
+    result.points.last() is some(end) and is_in_cup(course, end.motion)
   }
 
   claim if settings.is_valid() and launch.is_valid(course.ground) {
@@ -271,6 +279,9 @@ fn step_in_air(ball: Ball, course: Course, from: Point, time_step: F64) -> Step 
 
   claim succeeds or fails :overflow
   claim if succeeds { result.ending != :stopped and result.ending != :out_of_steps }
+  claim if succeeds and result.ending == :holed {
+    result.next is some(next) and is_in_cup(course, next.motion)
+  }
 
   // A ball bounces off the turf and the slope of the very place where it lands.
   claim if succeeds and result.dent is some(dent) {
@@ -315,6 +326,10 @@ fn step_on_ground(ball: Ball, course: Course, from: Point, time_step: F64) -> St
 
   claim if succeeds and result.ending == :stopped {
     result.next is none and is_held(course, result.reached.motion)
+  }
+
+  claim if succeeds and result.ending == :holed {
+    result.next is none and is_in_cup(course, result.reached.motion)
   }
 
   seconds = step_seconds(course, from.motion, time_step)

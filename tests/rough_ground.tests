@@ -60,6 +60,17 @@ fn check_resting_place(course: Course, shot: Shot) {
   expect end.velocity.length() == 0.0 and course.clearance(end.position) == 0.0
 }
 
+// A ball that doesn't stop has to get to the edge of the map, which is 20 cells from its middle.
+fn check_ending(course: Course, shot: Shot) {
+  if shot.ending == :stopped {
+    check_resting_place(course, shot)
+  } else {
+    end = shot.path[shot.path.size - 1].motion.position.xy()
+    expect shot.ending == :left_map
+    expect end.max_abs_component().is_near(20.0 * course.ground.spacing, 1e-6)
+  }
+}
+
 // Joins two points in the air by a cubic, which mustn't cut 0.1 mm into the ground.
 fn check_way_between(course: Course, from: Point, to: Point) {
   chord = to.motion.position - from.motion.position
@@ -85,8 +96,7 @@ fn check_calm_shot(seed: u32) {
   var rng = random.new(seed)
   course = course_on(random_survey(edit rng))
   shot = play(tour_ball(), course, random_launch(edit rng, course), Settings.standard())
-  expect shot.ending == :stopped or shot.ending == :left_map
-  if shot.ending == :stopped { check_resting_place(course, shot) }
+  check_ending(course, shot)
   check_lift_offs(course, shot.path)
 
   for i in 1..shot.path.size {
@@ -200,8 +210,7 @@ test "with any ball, air and wind, flows and dents are right, and turf gives no 
   (design, conditions) = (random_design(edit rng), random_conditions(edit rng))
   course = Course.new(conditions)
   shot = play(Ball.new(design), course, random_launch(edit rng, course), Settings.standard())
-  expect shot.ending == :stopped or shot.ending == :left_map
-  if shot.ending == :stopped { check_resting_place(course, shot) }
+  check_ending(course, shot)
   check_lift_offs(course, shot.path)
 
   for point in shot.path {
