@@ -8,6 +8,9 @@
 - **Do the hops between bounces count as leaving the tables?** Here they do, since they use the
   tables. Few tunnels measure a ball that slow, so most full shots will be marked. The mark therefore
   says whether the flight left the tables, or only the bounce.
+- **Is a ball that's struck into the turf in flight?** Here it is, for no time, and then it bounces
+  at the tee. So a level putt of 6 m/s up a 6% slope is marked `left_in_flight`, and a drive at -0.3
+  degrees has 240 m of bounce and no flight. Its flight could begin after that first bounce instead.
 
 ## Rules that must always hold
 1. A shot that leaves the measured range of the tables is marked, and no other is. It's marked as
@@ -33,6 +36,7 @@
 - The ground is a smooth curve through the heights, so it dips and swells a little beside a sharp
   ledge. The ball is treated as a point on it, which may brush it by 0.1 mm and not land.
 - A shot ends at the edge of the map even if it's in the air, and might have curved back.
+  Rounding can end one at once if it's aimed exactly along an edge.
 - A ball either drops into the cup or runs straight on. There are no lip-outs, and no flagstick.
   One that drops is put at the cup's middle, at ground level, even if that's a little uphill.
 - Where a slope equals its friction the ball stays. If rounding makes the slope the steeper, the ball
@@ -41,4 +45,7 @@
 - `time_step` is at most 0.05 s. Steps are shortened on a fine grid, and end at each layer of wind
   and wherever the wind has changed by 0.5 m/s. Each counts toward `max_steps`.
 - Marks come from three moments of each step. So one may be missing or false if the ball turns back
-  within about 1 cm/s of a table's edge, or 0.1 mm of a gust (3 mm with the longest step).
+  within about 1 cm/s of a table's edge (more for a slow hop), or within 0.1 mm of a gust (3 mm with
+  the longest step).
+- A step of a roll feels one turf, so crossing a border can move the end of a roll by some
+  centimeters. A shorter `time_step` lessens that.
