@@ -1,16 +1,7 @@
 # Notes
 
 ## Open questions
-- **What is a "distance"?** The spec doesn't say. Here it's measured on the map, along the line of
-  aim, so a ball that spins back has a negative roll. The way across that line is reported too.
-- **What does "drops" mean?** Both readings are built. A ball that drops into the cup has finished.
-  One that drops off a ledge is in the air again, and that part counts as bounce.
-- **Do the hops between bounces count as leaving the tables?** Here they do, since they use the
-  tables. Few tunnels measure a ball that slow, so most full shots will be marked. The mark therefore
-  says whether the flight left the tables, or only the bounce.
-- **Is a ball that's struck into the turf in flight?** Here it is, for no time, and then it bounces
-  at the tee. So a level putt of 6 m/s up a 6% slope is marked `left_in_flight`, and a drive at -0.3
-  degrees has 240 m of bounce and no flight. Its flight could begin after that first bounce instead.
+None.
 
 ## Rules that must always hold
 1. A shot that leaves the measured range of the tables is marked, and no other is. It's marked as
@@ -21,8 +12,20 @@
    roll add up exactly to the extra distance.
 5. The turf never gives the ball energy, and the ball never goes through it.
 6. Bad numbers are refused with a reason, and no shot hangs or crashes the lab's program.
+7. A trial's averages add up exactly, across stages and between balls, and each is under a centimeter
+   from the true mean.
+8. Every launch of a trial is counted, marked or unfinished, and only counted ones affect the summary.
+9. In a trial, a ball's flight range lies within both its tables just if none of its shots is
+   `left_in_flight`. Both its ranges do just if none is marked.
 
 ## Other rules
+- A distance is measured on the map, along the line of aim, so a ball that spins back has a negative
+  roll. The way across that line is reported too.
+- A ball that drops into the cup has finished. One that drops off a ledge is in the air again, and
+  that part counts as bounce.
+- Hops use the tables, and mark only the bounce if they leave them.
+- A flight ends at the first touch of turf, even at once. So a level putt of 6 m/s up a 6% slope is
+  marked `left_in_flight`, and a drive at -0.3 degrees has 240 m of bounce and no flight.
 - A table is a full grid, with no gaps. Its edges count as measured.
 - Below a table's least spin ratio, lift falls evenly to zero. Spin about the line of flight doesn't
   count toward the spin ratio.
@@ -49,3 +52,11 @@
   the longest step).
 - A step of a roll feels one turf, so crossing a border can move the end of a roll by some
   centimeters. A shorter `time_step` lessens that.
+- A launch counts in a trial for both balls or neither. It's unfinished unless both stopped or were
+  holed, and otherwise marked if either mark is worse than the lab accepts. With none counted,
+  there's no summary.
+- Each average is the exact mean, rounded up or down. The extra total, forward and sideways, is
+  rounded to the nearest, with halves away from zero. The order of the launches never changes one.
+- A trial's ranges cover all of its launches, and every flow that could mark a shot, but no other.
+- A trial is refused for bad settings, then for an empty list, and then for the first launch that a
+  comparison would refuse.
