@@ -3,7 +3,7 @@
 import math { pi }
 import ./numbers { Vector, is_positive, is_zero_or_more }
 import ./problem { Problem }
-import ./tables { Flow, Measurements, Table }
+import ./tables { Flow, FlowRange, Measurements, Table }
 
 // All that the lab knows about a ball.
 pub data Design {
@@ -85,6 +85,14 @@ export fn Ball.new(design: Design) -> Ball fails Problem {
 
 // Returns whether both lift and drag were measured for this flow.
 pub fn Ball.is_measured_at(self, flow: Flow) -> Bool { @lift.covers(flow) and @drag.covers(flow) }
+
+pub fn Ball.is_measured_over(self, range: FlowRange) -> Bool {
+  @lift.spans(range) and @drag.spans(range)
+}
+
+pub proof fn measured_union(ball: Ball, a: FlowRange, b: FlowRange) {
+  claim ball.is_measured_over(a.union(b)) == (ball.is_measured_over(a) and ball.is_measured_over(b))
+}
 
 // `velocity` is relative to the air, and `spin` is in radians a second.
 pub fn Ball.air_load(self, air: Air, velocity: Vector, spin: Vector) -> AirLoad {

@@ -1,18 +1,19 @@
 // Steps a ball through the air, by the classic fourth-order Runge-Kutta method.
 
 import vectors { vec3 }
-import ./ball { AirLoad, Ball }
+import ./ball { AirLoad, Ball, measured_union }
 import ./course { Band, Course }
 import ./motion { Motion, gravity }
 import ./problem { Problem }
+import ./tables { FlowRange }
 
 pub type Arrival = in_air | landed | at_edge
 
 pub data AirStep {
   motion: Motion,
   seconds: F64,
-  // Whether every lift and drag that the step used was in the measured range.
-  is_measured: Bool,
+  // The flows at which the step looked up its lift and drag.
+  flows: FlowRange,
   arrival: Arrival = :in_air,
 }
 
@@ -48,7 +49,7 @@ pub fn fly(ball: Ball, course: Course, from: Motion, max_seconds: F64) -> AirSte
 
   // Only the part that was flown counts, and not a longer step that was tried and cut short.
   claim if succeeds {
-    result.is_measured == not strays(ball, course, from, result.seconds)
+    ball.is_measured_over(result.flows) == not strays(ball, course, from, result.seconds)
   }
 
   rate = rate_of_change(ball, course, from)
@@ -60,7 +61,7 @@ pub fn fly(ball: Ball, course: Course, from: Motion, max_seconds: F64) -> AirSte
 
   var clear = advance(ball, course, from, 0.0), blocked = obstructed
   for _ in 0..halvings {
-    invariant clear.is_measured == not strays(ball, course, from, clear.seconds)
+    invariant ball.is_measured_over(clear.flows) == not strays(ball, course, from, clear.seconds)
 
     middle = advance(ball, course, from, (clear.seconds + blocked.seconds) / 2.0)
     if is_clear(course, band, middle.motion) { clear = middle } else { blocked = middle }
@@ -103,7 +104,7 @@ const max_looks = 256
 // that does may still have cut through a crest, or left its band, on its way.
 fn obstruction(ball: Ball, course: Course, band: Band, from: Motion, whole: AirStep) -> AirStep? {
   claim if result is some(part) {
-    part.is_measured == not strays(ball, course, from, part.seconds)
+    ball.is_measured_over(part.flows) == not strays(ball, course, from, part.seconds)
   }
 
   (start, end) = (course.clearance(from.position), course.clearance(whole.motion.position))
@@ -141,9 +142,11 @@ fn is_clear(course: Course, band: Band, motion: Motion) -> Bool {
 }
 
 // How fast each part of a motion is changing.
-data Trend { change: Motion, is_measured: Bool }
+data Trend { change: Motion, flows: FlowRange }
 
 fn trend_of(ball: Ball, course: Course, motion: Motion) -> Trend {
+  claim ball.is_measured_over(result.flows) == not is_outside_tables(ball, course, motion)
+
   load = load_on(ball, course, motion)
   change = Motion {
     position: motion.velocity,
@@ -151,18 +154,23 @@ fn trend_of(ball: Ball, course: Course, motion: Motion) -> Trend {
     spin: motion.spin * -load.fade_rate,
   }
 
-  Trend { change, is_measured: ball.is_measured_at(load.flow) }
+  Trend { change, flows: FlowRange.at(load.flow) }
 }
 
 // Takes one step, whatever is in the way.
 fn advance(ball: Ball, course: Course, from: Motion, seconds: F64) -> AirStep {
+  claim ball.is_measured_over(result.flows) == not strays(ball, course, from, seconds)
+
   a = trend_of(ball, course, from)
   b = trend_of(ball, course, from + a.change * (seconds / 2.0))
   c = trend_of(ball, course, from + b.change * (seconds / 2.0))
   d = trend_of(ball, course, from + c.change * seconds)
+  proof measured_union(ball, a.flows, b.flows)
+  proof measured_union(ball, c.flows, d.flows)
+  proof measured_union(ball, a.flows.union(b.flows), c.flows.union(d.flows))
   AirStep {
     motion: from + (a.change + (b.change + c.change) * 2.0 + d.change) * (seconds / 6.0),
     seconds,
-    is_measured: a.is_measured and b.is_measured and c.is_measured and d.is_measured,
+    flows: a.flows.union(b.flows).union(c.flows.union(d.flows)),
   }
 }

@@ -16,7 +16,8 @@ fn thrown(velocity: Vector, height: F64 = 0.0) -> Motion {
 
 // Flies until the ball comes down or `steps` have been taken, and returns it all as one step.
 fn fly_on(ball: Ball, course: Course, from: Motion, steps: Int = 9999) -> AirStep {
-  var whole = AirStep { motion: from, seconds: 0.0, is_measured: true }
+  flows = FlowRange.at(load_on(ball, course, from).flow)
+  var whole = AirStep { motion: from, seconds: 0.0, flows }
   for _ in 0..steps {
     step = fly(ball, course, whole.motion, 0.01)
     whole = AirStep { ..step, seconds: whole.seconds + step.seconds }
@@ -117,7 +118,7 @@ test "a step says if any part of it was outside the tables" {
   // The tables begin at 13.76 m/s, and this ball slows by about 0.11 m/s in a step.
   (speed, is_measured) = each((13.9, true), (13.8, false), (13.7, false))
   step = fly(tour_ball(), course_on(plane(fairway)), thrown(vec3(0.0, 0.0, speed)), 0.01)
-  expect step.is_measured == is_measured
+  expect tour_ball().is_measured_over(step.flows) == is_measured
 }
 
 test "a speed that overflows is reported" {

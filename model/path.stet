@@ -1,6 +1,6 @@
 // Follows a ball from its launch to its end, through flight, bounces and roll.
 
-import ./ball { Ball }
+import ./ball { Ball, measured_union }
 import ./bounce { Dent, bounce }
 import ./course { Course }
 import ./cup { drops }
@@ -10,7 +10,7 @@ import ./motion { Motion, gravity }
 import ./numbers { Vector }
 import ./problem { Problem }
 import ./roll { roll }
-import ./tables { Flow }
+import ./tables { Flow, FlowRange }
 
 pub type Stage =
   // In the air, before the first landing.
@@ -57,7 +57,85 @@ pub data Point {
   is_unmeasured: Bool,
 }
 
-pub data Path { points: List<Point>, dents: List<Dent>, ending: Ending }
+// Every flow that could have marked a ball, between points too. A range is none if the ball was
+// never in that stage.
+pub data Ranges { flight: FlowRange? = none, hops: FlowRange? = none }
+
+pub fn Ranges.union(self, other: Ranges) -> Ranges {
+  Ranges { flight: widened(@flight, other.flight), hops: widened(@hops, other.hops) }
+}
+
+fn widened(range: FlowRange?, by: FlowRange?) -> FlowRange? {
+  first = range else return by
+  second = by else return range
+  first.union(second)
+}
+
+// Says whether a range lies within both of a ball's tables, as one that's none does.
+pub spec fn is_within_tables(ball: Ball, range: FlowRange?) -> Bool {
+  flows = range else return true
+  ball.is_measured_over(flows)
+}
+
+proof fn within_widened(ball: Ball, a: FlowRange?, b: FlowRange?) {
+  claim is_within_tables(ball, widened(a, b))
+    == (is_within_tables(ball, a) and is_within_tables(ball, b))
+
+  if a is some(first) and b is some(second) { measured_union(ball, first, second) }
+}
+
+pub data Path { points: List<Point>, dents: List<Dent>, ending: Ending, ranges: Ranges }
+
+// Takes in a point. If the ball flew there, `on_the_way` has the flows that its step looked up.
+fn Ranges.including(self, point: Point, on_the_way: FlowRange? = none) -> Ranges {
+  flow = point.flow else return self
+  flows = widened(FlowRange.at(flow), on_the_way)
+  if point.stage == :flight {
+    Ranges { ..self, flight: widened(@flight, flows) }
+  } else {
+    Ranges { ..self, hops: widened(@hops, flows) }
+  }
+}
+
+// Says whether a point's mark comes from just its own flow and those on the way to it.
+spec fn is_marked_by(ball: Ball, point: Point, on_the_way: FlowRange?) -> Bool {
+  flow = point.flow else return point.stage == :roll
+  point.stage != :roll
+    and point.is_unmeasured
+      == not (ball.is_measured_at(flow) and is_within_tables(ball, on_the_way))
+}
+
+proof fn one_more_point(
+  ball: Ball,
+  ranges: Ranges,
+  points: [Point],
+  point: Point,
+  on_the_way: FlowRange?,
+) {
+  require are_ranges_of(ball, ranges, points), is_marked_by(ball, point, on_the_way)
+  claim are_ranges_of(ball, ranges.including(point, on_the_way), points + [point])
+
+  if point.flow is some(flow) {
+    within_widened(ball, FlowRange.at(flow), on_the_way)
+    within_widened(ball, ranges.flight, widened(FlowRange.at(flow), on_the_way))
+    within_widened(ball, ranges.hops, widened(FlowRange.at(flow), on_the_way))
+  }
+}
+
+// Says whether each stage in the air has a range just if it has a point, and whether that range
+// leaves the tables just if one of those points is marked.
+pub spec fn are_ranges_of(ball: Ball, ranges: Ranges, points: [Point]) -> Bool {
+  opaque
+
+  is_range_of(ball, ranges.flight, :flight, points)
+    and is_range_of(ball, ranges.hops, :bounce, points)
+}
+
+spec fn is_range_of(ball: Ball, range: FlowRange?, stage: Stage, points: [Point]) -> Bool {
+  (range is not none) == points.any(point => point.stage == stage)
+    and is_within_tables(ball, range)
+      == not points.any(point => point.stage == stage and point.is_unmeasured)
+}
 
 // Says whether every point of a path has the mark that it should, with none missing and none false.
 pub spec fn is_marked_exactly(ball: Ball, course: Course, time_step: F64, points: [Point]) -> Bool {
@@ -143,6 +221,7 @@ pub fn follow(ball: Ball, course: Course, launch: Launch, settings: Settings) ->
     }
   }
 
+  claim if succeeds { are_ranges_of(ball, result.ranges, result.points) }
   claim if succeeds {
     result.points.last() is some(end) and (result.ending != :stopped or is_held(course, end.motion))
   }
@@ -166,14 +245,17 @@ pub fn follow(ball: Ball, course: Course, launch: Launch, settings: Settings) ->
 
   if not 0.0 < settings.time_step <= max_time_step or settings.max_steps < 1 { fail :bad_settings }
 
-  var path = Path { points: [], dents: [], ending: :out_of_steps }
+  var path = Path { points: [], dents: [], ending: :out_of_steps, ranges: Ranges {} }
   var now = start(ball, course, launch, settings.time_step)
   if not now.motion.is_finite() { fail :overflow }
+  proof one_more_point(ball, path.ranges, path.points, now, none)
   path.points.push(now)
+  path.ranges = path.ranges.including(now)
   for steps in 0..settings.max_steps {
     invariant steps < path.points.size <= 1 + 2 * steps
     invariant identical(path.points.last(), now)
     invariant is_marked_exactly(ball, course, settings.time_step, path.points)
+    invariant are_ranges_of(ball, path.ranges, path.points)
     invariant every point in path.points {
       point.is_unmeasured or not is_in_air_outside_tables(ball, course, point)
     }
@@ -185,12 +267,16 @@ pub fn follow(ball: Ball, course: Course, launch: Launch, settings: Settings) ->
     }
 
     if not step.reached.motion.is_finite() { fail :overflow }
+    proof one_more_point(ball, path.ranges, path.points, step.reached, step.flows)
     path.points.push(step.reached)
+    path.ranges = path.ranges.including(step.reached, step.flows)
     now = step.reached
     if step.dent is some(dent) { path.dents.push(dent) }
     if step.next is some(next) {
       if not next.motion.is_finite() { fail :overflow }
+      proof one_more_point(ball, path.ranges, path.points, next, none)
       path.points.push(next)
+      path.ranges = path.ranges.including(next)
       now = next
     }
 
@@ -209,6 +295,7 @@ const min_hop_speed = 0.313
 // A ball that's struck along the ground, as in a putt, has no flight unless its lift gives it one.
 fn start(ball: Ball, course: Course, launch: Launch, time_step: F64) -> Point fails Problem {
   claim if launch.is_valid(course.ground) { succeeds or fails :overflow } else { fails }
+  claim if succeeds { is_marked_by(ball, result, none) }
 
   motion = launch.motion(course.ground)
   normal = course.ground.surface_at(launch.tee).normal()
@@ -264,14 +351,27 @@ fn step_seconds(course: Course, motion: Motion, time_step: F64) -> F64 {
 }
 
 // Where one step led. `next` is there if the ball then bounced, or changed its stage.
-data Step { reached: Point, next: Point? = none, dent: Dent? = none, ending: Ending? = none }
+data Step {
+  reached: Point,
+  // What a step in the air looked up on its way.
+  flows: FlowRange? = none,
+  next: Point? = none,
+  dent: Dent? = none,
+  ending: Ending? = none,
+}
 
 spec fn is_next_marked(ball: Ball, course: Course, step: Step) -> Bool {
   next = step.next else return true
   is_marked_on_ground(next) or is_marked_at_takeoff(ball, course, step.reached, next)
 }
 
+spec fn is_marked_by_its_flows(ball: Ball, step: Step) -> Bool {
+  is_marked_by(ball, step.reached, step.flows)
+    and if step.next is some(next) { is_marked_by(ball, next, none) }
+}
+
 fn step_in_air(ball: Ball, course: Course, from: Point, time_step: F64) -> Step fails Problem {
+  claim if succeeds and from.stage != :roll { is_marked_by_its_flows(ball, result) }
   claim if succeeds {
     is_marked_after_flying(ball, course, time_step, from, result.reached)
       and is_next_marked(ball, course, result)
@@ -290,19 +390,21 @@ fn step_in_air(ball: Ball, course: Course, from: Point, time_step: F64) -> Step 
 
   flown = fly(ball, course, from.motion, step_seconds(course, from.motion, time_step))
   seconds = from.seconds + flown.seconds
-  reached = in_air(ball, course, seconds, from.stage, flown.motion, not flown.is_measured)
+  flows = flown.flows
+  reached =
+    in_air(ball, course, seconds, from.stage, flown.motion, not ball.is_measured_over(flows))
   match flown.arrival {
-    :in_air => Step { reached }
-    :at_edge => Step { reached, ending: :left_map }
+    :in_air => Step { reached, flows }
+    :at_edge => Step { reached, flows, ending: :left_map }
     :landed => {
       if holed(ball, course, flown.motion, 0.0) is some(in_cup) {
-        return Step { reached, next: on_ground(seconds, in_cup), ending: :holed }
+        return Step { reached, flows, next: on_ground(seconds, in_cup), ending: :holed }
       }
 
       after = bounce(ball, course.ground.surface_at(flown.motion.position.xy()), flown.motion)
       if not after.dent.depth.is_finite() or not after.dent.speed.is_finite() { fail :overflow }
       next = hop_or_roll(ball, course, seconds, :bounce, after.motion, time_step)
-      Step { reached, next, dent: after.dent }
+      Step { reached, flows, next, dent: after.dent }
     }
   }
 }
@@ -320,6 +422,7 @@ spec fn is_bounce(ball: Ball, course: Course, landing: Point, dent: Dent, next: 
 
 fn step_on_ground(ball: Ball, course: Course, from: Point, time_step: F64) -> Step fails Problem {
   claim succeeds or fails :overflow
+  claim if succeeds { is_marked_by_its_flows(ball, result) }
   claim if succeeds {
     is_marked_on_ground(result.reached) and is_next_marked(ball, course, result)
   }

@@ -24,6 +24,25 @@ pub spec fn Measurements.is_valid(self) -> Bool {
 // How the air meets the ball, in the terms that the tables use.
 pub data Flow { reynolds: F64, spin_ratio: F64 }
 
+// The least and the greatest of some flows. Each of the four numbers may be from a different one.
+pub data FlowRange { least: Flow, greatest: Flow }
+
+pub fn FlowRange.at(flow: Flow) -> FlowRange { FlowRange { least: flow, greatest: flow } }
+
+// Returns the smallest range that takes in both. A NaN is kept, since it would mark a shot.
+pub fn FlowRange.union(self, other: FlowRange) -> FlowRange {
+  FlowRange {
+    least: Flow {
+      reynolds: min(@least.reynolds, other.least.reynolds),
+      spin_ratio: min(@least.spin_ratio, other.least.spin_ratio),
+    },
+    greatest: Flow {
+      reynolds: max(@greatest.reynolds, other.greatest.reynolds),
+      spin_ratio: max(@greatest.spin_ratio, other.greatest.spin_ratio),
+    },
+  }
+}
+
 // Measurements that have been checked.
 pub type Table {
   pub readonly reynolds: List<F64>,
@@ -67,6 +86,19 @@ pub fn Table.covers(self, flow: Flow) -> Bool {
 
   @reynolds[0] <= flow.reynolds <= @reynolds[@reynolds.size - 1]
     and @spin_ratios[0] <= flow.spin_ratio <= @spin_ratios[@spin_ratios.size - 1]
+}
+
+// Returns whether all of a range is in the measured one.
+pub fn Table.spans(self, range: FlowRange) -> Bool {
+  claim if range.least.reynolds <= range.greatest.reynolds
+      and range.least.spin_ratio <= range.greatest.spin_ratio {
+    result == not (@misses(range.least) or @misses(range.greatest))
+  }
+
+  @reynolds[0] <= range.least.reynolds
+    and range.greatest.reynolds <= @reynolds[@reynolds.size - 1]
+    and @spin_ratios[0] <= range.least.spin_ratio
+    and range.greatest.spin_ratio <= @spin_ratios[@spin_ratios.size - 1]
 }
 
 // Interpolates between the four nearest measurements. Outside the measured range it gives the value

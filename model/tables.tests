@@ -47,3 +47,18 @@ test "a table with a gap in it is refused" {
   gapped.values[4] = each(F64.nan(), F64.infinity())
   expect Table.new(gapped) fails :bad_table_value
 }
+
+test "a range takes each of its four numbers from whichever flow has it" {
+  slow = FlowRange.at(Flow { reynolds: 100.0, spin_ratio: 0.75 })
+  fast = FlowRange.at(Flow { reynolds: 400.0, spin_ratio: 0.25 })
+  expect each(slow.union(fast), fast.union(slow)) == FlowRange {
+    least: Flow { reynolds: 100.0, spin_ratio: 0.25 },
+    greatest: Flow { reynolds: 400.0, spin_ratio: 0.75 },
+  }
+}
+
+test "a flow that isn't a number is in no table, and nor is a range that takes it in" {
+  usual = FlowRange.at(Flow { reynolds: 200.0, spin_ratio: 0.5 })
+  odd = FlowRange.at(Flow { reynolds: 200.0, spin_ratio: F64.nan() })
+  expect not Table.new(measured).spans(each(usual.union(odd), odd.union(usual)))
+}

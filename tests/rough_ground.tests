@@ -11,8 +11,9 @@ import /model/ground { Survey, Turf }
 import /model/launch { Launch, direction }
 import /model/motion { Motion }
 import /model/numbers { Vector }
-import /model/path { Point, Settings }
-import /model/samples { between, course_on, energy, tour_ball, tour_design }
+import /model/path { Point, Settings, Stage, follow }
+import /model/samples { between, constant, course_on, energy, tour_ball, tour_design }
+import /model/tables { Measurements }
 
 // The ground ranges from nearly level to jagged, and each cell has one of three turfs.
 fn random_survey(edit rng: Rng) -> Survey {
@@ -235,4 +236,46 @@ test "with any ball, air and wind, flows and dents are right, and turf gives no 
   }
 
   expect landings == shot.dents.size
+}
+
+// The drag is the same everywhere, so the table's edges change a shot's marks but not its path.
+fn ball_measured_over(edges: [F64; 4]) -> Ball {
+  drag = Measurements { ..constant(0.3), reynolds: edges[..2], spin_ratios: edges[2..] }
+  Ball.new(Design { ..tour_design(), lift: constant(0.2), drag })
+}
+
+test "a stage's range is the very smallest table that leaves it unmarked" (seed: u32) {
+  var rng = random.new(seed)
+  course = Course.new(random_conditions(edit rng))
+  launch = random_launch(edit rng, course)
+  settings = Settings { time_step: between(edit rng, 0.005, 0.05), max_steps: 200 }
+  wide = follow(ball_measured_over([0.0, 1e9, 0.0, 1e9]), course, launch, settings)
+
+  for (stage, range) in [(Stage.flight, wide.ranges.flight), (Stage.bounce, wide.ranges.hops)] {
+    flows = range else {
+      expect wide.points.all(point => point.stage != stage)
+      continue
+    }
+
+    (least, greatest) = (flows.least, flows.greatest)
+    exact = [least.reynolds, greatest.reynolds, least.spin_ratio, greatest.spin_ratio]
+
+    // The first four tables each have one edge moved in by the least that it can be.
+    for moved in 0..5 {
+      var edges = copy exact
+      if moved < 4 {
+        edges[moved] = edges[moved].nextafter([1e99, -1.0][moved % 2])
+      }
+
+      // An axis has to rise, so a range that has no width gets room on its other side.
+      for low in [0, 2] {
+        if edges[low] >= edges[low + 1] {
+          if moved == low + 1 { edges[low] = 0.0 } else { edges[low + 1] = 1e99 }
+        }
+      }
+
+      points = follow(ball_measured_over(edges), course, launch, settings).points
+      expect points.any(point => point.stage == stage and point.is_unmeasured) == (moved < 4)
+    }
+  }
 }
