@@ -6,7 +6,9 @@ must not panic
 import ./model/ball { Ball }
 import ./model/bounce { Dent }
 import ./model/course { Course }
-import ./model/distances { Distances, adds_up, centimeters, is_shared_by_stage, measure }
+import ./model/distances {
+  Distances, adds_up, centimeters, is_difference, is_shared_by_stage, measure,
+}
 import ./model/launch { Launch, direction }
 import ./model/path {
   Ending, Point, Settings, Stage, follow, has_finite_motion, is_held, is_in_air_outside_tables,
@@ -191,13 +193,6 @@ export fn compare(
     baseline: before,
     design: after,
   }
-}
-
-spec fn is_difference(extra: Distances, design: Distances, baseline: Distances) -> Bool {
-  baseline.flight + extra.flight == design.flight
-    and baseline.bounce + extra.bounce == design.bounce
-    and baseline.roll + extra.roll == design.roll
-    and baseline.total + extra.total == design.total
 }
 
 spec fn is_cut_short(shot: Shot) -> Bool {

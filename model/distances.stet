@@ -11,6 +11,13 @@ pub spec fn adds_up(distances: Distances) -> Bool {
   distances.flight + distances.bounce + distances.roll == distances.total
 }
 
+pub spec fn is_difference(extra: Distances, design: Distances, baseline: Distances) -> Bool {
+  baseline.flight + extra.flight == design.flight
+    and baseline.bounce + extra.bounce == design.bounce
+    and baseline.roll + extra.roll == design.roll
+    and baseline.total + extra.total == design.total
+}
+
 // Says whether each stage has just the centimeters that the ball passed during it.
 pub spec fn is_shared_by_stage(
   distances: Distances,
