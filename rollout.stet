@@ -3,6 +3,8 @@
 // A panic would end the lab's whole program.
 must not panic
 
+part trial
+
 import ./model/ball { Ball }
 import ./model/bounce { Dent }
 import ./model/course { Course }

@@ -45,6 +45,10 @@ export fn Settings.standard() -> Settings { Settings { time_step: 0.01, max_step
 // A longer step than this would give a roll that looks right and is far off.
 const max_time_step = 0.05
 
+pub fn Settings.check(self) fails Problem {
+  if not 0.0 < @time_step <= max_time_step or @max_steps < 1 { fail :bad_settings }
+}
+
 // The ball at one moment. A landing has two of these, for just before it and just after.
 pub data Point {
   seconds: F64,
@@ -243,7 +247,7 @@ pub fn follow(ball: Ball, course: Course, launch: Launch, settings: Settings) ->
   claim if succeeds { result.points.size <= 1 + 2 * settings.max_steps }
   claim if succeeds and result.ending == :out_of_steps { result.points.size > settings.max_steps }
 
-  if not 0.0 < settings.time_step <= max_time_step or settings.max_steps < 1 { fail :bad_settings }
+  settings.check()
 
   var path = Path { points: [], dents: [], ending: :out_of_steps, ranges: Ranges {} }
   var now = start(ball, course, launch, settings.time_step)

@@ -19,6 +19,7 @@ pub table Problem | reason: Str {
   tee_off_map     | "the tee is off the map"
   bad_settings    | "time_step has to be above 0 and at most 0.05, and max_steps at least 1"
   cup_off_map     | "the cup is off the map"
+  no_launches     | "a trial needs at least one launch"
 }
 
 // Says what's wrong, in English. The text is a constant, so it's never freed.
