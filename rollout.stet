@@ -13,8 +13,8 @@ import ./model/distances {
 }
 import ./model/launch { Launch, direction }
 import ./model/path {
-  Ending, Point, Settings, Stage, follow, has_finite_motion, is_held, is_in_air_outside_tables,
-  is_in_cup, is_marked_exactly,
+  Ending, Path, Point, Ranges, Settings, Stage, follow, has_finite_motion, is_held,
+  is_in_air_outside_tables, is_in_cup, is_marked_exactly, is_within_tables, within_widened,
 }
 import ./model/problem { Problem }
 
@@ -112,7 +112,10 @@ export fn play(ball: Ball, course: Course, launch: Launch, settings: Settings) -
       and is_shared_by_stage(result.left, result.path, launch.tee, ahead.perpendicular())
   }
 
-  path = follow(ball, course, launch, settings)
+  shot_along(follow(ball, course, launch, settings), launch)
+}
+
+fn shot_along(take path: Path, launch: Launch) -> Shot fails Problem {
   aim = direction(launch.aim_degrees)
   Shot {
     coverage: coverage_of(path.points),
@@ -185,8 +188,10 @@ export fn compare(
     result.is_complete == not (is_cut_short(result.baseline) or is_cut_short(result.design))
   }
 
-  before = play(baseline, course, launch, settings)
-  after = play(design, course, launch, settings)
+  comparison_of(play(baseline, course, launch, settings), play(design, course, launch, settings))
+}
+
+fn comparison_of(take before: Shot, take after: Shot) -> Comparison fails Problem {
   Comparison {
     extra_forward: after.forward.beyond(before.forward),
     extra_left: after.left.beyond(before.left),

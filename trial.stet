@@ -38,6 +38,9 @@ pub data Trial {
   counted: Int,
   marked: Int,
   unfinished: Int,
+  // What each ball's tables would have to cover, over all of the launches, counted or not.
+  baseline_ranges: Ranges,
+  design_ranges: Ranges,
 }
 
 // Why a trial was refused. It has nothing to free.
@@ -96,25 +99,41 @@ export fn trial(
       and result.counted + result.marked + result.unfinished == launches.size
   }
 
+  // **Ranges** leave a ball's tables just if its shots are marked.
+  claim if succeeds {
+    explains_marks(baseline, result.baseline_ranges, result.rows.map(row => row.baseline.coverage))
+      and explains_marks(design, result.design_ranges, result.rows.map(row => row.design.coverage))
+  }
+
   settings.check() catch problem { fail Refusal { problem, place: none } }
   if launches.is_empty() { fail Refusal { problem: :no_launches, place: none } }
 
-  var rows = List<Row>()
+  var rows = List<Row>(), baseline_ranges = Ranges {}, design_ranges = Ranges {}
   rows.reserve(launches.size)
   for place, launch in launches {
-    both = compare(baseline, design, course, launch, settings) catch problem {
+    run = run_launch(baseline, design, course, launch, settings, accepted) catch problem {
       fail Refusal { problem, place }
     }
 
-    rows.push(row_of(both, accepted))
+    rows.push(run.row)
+    baseline_ranges = baseline_ranges.union(run.baseline_ranges)
+    design_ranges = design_ranges.union(run.design_ranges)
   }
 
   Trial {
     counted: rows.count(row => row.verdict == :counted),
     marked: rows.count(row => row.verdict == :marked),
     unfinished: rows.count(row => row.verdict == :unfinished),
+    baseline_ranges,
+    design_ranges,
     rows,
   }
+}
+
+spec fn explains_marks(ball: Ball, ranges: Ranges, marks: [Coverage]) -> Bool {
+  is_within_tables(ball, ranges.flight) == marks.all(mark => mark != :left_in_flight)
+    and (is_within_tables(ball, ranges.flight) and is_within_tables(ball, ranges.hops))
+      == marks.all(mark => mark == :measured)
 }
 
 spec fn is_row_of(row: Row, both: Comparison) -> Bool {
@@ -154,6 +173,34 @@ spec fn severity(coverage: Coverage) -> Int {
     :left_in_bounce => 1
     :left_in_flight => 2
   }
+}
+
+// All that a trial keeps of one launch.
+data Run { row: Row, baseline_ranges: Ranges, design_ranges: Ranges }
+
+// Takes the same steps as `compare`, and also keeps each path's ranges.
+fn run_launch(
+  baseline: Ball,
+  design: Ball,
+  course: Course,
+  launch: Launch,
+  settings: Settings,
+  accepted: Coverage,
+) -> Run fails Problem {
+  (before, baseline_ranges) = play_with_ranges(baseline, course, launch, settings)
+  (after, design_ranges) = play_with_ranges(design, course, launch, settings)
+  Run { row: row_of(comparison_of(before, after), accepted), baseline_ranges, design_ranges }
+}
+
+fn play_with_ranges(
+  ball: Ball,
+  course: Course,
+  launch: Launch,
+  settings: Settings,
+) -> (Shot, Ranges) fails Problem {
+  path = follow(ball, course, launch, settings)
+  ranges = path.ranges
+  (shot_along(path, launch), ranges)
 }
 
 fn row_of(both: Comparison, accepted: Coverage) -> Row {

@@ -81,7 +81,7 @@ pub spec fn is_within_tables(ball: Ball, range: FlowRange?) -> Bool {
   ball.is_measured_over(flows)
 }
 
-proof fn within_widened(ball: Ball, a: FlowRange?, b: FlowRange?) {
+pub proof fn within_widened(ball: Ball, a: FlowRange?, b: FlowRange?) {
   claim is_within_tables(ball, widened(a, b))
     == (is_within_tables(ball, a) and is_within_tables(ball, b))
 
@@ -103,7 +103,7 @@ fn Ranges.including(self, point: Point, on_the_way: FlowRange? = none) -> Ranges
 
 // Says whether a point's mark comes from just its own flow and those on the way to it.
 spec fn is_marked_by(ball: Ball, point: Point, on_the_way: FlowRange?) -> Bool {
-  flow = point.flow else return point.stage == :roll
+  flow = point.flow else return is_marked_on_ground(point)
   point.stage != :roll
     and point.is_unmeasured
       == not (ball.is_measured_at(flow) and is_within_tables(ball, on_the_way))
@@ -133,6 +133,7 @@ pub spec fn are_ranges_of(ball: Ball, ranges: Ranges, points: [Point]) -> Bool {
 
   is_range_of(ball, ranges.flight, :flight, points)
     and is_range_of(ball, ranges.hops, :bounce, points)
+    and not points.any(point => point.stage == :roll and point.is_unmeasured)
 }
 
 spec fn is_range_of(ball: Ball, range: FlowRange?, stage: Stage, points: [Point]) -> Bool {

@@ -1,15 +1,15 @@
 // Puts the small caller's two balls on trial, on a level fairway.
 
 import vectors { vec2 }
-import /rollout { Coverage, Outcome, Refusal, Trial, Verdict, compare, trial }
+import /rollout { Coverage, Outcome, Refusal, Trial, Verdict, compare, play, trial }
 import /model/ball { Ball, Design }
 import /model/course { Conditions, Course }
 import /model/distances { Distances }
 import /model/ground { Survey }
 import /model/launch { Launch }
-import /model/path { Ending, Settings }
+import /model/path { Ending, Ranges, Settings }
 import /model/samples { calm, constant_ball, drive, fairway, putt, tour_ball, tour_design }
-import /model/tables { Measurements }
+import /model/tables { FlowRange, Measurements }
 
 fn new_ball() -> Ball {
   values: List<F64> = [0.42, 0.42, 0.44, 0.54, 0.21, 0.23, 0.31, 0.49, 0.20, 0.22, 0.29, 0.47]
@@ -102,6 +102,60 @@ test "a launch that's holed counts, and one that runs out of steps doesn't" {
   result = trial(tour_ball(), new_ball(), course, [putt(3.0), drive], settings, :left_in_flight)
   expect result.rows.map(row => row.design.ending) == [Ending.holed, :out_of_steps]
   expect verdicts(result) == [:counted, :unfinished]
+}
+
+fn flight_range(ranges: Ranges) -> FlowRange { ranges.flight else panic("the ball didn't fly") }
+
+test "the ranges cover every launch, whichever of them count" {
+  result = tried(five_launches(), each(Coverage.all))
+  FlowRange { least, greatest } = flight_range(result.baseline_ranges)
+  expect least.reynolds.is_near(47_440.0, 5.0) and greatest.reynolds.is_near(215_042.0, 0.5)
+  expect least.spin_ratio.is_near(0.0816, 5e-5) and greatest.spin_ratio.is_near(1.17, 0.005)
+
+  usual = tried(five_launches())
+  expect result.baseline_ranges == usual.baseline_ranges
+  expect result.design_ranges == usual.design_ranges
+}
+
+test "each ball has its own ranges, even if no launch counts" {
+  result = tried(five_launches()[1..3])
+  expect verdicts(result) == [:unfinished, :marked]
+  for ranges in [result.baseline_ranges, result.design_ranges] {
+    expect ranges.hops is some(hops) and hops.least.reynolds < flight_range(ranges).least.reynolds
+  }
+
+  swapped = tried(five_launches()[1..3], baseline: new_ball(), design: tour_ball())
+  expect swapped.baseline_ranges == result.design_ranges
+  expect swapped.design_ranges == result.baseline_ranges
+  expect result.baseline_ranges != result.design_ranges
+}
+
+test "a putt counts, and gives no range for flights or for hops" {
+  result = tried([putt(3.0)])
+  expect verdicts(result) == [:counted]
+  expect result.baseline_ranges == Ranges {} and result.design_ranges == Ranges {}
+}
+
+test "a range takes in a flow that's only met between two points" {
+  (start, coverage) = each((2950.0, Coverage.left_in_flight), (2900.0, :left_in_bounce))
+  nothing = Measurements {
+    reynolds: [start, 240e3],
+    spin_ratios: [0.0, 1.0],
+    values: List.filled(4, 0.0),
+  }
+
+  ball = Ball.new(Design { ..tour_design(), lift: nothing, drag: nothing })
+  up = 10.0518
+  lob = Launch { ..putt(up.hypot(1.0)), elevation_degrees: up.atan2(1.0).to_degrees() }
+  settings = Settings { ..Settings.standard(), time_step: 0.05 }
+  for point in play(ball, Course.new(level_fairway()), lob, settings).path {
+    expect point.stage != :flight or (point.flow is some(flow) and flow.reynolds >= 2990.0)
+  }
+
+  result = tried([lob], :left_in_bounce, settings, ball, ball)
+  FlowRange { least, greatest } = flight_range(result.design_ranges)
+  expect least.reynolds.is_near(2906.0, 0.5) and greatest.reynolds.is_near(29_354.0, 0.5)
+  expect result.rows[0].coverage == coverage
 }
 
 const off_map = Launch { ..drive, tee: vec2(300.0, 0.0) }
