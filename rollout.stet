@@ -3,8 +3,9 @@
 // A panic would end the lab's whole program.
 must not panic
 
-part trial
+part trial, summary
 
+import ./model/averages { SideBySide, average, is_average_of, standard_error }
 import ./model/ball { Ball }
 import ./model/bounce { Dent }
 import ./model/course { Course }

@@ -38,6 +38,8 @@ pub data Trial {
   counted: Int,
   marked: Int,
   unfinished: Int,
+  // It's none if no launch is counted.
+  summary: Summary?,
   // What each ball's tables would have to cover, over all of the launches, counted or not.
   baseline_ranges: Ranges,
   design_ranges: Ranges,
@@ -99,6 +101,9 @@ export fn trial(
       and result.counted + result.marked + result.unfinished == launches.size
   }
 
+  // **Summed up** from the counted launches alone, with averages that add up.
+  claim if succeeds { is_summary_of(result.summary, result.rows) }
+
   // **Ranges** leave a ball's tables just if its shots are marked.
   claim if succeeds {
     explains_marks(baseline, result.baseline_ranges, result.rows.map(row => row.baseline.coverage))
@@ -124,6 +129,7 @@ export fn trial(
     counted: rows.count(row => row.verdict == :counted),
     marked: rows.count(row => row.verdict == :marked),
     unfinished: rows.count(row => row.verdict == :unfinished),
+    summary: summarize(rows),
     baseline_ranges,
     design_ranges,
     rows,

@@ -87,8 +87,22 @@ inline fn distances(flight: i128, bounce: i128, roll: i128, total: i128) -> Dist
   Distances { flight: Int(flight), bounce: Int(bounce), roll: Int(roll), total: Int(total) }
 }
 
+// Returns the sample standard deviation over the root of the count, if there are two values or
+// more.
+pub fn standard_error(values: [Int]) -> F64? {
+  claim (result is none) == (values.size < 2)
+
+  if values.size < 2 { return none }
+  (count, sum) = (values.size, exact_sum(values, value => value))
+
+  // Each deviation is scaled by the count, which makes it exact however large the mean is. They're
+  // added in a fixed order, so that the order of the values can't change the last digit.
+  squares = values.sorted().sum(value => F64(i128(value) * count - sum).powi(2))
+  (squares / F64(count - 1) / F64(count)).sqrt() / F64(count)
+}
+
 // A mean fits in an Int even where the sum doesn't.
-pub fn exact_sum<T>(items: [T], value: pure fn(T) -> Int) -> i128 {
+fn exact_sum<T>(items: [T], value: pure fn(T) -> Int) -> i128 {
   claim result == items.sum(value)
   claim Int.min_value() * items.size <= result <= Int.max_value() * items.size
 

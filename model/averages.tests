@@ -70,3 +70,18 @@ test "distances whose sums don't fit in an Int are averaged exactly" {
   row = side_by_side(stages(0, 0, 0), far)
   expect average([row, row, row]) == row
 }
+
+test "the standard error divides by n - 1, and loses nothing to a large mean" {
+  // The squares of the deviations add up to 32.
+  offset = each(0, -5, Int.max_value() - 9)
+  error = standard_error([2, 4, 4, 4, 5, 5, 7, 9].map(value => value + offset))
+  expect error is some(cm) and cm.is_near((32.0 / 7.0 / 8.0).sqrt(), 1e-15)
+}
+
+test "the standard error is none for one value, and 0 for several that are the same" {
+  expect standard_error([602]) is none and standard_error([602, 602, 602]) == 0.0
+}
+
+test "the widest spread has a standard error" {
+  expect standard_error([Int.min_value(), Int.max_value()]) == F64(Int.max_value())
+}

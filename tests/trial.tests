@@ -1,14 +1,16 @@
 // Puts the small caller's two balls on trial, on a level fairway.
 
+import random { Rng }
 import vectors { vec2 }
-import /rollout { Coverage, Outcome, Refusal, Trial, Verdict, compare, play, trial }
+import /rollout { Coverage, Extreme, Refusal, Summary, Trial, Verdict, compare, play, trial }
+import /model/averages { SideBySide }
 import /model/ball { Ball, Design }
 import /model/course { Conditions, Course }
 import /model/distances { Distances }
 import /model/ground { Survey }
 import /model/launch { Launch }
 import /model/path { Ending, Ranges, Settings }
-import /model/samples { calm, constant_ball, drive, fairway, putt, tour_ball, tour_design }
+import /model/samples { between, calm, constant_ball, drive, fairway, putt, tour_ball, tour_design }
 import /model/tables { FlowRange, Measurements }
 
 fn new_ball() -> Ball {
@@ -104,6 +106,89 @@ test "a launch that's holed counts, and one that runs out of steps doesn't" {
   expect verdicts(result) == [:counted, :unfinished]
 }
 
+fn summary_of(result: Trial) -> Summary { result.summary else panic("no launch was counted") }
+
+const zero = cm(0, 0, 0, 0)
+
+test "the summary is of the counted launches, and its averages add up" {
+  summary = summary_of(tried(five_launches()))
+  expect summary.coverage == :left_in_bounce and summary.forward.extra == cm(402, 4, -5, 401)
+  expect [
+    (cm(15101, 1304, 750, 17155), cm(15503, 1308, 745, 17556)),
+    (cm(15102, 1303, 750, 17155), cm(15504, 1307, 745, 17556)),
+  ].has((summary.forward.baseline, summary.forward.design))
+  expect summary.left == SideBySide { baseline: zero, design: zero, extra: zero }
+  expect summary_of(tried(five_launches().reversed())).forward == summary.forward
+
+  expect summary.gained == 2 and summary.tied == 1 and summary.lost == 0
+  expect summary.least == Extreme { extra: 0, place: 3 }
+  expect summary.greatest == Extreme { extra: 602, place: 0 }
+  expect summary.standard_error is some(error) and error.is_near(200.67, 0.005)
+}
+
+test "accepting any mark leaves out only the launch that left the map" {
+  summary = summary_of(tried(five_launches(), :left_in_flight))
+  expect summary.forward == SideBySide {
+    baseline: cm(14339, 982, 564, 15885),
+    design: cm(14614, 983, 560, 16157),
+    extra: cm(275, 1, -4, 272),
+  }
+
+  expect summary.coverage == :left_in_flight and summary.lost == 1
+  expect summary.least == Extreme { extra: -118, place: 2 }
+  expect summary.standard_error is some(error) and error.is_near(192.33, 0.005)
+}
+
+test "with the balls swapped, half a centimeter still goes away from zero" {
+  result = tried(five_launches(), :left_in_flight, baseline: new_ball(), design: tour_ball())
+  expect summary_of(result).forward.extra.total == -272
+  expect summary_of(result).least == Extreme { extra: -602, place: 0 }
+}
+
+test "one counted launch is its own average, with its own mark and no standard error" {
+  summary = summary_of(tried(five_launches(), :measured))
+  rolled = cm(0, 0, 168, 168)
+  expect summary.forward == SideBySide { baseline: rolled, design: rolled, extra: zero }
+  expect summary.coverage == :measured and summary.standard_error is none
+  expect summary_of(tried([putt(3.0)], :left_in_flight)).coverage == :measured
+}
+
+test "the sideways averages are of the sideways distances" {
+  result = tried([Launch { ..drive, speed: 60.0, axis_degrees: 8.0 }])
+  row = result.rows[0]
+  expect summary_of(result).left
+    == SideBySide { baseline: row.baseline.left, design: row.design.left, extra: row.extra_left }
+}
+
+fn random_launch(edit rng: Rng) -> Launch {
+  if rng.below(4) == 0 { return putt(between(edit rng, 1.0, 5.0)) }
+  Launch {
+    ..drive,
+    speed: between(edit rng, 40.0, 80.0),
+    spin_rpm: between(edit rng, 1000.0, 9000.0),
+    axis_degrees: between(edit rng, -20.0, 20.0),
+  }
+}
+
+test "only the places change if the counted launches are shuffled and tried alone" (seed: u32) {
+  var rng = random.new(seed)
+  launches = List.filled_by(5, _ => random_launch(edit rng))
+  (accepted, settings) = (Coverage.all[rng.below(3)], Settings { time_step: 0.05, max_steps: 500 })
+  whole = tried(launches, accepted, settings)
+  var places = List.filled_by(5, i => i).filter(i => whole.rows[i].verdict == :counted)
+  expect (whole.summary is none) == places.is_empty()
+  if places.is_empty() { return }
+
+  rng.shuffle(edit places)
+  var alone = summary_of(tried(places.map(i => launches[i]), accepted, settings))
+  (least, greatest) = (summary_of(whole).least, summary_of(whole).greatest)
+  alone.least.place = least.place
+  alone.greatest.place = greatest.place
+  expect whole.summary == alone
+  expect whole.rows[least.place].extra_forward.total == least.extra
+  expect whole.rows[greatest.place].extra_forward.total == greatest.extra
+}
+
 fn flight_range(ranges: Ranges) -> FlowRange { ranges.flight else panic("the ball didn't fly") }
 
 test "the ranges cover every launch, whichever of them count" {
@@ -119,7 +204,7 @@ test "the ranges cover every launch, whichever of them count" {
 
 test "each ball has its own ranges, even if no launch counts" {
   result = tried(five_launches()[1..3])
-  expect verdicts(result) == [:unfinished, :marked]
+  expect verdicts(result) == [:unfinished, :marked] and result.summary is none
   for ranges in [result.baseline_ranges, result.design_ranges] {
     expect ranges.hops is some(hops) and hops.least.reynolds < flight_range(ranges).least.reynolds
   }
