@@ -1,5 +1,7 @@
 // A small caller. It gives two balls the same shots, and prints where the new one gains or loses.
-// With --paths, it prints their paths as CSV instead, for plotting.
+// Then it puts them on trial over many drives. With --paths, it prints the first shots' paths as CSV
+// instead, for plotting.
+#include <inttypes.h>
 #include <math.h>
 #include <stdio.h>
 #include <stdlib.h>
@@ -84,6 +86,12 @@ static rollout_Course make_course(void) {
   return made.ok;
 }
 
+static const char *marks[] = {
+  [rollout_Coverage_measured] = "all within the tables",
+  [rollout_Coverage_left_in_bounce] = "hops outside the tables",
+  [rollout_Coverage_left_in_flight] = "FLIGHT OUTSIDE THE TABLES",
+};
+
 static void print_distances(const char *name, rollout_Distances cm, const char *note) {
   printf("  %-6s%8.2f%8.2f%8.2f%8.2f  %s\n", name, cm.flight / 100.0, cm.bounce / 100.0, cm.roll / 100.0,
          cm.total / 100.0, note);
@@ -95,11 +103,6 @@ static void print_comparison(const char *club, const rollout_Comparison *both) {
     [rollout_Ending_holed] = "holed",
     [rollout_Ending_left_map] = "LEFT THE MAP",
     [rollout_Ending_out_of_steps] = "STILL MOVING",
-  };
-  static const char *marks[] = {
-    [rollout_Coverage_measured] = "all within the tables",
-    [rollout_Coverage_left_in_bounce] = "hops outside the tables",
-    [rollout_Coverage_left_in_flight] = "FLIGHT OUTSIDE THE TABLES",
   };
   printf("%-8s%8s%8s%8s%8s\n", club, "flight", "bounce", "roll", "total");
   print_distances("old", both->baseline.forward, endings[both->baseline.ending]);
@@ -116,6 +119,64 @@ static void print_path(const char *club, const char *ball, const rollout_Shot *s
     rollout_Vec3F64 at = point->motion.position;
     printf("%s,%s,%s,%.3f,%.3f,%.3f,%.3f\n", club, ball, stages[point->stage], point->seconds, at.x, at.y, at.z);
   }
+}
+
+static void print_summary(const rollout_Summary *summary) {
+  printf("%-8s%8s%8s%8s%8s\n", "average", "flight", "bounce", "roll", "total");
+  print_distances("old", summary->forward.baseline, "forward");
+  print_distances("new", summary->forward.design, "forward");
+  print_distances("extra", summary->forward.extra, marks[summary->coverage]);
+  print_distances("extra", summary->left.extra, "to the left");
+  printf("  %" PRId64 " gained, %" PRId64 " tied, %" PRId64 " lost\n", summary->gained, summary->tied, summary->lost);
+  printf("  least %.2f at place %" PRId64 ", greatest %.2f at place %" PRId64 "\n", summary->least.extra / 100.0,
+         summary->least.place, summary->greatest.extra / 100.0, summary->greatest.place);
+  if (summary->standard_error.is_some) printf("  standard error %.2f\n", summary->standard_error.value / 100.0);
+}
+
+static void print_range(const char *name, rollout_FlowRangeOrNone range) {
+  if (!range.is_some) return;
+  rollout_Flow least = range.value.least, greatest = range.value.greatest;
+  printf("  %-12sReynolds %6.0f to %6.0f, spin ratio %.3f to %.3f\n", name, least.reynolds, greatest.reynolds,
+         least.spin_ratio, greatest.spin_ratio);
+}
+
+// Drives at 70 to 76 m/s, one that's too fast for the tables, and one that's hooked off the map.
+static void run_trial(const rollout_Ball *old_ball, const rollout_Ball *new_ball, const rollout_Course *course,
+                      const rollout_Settings *settings) {
+  static const char *verdicts[] = {
+    [rollout_Verdict_counted] = "counted", [rollout_Verdict_marked] = "MARKED", [rollout_Verdict_unfinished] = "UNFINISHED",
+  };
+  rollout_Launch launches[9];
+  for (size_t i = 0; i < COUNT(launches); i++) {
+    launches[i] = (rollout_Launch){.tee_height = 0.03, .speed = 70 + i, .elevation_degrees = 11, .spin_rpm = 2700};
+  }
+  launches[7].speed = 85;
+  launches[8].axis_degrees = 40;
+
+  rollout_LaunchSlice list = {.data = launches, .size = COUNT(launches)};
+  rollout_TrialOrRefusal made = rollout_trial(old_ball, new_ball, course, list, settings, rollout_Coverage_left_in_bounce);
+  if (made.kind == rollout_TrialOrRefusal_failed) {
+    if (made.failed.place.is_some) fprintf(stderr, "lab: launch %" PRId64 " was refused\n", made.failed.place.value);
+    give_up(made.failed.problem);
+  }
+
+  const rollout_Trial *trial = &made.ok;
+  printf("%-8s%8s%8s%8s%8s  (the extra on each launch)\n", "trial", "flight", "bounce", "roll", "total");
+  for (size_t i = 0; i < trial->rows.size; i++) {
+    char place[24];
+    snprintf(place, sizeof place, "%zu", i);
+    print_distances(place, trial->rows.data[i].extra_forward, verdicts[trial->rows.data[i].verdict]);
+  }
+  printf("  %" PRId64 " counted, %" PRId64 " marked, %" PRId64 " unfinished\n", trial->counted, trial->marked,
+         trial->unfinished);
+  if (trial->summary.is_some) print_summary(&trial->summary.value);
+
+  puts("to measure");
+  print_range("old flights", trial->baseline_ranges.flight);
+  print_range("old hops", trial->baseline_ranges.hops);
+  print_range("new flights", trial->design_ranges.flight);
+  print_range("new hops", trial->design_ranges.hops);
+  rollout_drop_Trial(&made.ok);
 }
 
 int main(int argc, char **argv) {
@@ -148,6 +209,7 @@ int main(int argc, char **argv) {
     }
     rollout_drop_Comparison(&both.ok);
   }
+  if (!wants_paths) run_trial(&old_ball, &new_ball, &course, &settings);
 
   rollout_drop_Course(&course);
   rollout_drop_Ball(&new_ball);

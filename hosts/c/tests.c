@@ -5,6 +5,7 @@
 #include <stdio.h>
 #include <stdlib.h>
 #include <string.h>
+#include <sys/resource.h>
 #include "rollout.h"
 
 #define COUNT(array) (sizeof(array) / sizeof *(array))
@@ -130,8 +131,79 @@ static void test_threads_on_a_large_course(void) {
   rollout_drop_Ball(&ball.ok);
 }
 
+static long peak_kilobytes(void) {
+  struct rusage usage;
+  EXPECT(getrusage(RUSAGE_SELF, &usage) == 0);
+#ifdef __APPLE__
+  return usage.ru_maxrss / 1024;
+#else
+  return usage.ru_maxrss;
+#endif
+}
+
+static void check_averages(rollout_SideBySide cm) {
+  EXPECT(adds_up(cm.baseline) && adds_up(cm.design) && adds_up(cm.extra));
+  EXPECT(cm.baseline.total + cm.extra.total == cm.design.total);
+}
+
+// Their paths would take 400 MB. This has to run before any test that needs more memory than it does.
+static void test_ten_thousand_drives(void) {
+  static rollout_Launch launches[10000];
+  for (size_t i = 0; i < COUNT(launches); i++) {
+    launches[i] = usual.launch;
+    launches[i].speed += i / 2000.0;
+  }
+  Inputs in = usual, sleeker = usual;
+  sleeker.drag[2] = 0.18;
+  rollout_BallOrProblem baseline = make_ball(&in), design = make_ball(&sleeker);
+  rollout_CourseOrProblem course = make_course(&in, in.heights, 3);
+  rollout_Settings settings = {.time_step = 0.05, .max_steps = 10000};
+
+  long before = peak_kilobytes();
+  rollout_LaunchSlice list = {launches, COUNT(launches)};
+  rollout_TrialOrRefusal made = rollout_trial(&baseline.ok, &design.ok, &course.ok, list, &settings, rollout_Coverage_left_in_flight);
+  EXPECT(peak_kilobytes() - before < 8000);
+  EXPECT(made.kind == rollout_TrialOrRefusal_ok && made.ok.rows.size == 10000 && made.ok.counted == 10000);
+  EXPECT(made.ok.summary.is_some && made.ok.summary.value.gained == 10000);
+  check_averages(made.ok.summary.value.forward);
+  check_averages(made.ok.summary.value.left);
+  rollout_drop_Trial(&made.ok);
+
+  made = rollout_trial(&baseline.ok, &design.ok, &course.ok, (rollout_LaunchSlice){0}, &settings, rollout_Coverage_measured);
+  EXPECT(made.kind == rollout_TrialOrRefusal_failed);
+  EXPECT(made.failed.problem == rollout_Problem_no_launches && !made.failed.place.is_some);
+
+  rollout_drop_Course(&course.ok);
+  rollout_drop_Ball(&design.ok);
+  rollout_drop_Ball(&baseline.ok);
+}
+
+static bool is_within_tables(const Inputs *in, rollout_FlowRangeOrNone range) {
+  rollout_Flow least = range.value.least, greatest = range.value.greatest;
+  return !range.is_some || (in->reynolds[0] <= least.reynolds && greatest.reynolds <= in->reynolds[1] &&
+                            in->spin_ratios[0] <= least.spin_ratio && greatest.spin_ratio <= in->spin_ratios[1]);
+}
+
+// A trial of one ball, on the same launch twice, has to agree with that ball's shot.
+static void check_trial(const Inputs *in, const rollout_TrialOrRefusal *made, const rollout_ShotOrProblem *shot) {
+  if (shot->kind == rollout_ShotOrProblem_failed) {
+    EXPECT(made->kind == rollout_TrialOrRefusal_failed && made->failed.problem == shot->failed);
+    EXPECT(made->failed.place.is_some == (shot->failed != rollout_Problem_bad_settings));
+    return;
+  }
+
+  EXPECT(made->kind == rollout_TrialOrRefusal_ok);
+  bool is_flight_within = is_within_tables(in, made->ok.design_ranges.flight);
+  bool are_hops_within = is_within_tables(in, made->ok.design_ranges.hops);
+  EXPECT(is_flight_within == (shot->ok.coverage != rollout_Coverage_left_in_flight));
+  EXPECT((is_flight_within && are_hops_within) == (shot->ok.coverage == rollout_Coverage_measured));
+  EXPECT(made->ok.summary.is_some == (shot->ok.ending == rollout_Ending_stopped || shot->ok.ending == rollout_Ending_holed));
+  if (!made->ok.summary.is_some) return;
+  EXPECT(memcmp(&made->ok.summary.value.forward.design, &shot->ok.forward, sizeof shot->ok.forward) == 0);
+}
+
 // Returns whether the inputs were accepted, and then checks the shot that they gave.
-static bool try_shot(Inputs *in) {
+static bool try_shot(Inputs *in, bool with_trial) {
   rollout_BallOrProblem ball = make_ball(in);
   rollout_CourseOrProblem course = make_course(in, in->heights, 3);
   bool is_played = false;
@@ -139,6 +211,12 @@ static bool try_shot(Inputs *in) {
     rollout_Settings settings = {.time_step = in->time_step, .max_steps = 800};
     rollout_ShotOrProblem shot = rollout_play(&ball.ok, &course.ok, &in->launch, &settings);
     is_played = shot.kind == rollout_ShotOrProblem_ok;
+    if (with_trial) {
+      rollout_LaunchSlice twice = {(rollout_Launch[]){in->launch, in->launch}, 2};
+      rollout_TrialOrRefusal made = rollout_trial(&ball.ok, &ball.ok, &course.ok, twice, &settings, rollout_Coverage_left_in_flight);
+      check_trial(in, &made, &shot);
+      if (made.kind == rollout_TrialOrRefusal_ok) rollout_drop_Trial(&made.ok);
+    }
     if (is_played) {
       check_shot(&shot.ok);
       rollout_drop_Shot(&shot.ok);
@@ -159,7 +237,7 @@ static void test_wild_numbers(void) {
   for (size_t i = 0; i < inputs * COUNT(never_valid); i++) {
     Inputs in = usual;
     overwrite(&in, i % inputs, never_valid[i / inputs]);
-    EXPECT(!try_shot(&in));
+    EXPECT(!try_shot(&in, true));
   }
 
   const double extremes[] = {0, -1, 1, 5e-324, 1e-200, 1e-9, 1e3, 1e9, 1e150, -1e150, DBL_MAX, -DBL_MAX};
@@ -171,13 +249,14 @@ static void test_wild_numbers(void) {
       size_t index = rand() % inputs;
       overwrite(&in, index, extremes[rand() % COUNT(extremes)]);
     }
-    played += try_shot(&in);
+    played += try_shot(&in, i < 1000);
   }
   EXPECT(played > 2000);
 }
 
 int main(void) {
   test_refusal();
+  test_ten_thousand_drives();
   test_threads_on_a_large_course();
   test_wild_numbers();
 }
