@@ -58,5 +58,5 @@ None.
 - Each average is the exact mean, rounded up or down. The extra total, forward and sideways, is
   rounded to the nearest, with halves away from zero. The order of the launches never changes one.
 - A trial's ranges cover all of its launches, and every flow that could mark a shot, but no other.
-- A trial is refused for bad settings, then for an empty list, and then for the first launch that a
-  comparison would refuse.
+- A trial is refused for bad settings, then for an empty list, then for an accepted mark that's none
+  of the three, and then for the first launch that a comparison would refuse.

@@ -53,25 +53,30 @@ pub data Refusal {
   place: Int?,
 }
 
-// Compares two balls on each of the launches. `accepted` is the worst mark that a launch may have
-// and still count.
+// Compares two balls on each of the launches. `worst_mark` is the worst Coverage that a launch may
+// have and still count. It's taken as a byte so that any other value is refused, where a Coverage
+// that C got wrong would end the program.
 export fn trial(
   baseline: Ball,
   design: Ball,
   course: Course,
   launches: [Launch],
   settings: Settings,
-  accepted: Coverage,
+  worst_mark: u8,
 ) -> Trial fails Refusal {
   claim terminates
 
-  // **Refused** for its settings, then for an empty list, and then just as its first bad launch is.
+  // **Refused** for its settings, an empty list or its mark, and then as its first bad launch is.
   claim if not settings.is_valid() { fails Refusal { problem: :bad_settings, place: none } }
   claim if settings.is_valid() and launches.is_empty() {
     fails Refusal { problem: :no_launches, place: none }
   }
 
-  claim if settings.is_valid() and not launches.is_empty() and fails refusal {
+  claim if settings.is_valid() and not launches.is_empty() and worst_mark > 2 {
+    fails Refusal { problem: :bad_mark, place: none }
+  }
+
+  claim if settings.is_valid() and not launches.is_empty() and worst_mark <= 2 and fails refusal {
     refusal.place is some(place)
       and 0 <= place < launches.size
       and compare(baseline, design, course, launches[place], settings) fails problem
@@ -91,7 +96,7 @@ export fn trial(
 
   // **Counted, marked or unfinished.**
   claim if succeeds {
-    every row in result.rows { has_its_verdict(row, accepted) }
+    every row in result.rows { has_its_verdict(row, worst_mark) }
   }
 
   claim if succeeds {
@@ -112,6 +117,7 @@ export fn trial(
 
   settings.check() catch problem { fail Refusal { problem, place: none } }
   if launches.is_empty() { fail Refusal { problem: :no_launches, place: none } }
+  accepted = Coverage.all.get(worst_mark) else fail Refusal { problem: :bad_mark, place: none }
 
   var rows = List<Row>(), baseline_ranges = Ranges {}, design_ranges = Ranges {}
   rows.reserve(launches.size)
@@ -157,12 +163,12 @@ spec fn is_outcome_of(outcome: Outcome, shot: Shot) -> Bool {
     and outcome.left == shot.left
 }
 
-spec fn has_its_verdict(row: Row, accepted: Coverage) -> Bool {
+spec fn has_its_verdict(row: Row, worst_mark: Int) -> Bool {
   row.verdict
     == if not has_finished(row.baseline) or not has_finished(row.design) {
       :unfinished
-    } else if severity(row.baseline.coverage) > severity(accepted)
-        or severity(row.design.coverage) > severity(accepted) {
+    } else if severity(row.baseline.coverage) > worst_mark
+        or severity(row.design.coverage) > worst_mark {
           :marked
         } else {
           :counted

@@ -20,6 +20,7 @@ pub table Problem | reason: Str {
   bad_settings    | "time_step has to be above 0 and at most 0.05, and max_steps at least 1"
   cup_off_map     | "the cup is off the map"
   no_launches     | "a trial needs at least one launch"
+  bad_mark        | "the worst accepted mark has to be measured, left_in_bounce or left_in_flight"
 }
 
 // Says what's wrong, in English. The text is a constant, so it's never freed.

@@ -43,7 +43,7 @@ fn tried(
   baseline: Ball = tour_ball(),
   design: Ball = new_ball(),
 ) -> Trial {
-  trial(baseline, design, Course.new(level_fairway()), launches, settings, accepted)
+  trial(baseline, design, Course.new(level_fairway()), launches, settings, u8(Int(accepted)))
 }
 
 fn cm(flight: Int, bounce: Int, roll: Int, total: Int) -> Distances {
@@ -101,7 +101,8 @@ test "one ball's mark or ending keeps a launch from counting for either" {
 test "a launch that's holed counts, and one that runs out of steps doesn't" {
   course = Course.new(Conditions { ..level_fairway(), cup: vec2(1.6, 0.0) })
   settings = Settings { ..Settings.standard(), max_steps: 300 }
-  result = trial(tour_ball(), new_ball(), course, [putt(3.0), drive], settings, :left_in_flight)
+  any_mark = u8(Int(Coverage.left_in_flight))
+  result = trial(tour_ball(), new_ball(), course, [putt(3.0), drive], settings, any_mark)
   expect result.rows.map(row => row.design.ending) == [Ending.holed, :out_of_steps]
   expect verdicts(result) == [:counted, :unfinished]
 }
@@ -264,4 +265,16 @@ test "bad settings are refused first, and then an empty list, with no place" {
     each(Settings { time_step: 0.0, max_steps: 9 }, Settings { time_step: 0.01, max_steps: 0 })
   expect tried(launches, settings: settings) fails Refusal { problem: :bad_settings, place: none }
   expect tried([]) fails Refusal { problem: :no_launches, place: none }
+}
+
+test "a byte that isn't a mark is refused" {
+  course = Course.new(level_fairway())
+  expect trial(
+    tour_ball(),
+    new_ball(),
+    course,
+    [drive],
+    Settings.standard(),
+    each(3, 255),
+  ) fails Refusal { problem: :bad_mark, place: none }
 }

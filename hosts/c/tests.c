@@ -173,6 +173,9 @@ static void test_ten_thousand_drives(void) {
   EXPECT(made.kind == rollout_TrialOrRefusal_failed);
   EXPECT(made.failed.problem == rollout_Problem_no_launches && !made.failed.place.is_some);
 
+  made = rollout_trial(&baseline.ok, &design.ok, &course.ok, list, &settings, 3);
+  EXPECT(made.kind == rollout_TrialOrRefusal_failed && made.failed.problem == rollout_Problem_bad_mark);
+
   rollout_drop_Course(&course.ok);
   rollout_drop_Ball(&design.ok);
   rollout_drop_Ball(&baseline.ok);
