@@ -122,10 +122,27 @@ export fn trial(
   var rows = List<Row>(), baseline_ranges = Ranges {}, design_ranges = Ranges {}
   rows.reserve(launches.size)
   for place, launch in launches {
+    spec baseline_marks = rows.map(row => row.baseline.coverage)
+    spec design_marks = rows.map(row => row.design.coverage)
+
+    invariant rows.size == place and every i in 0..place {
+      compare(baseline, design, course, launches[i], settings) returns alone
+        and is_row_of(rows[i], alone)
+    }
+
+    invariant explains_marks(baseline, baseline_ranges, baseline_marks)
+    invariant explains_marks(design, design_ranges, design_marks)
+
     run = run_launch(baseline, design, course, launch, settings, accepted) catch problem {
       fail Refusal { problem, place }
     }
 
+    proof one_more_shot(
+      baseline, baseline_ranges, baseline_marks, run.baseline_ranges, run.row.baseline.coverage,
+    )
+    proof one_more_shot(
+      design, design_ranges, design_marks, run.design_ranges, run.row.design.coverage,
+    )
     rows.push(run.row)
     baseline_ranges = baseline_ranges.union(run.baseline_ranges)
     design_ranges = design_ranges.union(run.design_ranges)
@@ -146,6 +163,20 @@ spec fn explains_marks(ball: Ball, ranges: Ranges, marks: [Coverage]) -> Bool {
   is_within_tables(ball, ranges.flight) == marks.all(mark => mark != :left_in_flight)
     and (is_within_tables(ball, ranges.flight) and is_within_tables(ball, ranges.hops))
       == marks.all(mark => mark == :measured)
+}
+
+proof fn one_more_shot(
+  ball: Ball,
+  ranges: Ranges,
+  marks: [Coverage],
+  more: Ranges,
+  mark: Coverage,
+) {
+  require explains_marks(ball, ranges, marks), explains_marks(ball, more, [mark])
+  claim explains_marks(ball, ranges.union(more), marks + [mark])
+
+  within_widened(ball, ranges.flight, more.flight)
+  within_widened(ball, ranges.hops, more.hops)
 }
 
 spec fn is_row_of(row: Row, both: Comparison) -> Bool {
@@ -199,6 +230,11 @@ fn run_launch(
   settings: Settings,
   accepted: Coverage,
 ) -> Run fails Problem {
+  claim if succeeds {
+    compare(baseline, design, course, launch, settings) returns alone
+      and is_row_of(result.row, alone)
+  }
+
   (before, baseline_ranges) = play_with_ranges(baseline, course, launch, settings)
   (after, design_ranges) = play_with_ranges(design, course, launch, settings)
   Run { row: row_of(comparison_of(before, after), accepted), baseline_ranges, design_ranges }
@@ -210,6 +246,16 @@ fn play_with_ranges(
   launch: Launch,
   settings: Settings,
 ) -> (Shot, Ranges) fails Problem {
+  claim if succeeds {
+    play(ball, course, launch, settings) returns shot and identical(result.0, shot)
+  }
+
+  claim if fails problem {
+    play(ball, course, launch, settings) fails same and same == problem
+  }
+
+  claim if succeeds { explains_marks(ball, result.1, [result.0.coverage]) }
+
   path = follow(ball, course, launch, settings)
   ranges = path.ranges
   (shot_along(path, launch), ranges)

@@ -190,6 +190,10 @@ test "only the places change if the counted launches are shuffled and tried alon
   expect whole.rows[greatest.place].extra_forward.total == greatest.extra
 }
 
+fn all_ranges(result: Trial) -> List<FlowRange?> {
+  [result.baseline_ranges, result.design_ranges].flat_map(ranges => [ranges.flight, ranges.hops])
+}
+
 fn flight_range(ranges: Ranges) -> FlowRange { ranges.flight else panic("the ball didn't fly") }
 
 test "the ranges cover every launch, whichever of them count" {
@@ -201,6 +205,21 @@ test "the ranges cover every launch, whichever of them count" {
   usual = tried(five_launches())
   expect result.baseline_ranges == usual.baseline_ranges
   expect result.design_ranges == usual.design_ranges
+}
+
+test "a range runs from the least of any launch to the greatest of any" (seed: u32) {
+  var rng = random.new(seed)
+  launches = List.filled_by(3, _ => random_launch(edit rng))
+  settings = Settings { time_step: 0.05, max_steps: 200 }
+  whole = all_ranges(tried(launches, settings: settings))
+  alone = launches.map(launch => all_ranges(tried([launch], settings: settings)))
+  for i, range in whole {
+    parts = alone.filter_map(ranges => ranges[i])
+    expect range?.least.reynolds == parts.map(part => part.least.reynolds).min()
+    expect range?.least.spin_ratio == parts.map(part => part.least.spin_ratio).min()
+    expect range?.greatest.reynolds == parts.map(part => part.greatest.reynolds).max()
+    expect range?.greatest.spin_ratio == parts.map(part => part.greatest.spin_ratio).max()
+  }
 }
 
 test "each ball has its own ranges, even if no launch counts" {
