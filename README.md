@@ -2,7 +2,8 @@
 
 `rollout` is a library, written in Stet, for a golf ball lab's C program. It flies a spinning ball
 through layered wind, dents the turf at each bounce, and rolls the ball until it stops or drops. It
-gives two balls the same shot, and says how much of the extra distance came from each stage.
+gives two balls the same shot, and says how much of the extra distance came from each stage. A
+trial does that over many launches.
 
 ## Try it
 
@@ -17,8 +18,8 @@ The first of its four comparisons, in meters, is:
       new     241.43   11.55    7.96  260.94  stopped
       extra     6.81    0.00   -0.16    6.65  hops outside the tables
 
-`dist/lab --paths` prints the paths as CSV. `test/hosts.sh` builds and runs the C tests. To build
-for shipping, write `release` in place of `build`.
+Then it prints a trial. `dist/lab --paths` prints the comparisons' paths as CSV. `test/hosts.sh`
+builds and runs the C tests. To build for shipping, write `release` in place of `build`.
 
 ## Calling it
 Start from [hosts/c/lab.c](hosts/c/lab.c). `dist/c/rollout.h` explains every field.
@@ -29,6 +30,7 @@ Start from [hosts/c/lab.c](hosts/c/lab.c). `dist/c/rollout.h` explains every fie
 | `rollout_Course_new` | a grid of heights and turfs, the air, layers of wind, and perhaps a cup | a course | `rollout_drop_Course` |
 | `rollout_play` | a ball, a course, a launch, and settings such as `rollout_Settings_standard()` | a shot's path, dents and distances | `rollout_drop_Shot` |
 | `rollout_compare` | the same, with two balls | both shots, and the extra distances | `rollout_drop_Comparison` |
+| `rollout_trial` | two balls, a course, a list of launches, settings, and the worst mark to accept | a row for each launch, a summary, and what to measure next | `rollout_drop_Trial` |
 
 Each result has a `kind`, and then either `ok` or `failed`, which `rollout_Problem_message` puts in
 words. Balls and courses copy what they're given, and threads may share them. Units are SI and z is
@@ -42,6 +44,29 @@ up, but a field named `_degrees` or `_rpm` is in those, and `Distances` are in c
 
 The bounce is a simple model, after Penner's "The run of a golf ball" (2002). Fit each turf's numbers
 to your own drop and roll tests. The tables in the caller are made up.
+
+## Trials
+One shot is a poor basis for judging a design, so `rollout_trial` compares the balls on a list of
+launches. `run_trial` in the caller shows how. It keeps no paths or dents, so 10,000 drives need
+about 5 MB while it runs, and 2 MB afterward.
+
+- **`rows`** has what `rollout_compare` gives for each launch, and a `verdict`. A launch is
+  `unfinished` unless both balls stopped or were holed. Otherwise it's `marked` if either ball's
+  mark is worse than the one that you accept, and otherwise it's `counted`. Most full shots have
+  hops that are too slow for the tables, so accepting only `measured` leaves out nearly all of them.
+- **`summary`** is of the counted launches, and is none if there aren't any. It has their worst
+  mark, and their averages in whole centimeters, `forward` and `left`. For the extra forward total it
+  has how many gained, tied and lost, the least and the greatest with their places, and the
+  standard error of the mean, which is none for one launch.
+- **The averages** are rounded up or down so that the stages add up to each total, and the baseline
+  plus the extra is the design. So one may not be the nearest centimeter, but the extra total
+  always is, with halves away from zero.
+- **`baseline_ranges` and `design_ranges`** say what to measure next. They have the least and greatest
+  Reynolds number and spin ratio in the ball's flights, and in its hops, over every launch, counted
+  or not. They include flows between a path's points. A range is none if the ball was never in that
+  stage. New measurements will change the shots a little, so leave a margin.
+- **A refusal** has a `problem`, and the `place` of the first launch that a comparison would refuse,
+  counting from 0. Bad settings, an empty list and an unknown mark come first, and have no place.
 
 ## What's proved
 Each line says where its proof stops. What's left there is only tested.
@@ -60,6 +85,17 @@ Each line says where its proof stops. What's left there is only tested.
   way to its points. Turning a point into centimeters is only tested, as is when each stage begins.
 - **Comparisons.** One holds exactly the shots that each ball gets alone. Its extras are their
   differences, and add up exactly too. It's complete just if each ball stopped or was holed.
+- **Trials.** Each row holds what comparing on its launch gives, and the verdict that's described
+  above. The three counts are those of the rows, and add up to the launches. A trial is refused
+  just as described above, with that reason and place.
+- **Summaries.** There's one just if a launch is counted. Its mark, its counts, its least and its
+  greatest are those of the counted launches. Its averages add up exactly, across stages and between
+  balls, and each is under a centimeter from those launches' mean. The extra total is the nearest,
+  with halves away from zero. The standard error is missing just for one launch, but its value is
+  only tested. So is that neither the order nor an uncounted launch sways the choice of rounding.
+- **Ranges.** A ball's flight range lies within both its tables just if none of its shots is
+  `left_in_flight`, and both its ranges do just if none is marked. That a range is no wider or
+  narrower than the flows that could mark a shot is only tested, as is when a trial has none.
 - **Bounces.** A bounce is worked out from the turf and slope at the place where the ball lands.
   Finding that place, what the bounce does, and whether a slow rebound hops, are only tested.
 - **The lab's own numbers.** A ball or a course is accepted just if its numbers are valid, and then
@@ -86,4 +122,5 @@ that no such point is returned.
   if its airspeed is ever 1 cm/s outside the tables, and not if it stays that far inside.
 - Between two points in the air, the ball doesn't cut 0.1 mm into random hills, even if it skims
   them with long steps, or go through the top or the face of a thin wall.
-- From C: threads that share a course of ten million heights, and 10,000 sets of wild numbers.
+- From C: threads that share a course of ten million heights, and 10,000 sets of wild numbers, of
+  which 1,000 also go through a trial. A trial of 10,000 drives takes under 8 MB.
