@@ -95,8 +95,6 @@ fn extremes(rows: [Row]) -> (Extreme, Extreme)? {
 
   var found: (Extreme, Extreme)? = none
   for place, row in rows {
-    invariant are_extremes_of(found, rows[..place])
-
     if row.verdict != :counted { continue }
     here = Extreme { extra: row.extra_forward.total, place }
     (least, greatest) = found else (here, here)

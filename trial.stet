@@ -176,6 +176,8 @@ proof fn one_more_shot(
   claim explains_marks(ball, ranges.union(more), marks + [mark])
 
   within_widened(ball, ranges.flight, more.flight)
+
+  // The same goes for the hops.
   within_widened(ball, ranges.hops, more.hops)
 }
 

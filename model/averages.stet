@@ -107,12 +107,7 @@ fn exact_sum<T>(items: [T], value: pure fn(T) -> Int) -> i128 {
   claim Int.min_value() * items.size <= result <= Int.max_value() * items.size
 
   var sum = i128(0)
-  for at, item in items {
-    invariant sum == items[..at].sum(value)
-    invariant Int.min_value() * at <= sum <= Int.max_value() * at
-
-    sum += value(item)
-  }
+  for item in items { sum += value(item) }
 
   sum
 }

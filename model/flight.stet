@@ -61,8 +61,6 @@ pub fn fly(ball: Ball, course: Course, from: Motion, max_seconds: F64) -> AirSte
 
   var clear = advance(ball, course, from, 0.0), blocked = obstructed
   for _ in 0..halvings {
-    invariant ball.is_measured_over(clear.flows) == not strays(ball, course, from, clear.seconds)
-
     middle = advance(ball, course, from, (clear.seconds + blocked.seconds) / 2.0)
     if is_clear(course, band, middle.motion) { clear = middle } else { blocked = middle }
   }

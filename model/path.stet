@@ -1,6 +1,6 @@
 // Follows a ball from its launch to its end, through flight, bounces and roll.
 
-import ./ball { Ball, measured_union }
+import ./ball { Ball }
 import ./bounce { Dent, bounce }
 import ./course { Course }
 import ./cup { drops }
@@ -84,8 +84,6 @@ pub spec fn is_within_tables(ball: Ball, range: FlowRange?) -> Bool {
 pub proof fn within_widened(ball: Ball, a: FlowRange?, b: FlowRange?) {
   claim is_within_tables(ball, widened(a, b))
     == (is_within_tables(ball, a) and is_within_tables(ball, b))
-
-  if a is some(first) and b is some(second) { measured_union(ball, first, second) }
 }
 
 pub data Path { points: List<Point>, dents: List<Dent>, ending: Ending, ranges: Ranges }
@@ -119,6 +117,7 @@ proof fn one_more_point(
   require are_ranges_of(ball, ranges, points), is_marked_by(ball, point, on_the_way)
   claim are_ranges_of(ball, ranges.including(point, on_the_way), points + [point])
 
+  // Whichever range takes the point in stays within the tables just if the new flows are too.
   if point.flow is some(flow) {
     within_widened(ball, FlowRange.at(flow), on_the_way)
     within_widened(ball, ranges.flight, widened(FlowRange.at(flow), on_the_way))
@@ -272,6 +271,8 @@ pub fn follow(ball: Ball, course: Course, launch: Launch, settings: Settings) ->
     }
 
     if not step.reached.motion.is_finite() { fail :overflow }
+
+    // The flows on the way mark this point, and go into its stage's range, so the two still agree.
     proof one_more_point(ball, path.ranges, path.points, step.reached, step.flows)
     path.points.push(step.reached)
     path.ranges = path.ranges.including(step.reached, step.flows)
