@@ -1,12 +1,14 @@
 # Notes
 
 ## Open questions
-None.
+- Should a ball that's creeping come to rest on a slope that can't hold it? The ticket for the rest
+  speed makes no exception, but rule 2 forbids it. So for now that ball rolls on, and it stops after
+  the first step that leaves it creeping where friction can hold it.
 
 ## Rules that must always hold
 1. A shot that leaves the measured range of the tables is marked, and no other is. It's marked as
    `left_in_flight` only if its flight left them.
-2. A ball stops only where friction can hold it on the slope.
+2. A ball stops only where friction can hold it on the slope, whatever the rest speed.
 3. Flight, bounce and roll add up exactly to the total, in whole centimeters.
 4. Balls that are compared get the same shot on the same course, and the extra flight, bounce and
    roll add up exactly to the extra distance.
@@ -17,6 +19,8 @@ None.
 8. Every launch of a trial is counted, marked or unfinished, and only counted ones affect the summary.
 9. In a trial, a ball's flight range lies within both its tables just if none of its shots is
    `left_in_flight`. Both its ranges do just if none is marked.
+10. A rest speed of 0 changes no answer. Any other only cuts a shot short: every point before its
+    last is the one that the shot has without it.
 
 ## Other rules
 - A distance is measured on the map, along the line of aim, so a ball that spins back has a negative
@@ -45,6 +49,13 @@ None.
 - Where a slope equals its friction the ball stays. If rounding makes the slope the steeper, the ball
   is never reported as stopped there, and the shot may run out of steps.
 - A ball on the ground keeps any spin about the upright, like a top's, until it first has no speed.
+- `rest_speed` is from 0 to 0.5 m/s. A ball is creeping if its speed, and the speed that spin gives
+  its surface, are both below that. A top's spin doesn't count, and on a slope "upright" means
+  straight out of the ground.
+- Only a step of a roll can end in rest, so a ball that's launched or lands creeping takes one first.
+  A step that holes the ball, lifts it off or takes it off the map does that instead.
+- A creeping ball stays short of a cup that it would have reached. One that's grazing the cup without
+  dropping may come to rest just inside the rim, and is `stopped`.
 - `time_step` is at most 0.05 s. Steps are shortened on a fine grid, and end at each layer of wind
   and wherever the wind has changed by 0.5 m/s. Each counts toward `max_steps`.
 - Marks come from three moments of each step. So one may be missing or false if the ball turns back
