@@ -44,6 +44,12 @@ pub fn tour_design() -> Design {
 
 pub fn tour_ball() -> Ball { Ball.new(tour_design()) }
 
+// The small caller's new ball. Its old one is the tour ball.
+pub fn new_ball() -> Ball {
+  values: List<F64> = [0.42, 0.42, 0.44, 0.54, 0.21, 0.23, 0.31, 0.49, 0.20, 0.22, 0.29, 0.47]
+  Ball.new(Design { ..tour_design(), drag: Measurements { ..tour_design().drag, values } })
+}
+
 // It shares no number with the tour ball but its tables, so a test with it notices a usual value
 // that's used in place of the design's own.
 pub fn odd_design() -> Design {
@@ -86,6 +92,18 @@ pub fn survey_of(cells: Int, spacing: F64, turf: Turf, height: fn(Flat) -> F64) 
 // A plane through (0, 0, 0) that reaches a kilometer each way.
 pub fn plane(turf: Turf, x_slope: F64 = 0.0, y_slope: F64 = 0.0) -> Survey {
   survey_of(2, 1000.0, turf, place => place.dot(vec2(x_slope, y_slope)))
+}
+
+// A plane through (0, 0, 0) that runs from x = -10 to 270, and from y = -50 to 50.
+pub fn driving_range(turf: Turf, x_slope: F64 = 0.0) -> Survey {
+  Survey {
+    origin: vec2(-10.0, -50.0),
+    spacing: 10.0,
+    columns: 29,
+    heights: List.filled_by(29 * 11, i => x_slope * F64(i % 29 * 10 - 10)),
+    turfs: [turf],
+    turf_map: [],
+  }
 }
 
 pub fn calm(ground: Survey) -> Conditions {

@@ -7,28 +7,15 @@ import /model/averages { SideBySide }
 import /model/ball { Ball, Design }
 import /model/course { Conditions, Course }
 import /model/distances { Distances }
-import /model/ground { Survey }
 import /model/launch { Launch }
 import /model/path { Ending, Ranges, Settings }
-import /model/samples { between, calm, constant_ball, drive, fairway, putt, tour_ball, tour_design }
+import /model/samples {
+  between, calm, constant_ball, drive, driving_range, fairway, new_ball, putt, tour_ball,
+  tour_design,
+}
 import /model/tables { FlowRange, Measurements }
 
-fn new_ball() -> Ball {
-  values: List<F64> = [0.42, 0.42, 0.44, 0.54, 0.21, 0.23, 0.31, 0.49, 0.20, 0.22, 0.29, 0.47]
-  Ball.new(Design { ..tour_design(), drag: Measurements { ..tour_design().drag, values } })
-}
-
-// It runs from x = -10 to 270, and from y = -50 to 50.
-fn level_fairway() -> Conditions {
-  calm(Survey {
-    origin: vec2(-10.0, -50.0),
-    spacing: 10.0,
-    columns: 29,
-    heights: List.filled(29 * 11, 0.0),
-    turfs: [fairway],
-    turf_map: [],
-  })
-}
+fn level_fairway() -> Conditions { calm(driving_range(fairway)) }
 
 fn five_launches() -> List<Launch> {
   slower = Launch { ..drive, speed: 70.0 }
