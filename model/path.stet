@@ -9,7 +9,7 @@ import ./launch { Launch }
 import ./motion { Motion, gravity }
 import ./numbers { Vector }
 import ./problem { Problem }
-import ./roll { roll }
+import ./roll { comes_to_rest, roll }
 import ./tables { Flow, FlowRange }
 
 pub type Stage =
@@ -35,18 +35,26 @@ pub data Settings {
   time_step: F64,
   // This bounds a shot's time and memory, since some balls would never stop.
   max_steps: Int,
+  // From 0 to 0.5, in m/s. A rolling ball stops once it and its spinning surface are both slower
+  // than this, if friction can hold it there. With 0, it rolls until it has no speed at all.
+  rest_speed: F64 = 0.0,
 }
 
-pub spec fn Settings.is_valid(self) -> Bool { 0.0 < @time_step <= 0.05 and @max_steps >= 1 }
+pub spec fn Settings.is_valid(self) -> Bool {
+  0.0 < @time_step <= 0.05 and @max_steps >= 1 and 0.0 <= @rest_speed <= 0.5
+}
 
-// Gives steps of 10 ms, and enough of them for about 15 minutes.
+// Gives steps of 10 ms, enough of them for about 15 minutes, and a rest speed of 0.
 export fn Settings.standard() -> Settings { Settings { time_step: 0.01, max_steps: 100_000 } }
 
 // A longer step than this would give a roll that looks right and is far off.
 const max_time_step = 0.05
 
+const max_rest_speed = 0.5
+
 pub fn Settings.check(self) fails Problem {
   if not 0.0 < @time_step <= max_time_step or @max_steps < 1 { fail :bad_settings }
+  if not 0.0 <= @rest_speed <= max_rest_speed { fail :bad_settings }
 }
 
 // The ball at one moment. A landing has two of these, for just before it and just after.
@@ -265,7 +273,7 @@ pub fn follow(ball: Ball, course: Course, launch: Launch, settings: Settings) ->
     }
 
     step = if now.stage == :roll {
-      step_on_ground(ball, course, now, settings.time_step)
+      step_on_ground(ball, course, now, settings.time_step, settings.rest_speed)
     } else {
       step_in_air(ball, course, now, settings.time_step)
     }
@@ -426,7 +434,8 @@ spec fn is_bounce(ball: Ball, course: Course, landing: Point, dent: Dent, next: 
     }
 }
 
-fn step_on_ground(ball: Ball, course: Course, from: Point, time_step: F64) -> Step fails Problem {
+fn step_on_ground(ball: Ball, course: Course, from: Point, time_step: F64, rest_speed: F64) -> Step
+    fails Problem {
   claim succeeds or fails :overflow
   claim if succeeds { is_marked_by_its_flows(ball, result) }
   claim if succeeds {
@@ -457,6 +466,11 @@ fn step_on_ground(ball: Ball, course: Course, from: Point, time_step: F64) -> St
       reached,
       next: in_air(ball, course, reached.seconds, :bounce, rolled.motion),
     }
+    :lifted_off | :rolling
+      if comes_to_rest(ball, course.ground, rolled.motion, rest_speed) => Step {
+        reached: on_ground(reached.seconds, Motion.still_at(rolled.motion.position)),
+        ending: :stopped,
+      }
     :lifted_off | :rolling => Step { reached }
   }
 }

@@ -17,7 +17,7 @@ pub table Problem | reason: Str {
   overflow        | "the numbers grew too large to work with, so check their units"
   bad_launch      | "a launch needs finite numbers, with a speed and a tee height of 0 or more"
   tee_off_map     | "the tee is off the map"
-  bad_settings    | "time_step has to be above 0 and at most 0.05, and max_steps at least 1"
+  bad_settings    | "time_step has to be above 0 and at most 0.05, max_steps at least 1, and rest_speed from 0 to 0.5"
   cup_off_map     | "the cup is off the map"
   no_launches     | "a trial needs at least one launch"
   bad_mark        | "the worst accepted mark has to be measured, left_in_bounce or left_in_flight"

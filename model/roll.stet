@@ -23,7 +23,7 @@ pub fn roll(ball: Ball, ground: Ground, from: Motion, seconds: F64) -> RollStep 
   if not ground.has(end) { return RollStep { motion, progress: :at_edge } }
 
   // A ball also has no speed as it turns around on a slope, so having none isn't enough.
-  if is_still(ball, pushed, surface.normal()) {
+  if is_slower(ball, pushed, surface.normal(), speed_rounding) {
     here = ground.surface_at(motion.position.xy())
     if here.can_hold() {
       return RollStep { motion: Motion.still_at(motion.position), progress: :at_rest }
@@ -42,10 +42,20 @@ pub fn roll(ball: Ball, ground: Ground, from: Motion, seconds: F64) -> RollStep 
 // In m/s. Where friction exactly matches the slope, rounding leaves a ball less speed than this.
 const speed_rounding = 1e-12
 
-// A ball with no speed may still have the backspin to pull it away, so its spin has to be gone too.
-fn is_still(ball: Ball, motion: Motion, normal: Vector) -> Bool {
+// A ball with no speed may still have the backspin to pull it away, so its spin has to be slow too.
+// Spin about the normal, like a top's, doesn't count.
+fn is_slower(ball: Ball, motion: Motion, normal: Vector, speed: F64) -> Bool {
   rim = motion.spin.cross(normal) * ball.radius
-  motion.velocity.length() < speed_rounding and rim.length() < speed_rounding
+  motion.velocity.length() < speed and rim.length() < speed
+}
+
+// Returns whether a ball on the ground is creeping, at a place where friction can hold it. On a
+// steeper slope it may be as slow, as it sets off or turns around, but it's going to roll on.
+pub fn comes_to_rest(ball: Ball, ground: Ground, motion: Motion, rest_speed: F64) -> Bool {
+  // Most steps are too fast, and needn't look up the ground.
+  if not motion.velocity.length() < rest_speed { return false }
+  here = ground.surface_at(motion.position.xy())
+  is_slower(ball, motion, here.normal(), rest_speed) and here.can_hold()
 }
 
 // In J/kg. Without this, rounding could keep a ball from starting down a slope.

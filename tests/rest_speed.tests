@@ -1,0 +1,134 @@
+// Plays the small caller's balls with a rest speed.
+
+import vectors { vec2 }
+import /rollout { Coverage, Refusal, Shot, Trial, compare, play, trial }
+import /model/course { Conditions, Course }
+import /model/distances { Distances }
+import /model/ground { Turf }
+import /model/launch { Launch }
+import /model/motion { Motion }
+import /model/path { Point, Settings }
+import /model/problem { Problem }
+import /model/samples {
+  calm, course_on, drive, driving_range, fairway, green, new_ball, putt, tour_ball,
+}
+
+const callers_green = Turf { ..green, drag: 0.01 }
+
+fn sloping_green(x_slope: F64) -> Course { course_on(driving_range(callers_green, x_slope)) }
+
+fn level_green() -> Course { sloping_green(0.0) }
+
+fn green_with_cup(x: F64) -> Course {
+  Course.new(Conditions { ..calm(driving_range(callers_green)), cup: vec2(x, 0.0) })
+}
+
+fn resting_at(rest_speed: F64) -> Settings { Settings { ..Settings.standard(), rest_speed } }
+
+fn shot_of(launch: Launch, rest_speed: F64, course: Course = level_green()) -> Shot {
+  play(tour_ball(), course, launch, resting_at(rest_speed))
+}
+
+fn trial_of(launch: Launch, settings: Settings, course: Course) -> Trial {
+  trial(tour_ball(), new_ball(), course, [launch], settings, u8(Int(Coverage.measured)))
+}
+
+fn cm(flight: Int, bounce: Int, roll: Int, total: Int) -> Distances {
+  Distances { flight, bounce, roll, total }
+}
+
+fn end_of(shot: Shot) -> Point { shot.path[shot.path.size - 1] }
+
+fn stops_at(shot: Shot, forward: Distances) -> Bool {
+  end = end_of(shot).motion
+  shot.ending == :stopped and shot.forward == forward and end == Motion.still_at(end.position)
+}
+
+expect Settings.standard().rest_speed == 0.0
+
+test "a putt stops sooner with a higher rest speed" {
+  (rest_speed, roll, points) = each((0.0, 408, 376), (0.1, 407, 358), (0.5, 386, 287))
+  shot = shot_of(putt(3.0), rest_speed)
+  expect stops_at(shot, cm(0, 0, roll, roll)) and shot.path.size == points
+}
+
+test "spin about the upright doesn't keep a putt going" {
+  shot = shot_of(Launch { ..putt(3.0), spin_rpm: each(0.0, 1000.0), axis_degrees: 90.0 }, 0.1)
+  expect stops_at(shot, cm(0, 0, 407, 407)) and shot.path.size == 358
+  expect end_of(shot).seconds.is_near(3.57, 1e-9)
+}
+
+test "on a slope, the upright is straight out of the ground" {
+  // About the vertical, this spin would give the ball's surface 0.16 m/s.
+  plain = Launch { ..putt(3.0), elevation_degrees: 0.07.atan().to_degrees() }
+  top = shot_of(Launch { ..plain, spin_rpm: 1000.0, axis_degrees: 90.0 }, 0.1, sloping_green(0.07))
+  expect top.path.size == shot_of(plain, 0.1, sloping_green(0.07)).path.size
+}
+
+test "a putt down a fast green loses its long creep" {
+  (rest_speed, roll, points) = each((0.0, 2916, 8837), (0.1, 2845, 7410))
+  shot = shot_of(putt(1.0), rest_speed, sloping_green(-0.079))
+  expect stops_at(shot, cm(0, 0, roll, roll)) and shot.path.size == points
+}
+
+test "a trial counts a launch that would have crept until it ran out of steps" {
+  (settings, course) = (Settings { ..Settings.standard(), max_steps: 8000 }, sloping_green(-0.079))
+  expect trial_of(putt(1.0), settings, course).rows[0].verdict == :unfinished
+
+  result = trial_of(putt(1.0), Settings { ..settings, rest_speed: 0.1 }, course)
+  expect result.rows[0].verdict == :counted
+  expect result.summary?.forward.baseline == cm(0, 0, 2845, 2845)
+  expect result.summary?.forward.design == cm(0, 0, 2845, 2845)
+}
+
+test "a ball with no speed still pulls itself back by its spin" {
+  spinning = Launch { ..putt(0.0), spin_rpm: 3000.0 }
+  shot = shot_of(spinning, 0.1)
+  expect stops_at(shot, cm(0, 0, -281, -281)) and shot.path.size == 322
+  expect shot_of(spinning, 0.0).path.size == 339
+}
+
+test "a ball that would have crept into the cup stays short" {
+  whole = shot_of(putt(1.0), 0.0, green_with_cup(0.516))
+  expect whole.ending == :holed and whole.forward.total == 52
+  expect stops_at(shot_of(putt(1.0), 0.1, green_with_cup(0.516)), cm(0, 0, 46, 46))
+}
+
+test "a ball that gets to the cup before it creeps is holed" {
+  shot = shot_of(putt(1.0), each(0.0, 0.1), green_with_cup(0.4))
+  expect shot.ending == :holed and shot.forward.total == 40 and shot.path.size == 63
+}
+
+test "both balls of a comparison get the rest speed" {
+  course = course_on(driving_range(fairway))
+  both = compare(tour_ball(), new_ball(), course, Launch { ..drive, speed: 70.0 }, resting_at(0.5))
+  expect stops_at(both.baseline, cm(22652, 1955, 1032, 25639))
+  expect stops_at(both.design, cm(23255, 1961, 1025, 26241))
+  expect both.extra_forward == cm(603, 6, -7, 602)
+  expect both.baseline.coverage == :left_in_bounce and both.design.coverage == :left_in_bounce
+}
+
+test "a ball in the air isn't at rest, however slow" {
+  toss = Launch { ..putt(3.0), elevation_degrees: 85.0 }
+  shot = shot_of(toss, 0.5)
+  expect stops_at(shot, cm(16, 4, 0, 20)) and shot.path.size == 95 and shot.dents.size == 3
+  expect stops_at(shot_of(toss, 0.0), cm(16, 4, 2, 22))
+}
+
+test "a ball doesn't come to rest as it turns around on a slope that can't hold it" {
+  // The first slope is too steep for the turf's rolling resistance, and the second for its grip.
+  turf = each(callers_green, Turf { ..green, grip: 0.05, rolling_resistance: 0.5 })
+  course = course_on(driving_range(turf, 0.1))
+  shot = shot_of(putt(1.0), 0.5, course)
+  expect shot.ending == :left_map and shot == shot_of(putt(1.0), 0.0, course)
+}
+
+test "a rest speed that isn't from 0 to 0.5 is refused" {
+  rest_speed = each(-0.01, 0.51, F64.infinity(), F64.nan())
+  (settings, course) = (resting_at(rest_speed), level_green())
+  expect shot_of(drive, rest_speed) fails :bad_settings
+  expect compare(tour_ball(), new_ball(), course, drive, settings) fails :bad_settings
+  expect trial_of(drive, settings, course) fails Refusal { problem: :bad_settings, place: none }
+}
+
+expect Problem.bad_settings.message().contains("rest_speed from 0 to 0.5")
