@@ -7,10 +7,11 @@ import /model/distances { Distances }
 import /model/ground { Turf }
 import /model/launch { Launch }
 import /model/motion { Motion }
-import /model/path { Point, Settings }
+import /model/path { Ending, Point, Settings }
 import /model/problem { Problem }
+import /model/roll { comes_to_rest }
 import /model/samples {
-  calm, course_on, drive, driving_range, fairway, green, new_ball, putt, tour_ball,
+  calm, course_on, drive, driving_range, fairway, green, new_ball, putt, survey_of, tour_ball,
 }
 
 const callers_green = Turf { ..green, drag: 0.01 }
@@ -121,6 +122,34 @@ test "a ball doesn't come to rest as it turns around on a slope that can't hold 
   course = course_on(driving_range(turf, 0.1))
   shot = shot_of(putt(1.0), 0.5, course)
   expect shot.ending == :left_map and shot == shot_of(putt(1.0), 0.0, course)
+}
+
+test "a step that holes a creeping ball, or takes it off the map, doesn't stop it" {
+  (x, ending) = each((0.0, Ending.holed), (269.999, :left_map))
+  launch = Launch { ..putt(0.3), tee: vec2(x, 0.0) }
+  shot = shot_of(launch, 0.5, green_with_cup(0.055))
+  expect shot.ending == ending and shot.path.size == 2
+  expect shot == shot_of(launch, 0.0, green_with_cup(0.055))
+}
+
+test "a step that lifts a creeping ball off the ground doesn't stop it" {
+  // The crest's radius is 5 mm. The first step ends on a slope of 0.1, which could hold the ball.
+  crest = course_on(survey_of(40, 0.001, fairway, at => -at.x * at.x / 0.01))
+  shot = shot_of(putt(0.3), 0.5, crest)
+  expect shot.path[2].stage == :bounce and shot == shot_of(putt(0.3), 0.0, crest)
+  expect comes_to_rest(tour_ball(), crest.ground, shot.path[1].motion, 0.5)
+}
+
+test "a ball that's grazing the cup may come to rest inside its rim" {
+  shot = shot_of(Launch { ..putt(0.45), tee: vec2(0.0, 0.053) }, 0.5, green_with_cup(0.004))
+  expect shot.ending == :stopped
+  expect (end_of(shot).motion.position.xy() - vec2(0.004, 0.0)).length() < 0.054
+}
+
+test "a ball at just the rest speed isn't creeping yet" {
+  speed = shot_of(putt(3.0), 0.0).path[300].motion.velocity.length()
+  expect shot_of(putt(3.0), speed).path.size == 302
+  expect shot_of(putt(3.0), speed + 1e-9).path.size == 301
 }
 
 test "a rest speed that isn't from 0 to 0.5 is refused" {

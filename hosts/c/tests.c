@@ -20,7 +20,7 @@
 // Every number that goes into a shot. They're all doubles, so a test can overwrite any by its index.
 typedef struct {
   double mass, diameter, inertia, spin_decay, reynolds[2], spin_ratios[2], lift[4], drag[4];
-  double spacing, heights[9], time_step;
+  double spacing, heights[9], time_step, rest_speed;
   rollout_Vec2F64 origin, cup;
   rollout_Turf turf;
   rollout_Air air;
@@ -82,6 +82,24 @@ static void test_refusal(void) {
 
   rollout_CourseOrProblem course = rollout_Course_new(&(rollout_Conditions){.air = usual.air});
   EXPECT(course.kind == rollout_CourseOrProblem_failed && course.failed == rollout_Problem_bad_grid);
+}
+
+static void test_rest_speed(void) {
+  Inputs in = usual;
+  rollout_BallOrProblem ball = make_ball(&in);
+  rollout_CourseOrProblem course = make_course(&in, in.heights, 3);
+  rollout_Settings settings = rollout_Settings_standard();
+  EXPECT(settings.rest_speed == 0);
+  rollout_ShotOrProblem whole = rollout_play(&ball.ok, &course.ok, &in.launch, &settings);
+  settings.rest_speed = 0.5;
+  rollout_ShotOrProblem cut = rollout_play(&ball.ok, &course.ok, &in.launch, &settings);
+  EXPECT(whole.kind == rollout_ShotOrProblem_ok && cut.kind == rollout_ShotOrProblem_ok);
+  EXPECT(cut.ok.ending == rollout_Ending_stopped && cut.ok.path.size < whole.ok.path.size);
+
+  rollout_drop_Shot(&cut.ok);
+  rollout_drop_Shot(&whole.ok);
+  rollout_drop_Course(&course.ok);
+  rollout_drop_Ball(&ball.ok);
 }
 
 typedef struct { const rollout_Ball *ball; const rollout_Course *course; rollout_Distances cm[36]; } Round;
@@ -211,7 +229,7 @@ static bool try_shot(Inputs *in, bool with_trial) {
   rollout_CourseOrProblem course = make_course(in, in->heights, 3);
   bool is_played = false;
   if (ball.kind == rollout_BallOrProblem_ok && course.kind == rollout_CourseOrProblem_ok) {
-    rollout_Settings settings = {.time_step = in->time_step, .max_steps = 800};
+    rollout_Settings settings = {.time_step = in->time_step, .max_steps = 800, .rest_speed = in->rest_speed};
     rollout_ShotOrProblem shot = rollout_play(&ball.ok, &course.ok, &in->launch, &settings);
     is_played = shot.kind == rollout_ShotOrProblem_ok;
     if (with_trial) {
@@ -259,6 +277,7 @@ static void test_wild_numbers(void) {
 
 int main(void) {
   test_refusal();
+  test_rest_speed();
   test_ten_thousand_drives();
   test_threads_on_a_large_course();
   test_wild_numbers();
