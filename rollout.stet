@@ -16,6 +16,7 @@ import ./model/launch { Launch, direction }
 import ./model/path {
   Ending, Path, Point, Ranges, Settings, Stage, follow, has_finite_motion, is_held,
   is_in_air_outside_tables, is_in_cup, is_marked_exactly, is_within_tables, within_widened,
+  is_cut_from, never_creeps_on, path_is_cut,
 }
 import ./model/problem { Problem }
 
@@ -91,6 +92,15 @@ export fn play(ball: Ball, course: Course, launch: Launch, settings: Settings) -
     result.path.last() is some(end) and is_held(course, end.motion)
   }
 
+  // **At rest** only on the ground, and as soon as it's creeping where it can be held.
+  claim if succeeds and result.ending == :stopped {
+    result.path.last() is some(end) and end.stage == :roll
+  }
+
+  claim if succeeds {
+    never_creeps_on(ball, course, settings.rest_speed, result.path)
+  }
+
   // The only other way to finish is in the lab's own cup.
   claim if succeeds and result.ending == :holed {
     result.path.last() is some(end) and is_in_cup(course, end.motion)
@@ -114,6 +124,26 @@ export fn play(ball: Ball, course: Course, launch: Launch, settings: Settings) -
   }
 
   shot_along(follow(ball, course, launch, settings), launch)
+}
+
+// **Only cut short.** A rest speed either leaves a shot as it is, or stops it at one of its points.
+pub proof fn rest_speed_only_cuts_short(
+  ball: Ball,
+  course: Course,
+  launch: Launch,
+  settings: Settings,
+) {
+  claim if play(ball, course, launch, settings) returns shot
+      and play(ball, course, launch, settings.without_rest()) returns whole {
+    identical(shot, whole)
+      or (shot.ending == :stopped
+        and is_cut_from(ball, course, settings.rest_speed, shot.path, whole.path))
+  }
+
+  if follow(ball, course, launch, settings) succeeds
+      and follow(ball, course, launch, settings.without_rest()) succeeds {
+    path_is_cut(ball, course, launch, settings)
+  }
 }
 
 fn shot_along(take path: Path, launch: Launch) -> Shot fails Problem {

@@ -1,5 +1,7 @@
 // Follows a ball from its launch to its end, through flight, bounces and roll.
 
+part path_lemmas
+
 import ./ball { Ball }
 import ./bounce { Dent, bounce }
 import ./course { Course }
@@ -43,6 +45,8 @@ pub data Settings {
 pub spec fn Settings.is_valid(self) -> Bool {
   0.0 < @time_step <= 0.05 and @max_steps >= 1 and 0.0 <= @rest_speed <= 0.5
 }
+
+pub spec fn Settings.without_rest(self) -> Settings { Settings { ..self, rest_speed: 0.0 } }
 
 // Gives steps of 10 ms, enough of them for about 15 minutes, and a rest speed of 0.
 export fn Settings.standard() -> Settings { Settings { time_step: 0.01, max_steps: 100_000 } }
@@ -212,6 +216,55 @@ pub spec fn is_held(course: Course, motion: Motion) -> Bool {
     and surface.slope.length() <= surface.turf.grip
 }
 
+pub spec fn is_creeping(ball: Ball, course: Course, motion: Motion, rest_speed: F64) -> Bool {
+  Motion { position, velocity, spin } = motion
+  upright = course.ground.surface_at(position.xy()).normal()
+  velocity.length() < rest_speed and (spin.cross(upright) * ball.radius).length() < rest_speed
+}
+
+// The same moment and place on the ground, with no speed or spin.
+pub spec fn at_rest(point: Point) -> Point {
+  Point { ..point, motion: Motion.still_at(point.motion.position) }
+}
+
+// Says whether a path is a whole one as far as a point where the ball is creeping, and rests there.
+pub spec fn is_cut_from(
+  ball: Ball,
+  course: Course,
+  rest_speed: F64,
+  cut: [Point],
+  whole: [Point],
+) -> Bool {
+  last = cut.size - 1
+  0 < last < whole.size
+    and (every i in 0..last { identical(cut[i], whole[i]) })
+    and whole[last - 1].stage == :roll
+    and whole[last].stage == :roll
+    and is_creeping(ball, course, whole[last].motion, rest_speed)
+    and identical(cut[last], at_rest(whole[last]))
+}
+
+// Says whether a step of a roll left the ball creeping where friction could hold it.
+spec fn could_rest(
+  ball: Ball,
+  course: Course,
+  rest_speed: F64,
+  before: Point,
+  point: Point,
+) -> Bool {
+  before.stage == :roll
+    and is_creeping(ball, course, point.motion, rest_speed)
+    and is_held(course, at_rest(point).motion)
+}
+
+// Says whether a ball never rolls on from a point where it could rest.
+pub spec fn never_creeps_on(ball: Ball, course: Course, rest_speed: F64, points: [Point]) -> Bool {
+  every i in 2..points.size {
+    points[i].stage != :roll
+      or not could_rest(ball, course, rest_speed, points[i - 2], points[i - 1])
+  }
+}
+
 pub spec fn is_in_cup(course: Course, motion: Motion) -> Bool {
   identical(course.cup, motion.position.xy()) and motion.velocity == Vector.zero()
 }
@@ -234,6 +287,10 @@ pub fn follow(ball: Ball, course: Course, launch: Launch, settings: Settings) ->
   }
 
   claim if succeeds { are_ranges_of(ball, result.ranges, result.points) }
+  claim if succeeds {
+    never_creeps_on(ball, course, settings.rest_speed, result.points)
+  }
+
   claim if succeeds {
     result.points.last() is some(end) and (result.ending != :stopped or is_held(course, end.motion))
   }
@@ -268,12 +325,17 @@ pub fn follow(ball: Ball, course: Course, launch: Launch, settings: Settings) ->
     invariant identical(path.points.last(), now)
     invariant is_marked_exactly(ball, course, settings.time_step, path.points)
     invariant are_ranges_of(ball, path.ranges, path.points)
+    invariant never_creeps_on(ball, course, settings.rest_speed, path.points)
+    invariant path.points.size < 2
+      or now.stage != :roll
+      or not could_rest(ball, course, settings.rest_speed, path.points[path.points.size - 2], now)
     invariant every point in path.points {
       point.is_unmeasured or not is_in_air_outside_tables(ball, course, point)
     }
 
     step = if now.stage == :roll {
-      step_on_ground(ball, course, now, settings.time_step, settings.rest_speed)
+      rolled = step_on_ground(ball, course, now, settings.time_step)
+      with_rest(ball, course, rolled, settings.rest_speed)
     } else {
       step_in_air(ball, course, now, settings.time_step)
     }
@@ -434,8 +496,7 @@ spec fn is_bounce(ball: Ball, course: Course, landing: Point, dent: Dent, next: 
     }
 }
 
-fn step_on_ground(ball: Ball, course: Course, from: Point, time_step: F64, rest_speed: F64) -> Step
-    fails Problem {
+fn step_on_ground(ball: Ball, course: Course, from: Point, time_step: F64) -> Step fails Problem {
   claim succeeds or fails :overflow
   claim if succeeds { is_marked_by_its_flows(ball, result) }
   claim if succeeds {
@@ -466,13 +527,28 @@ fn step_on_ground(ball: Ball, course: Course, from: Point, time_step: F64, rest_
       reached,
       next: in_air(ball, course, reached.seconds, :bounce, rolled.motion),
     }
-    :lifted_off | :rolling
-      if comes_to_rest(ball, course.ground, rolled.motion, rest_speed) => Step {
-        reached: on_ground(reached.seconds, Motion.still_at(rolled.motion.position)),
-        ending: :stopped,
-      }
     :lifted_off | :rolling => Step { reached }
   }
+}
+
+// Ends a step of a roll in rest, if the ball would only have crept on where friction can hold it.
+fn with_rest(ball: Ball, course: Course, step: Step, rest_speed: F64) -> Step {
+  spec rolls_on = step.ending is none and step.next is none
+  spec rest = at_rest(step.reached)
+
+  claim if rolls_on
+      and is_creeping(ball, course, step.reached.motion, rest_speed)
+      and is_held(course, rest.motion) {
+    identical(result, Step { ..step, reached: rest, ending: :stopped })
+  } else {
+    identical(result, step)
+  }
+
+  if step.ending is not none or step.next is not none { return step }
+  motion = step.reached.motion
+  if not comes_to_rest(ball, course.ground, motion, rest_speed) { return step }
+  reached = Point { ..step.reached, motion: Motion.still_at(motion.position) }
+  Step { ..step, reached, ending: :stopped }
 }
 
 // Returns whether a ball that's leaving the ground would stay off it for a step. The air may press

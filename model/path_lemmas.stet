@@ -1,0 +1,114 @@
+// Proves that a rest speed only cuts a path short, by following the ball with it and without it.
+// `follow.given(…).after(n)` is the state of follow's loop after n steps that didn't end the shot.
+
+part of path
+
+// So a rest speed of 0 leaves every step as it is.
+pub proof fn nothing_creeps_below_zero(ball: Ball, course: Course, motion: Motion) {
+  claim not is_creeping(ball, course, motion, 0.0)
+}
+
+proof fn within_passes(ball: Ball, course: Course, launch: Launch, settings: Settings, steps: Int) {
+  require steps >= 0
+  require follow.given(ball, course, launch, settings).reaches(steps)
+  require follow(ball, course, launch, settings) succeeds
+  claim steps <= follow.given(ball, course, launch, settings).passes()
+  decreases steps
+
+  if steps > 0 { within_passes(ball, course, launch, settings, steps - 1) }
+}
+
+// The two balls take the same steps, for as long as the one with a rest speed goes on.
+proof fn same_until_rest(
+  ball: Ball,
+  course: Course,
+  launch: Launch,
+  settings: Settings,
+  steps: Int,
+) {
+  require steps >= 0
+  require follow.given(ball, course, launch, settings).reaches(steps)
+  require follow(ball, course, launch, settings.without_rest()) succeeds
+  claim follow.given(ball, course, launch, settings.without_rest()).reaches(steps)
+  claim identical(
+    follow.given(ball, course, launch, settings).after(steps).path,
+    follow.given(ball, course, launch, settings.without_rest()).after(steps).path,
+  )
+  claim identical(
+    follow.given(ball, course, launch, settings).after(steps).now,
+    follow.given(ball, course, launch, settings.without_rest()).after(steps).now,
+  )
+  decreases steps
+
+  if steps > 0 { same_until_rest(ball, course, launch, settings, steps - 1) }
+}
+
+// Later steps only add points.
+proof fn points_are_kept(
+  ball: Ball,
+  course: Course,
+  launch: Launch,
+  settings: Settings,
+  steps: Int,
+) {
+  require follow(ball, course, launch, settings) succeeds
+  require 0 <= steps <= follow.given(ball, course, launch, settings).passes()
+  claim follow.given(ball, course, launch, settings).reaches(steps)
+  claim follow.given(ball, course, launch, settings)
+    .after(steps).path.points
+    .is_prefix_of(follow(ball, course, launch, settings).points)
+  decreases settings.max_steps - steps
+
+  if steps < follow.given(ball, course, launch, settings).passes() {
+    points_are_kept(ball, course, launch, settings, steps + 1)
+  }
+}
+
+pub proof fn path_is_cut(ball: Ball, course: Course, launch: Launch, settings: Settings) {
+  require follow(ball, course, launch, settings) succeeds
+  require follow(ball, course, launch, settings.without_rest()) succeeds
+
+  spec cut = follow(ball, course, launch, settings)
+  spec whole = follow(ball, course, launch, settings.without_rest())
+  claim identical(cut, whole)
+    or (cut.ending == :stopped
+      and is_cut_from(ball, course, settings.rest_speed, cut.points, whole.points))
+
+  plain = settings.without_rest()
+  steps = follow.given(ball, course, launch, settings).passes()
+
+  // Only the last step can differ. If it does, the whole path has the point that came to rest.
+  same_until_rest(ball, course, launch, settings, steps)
+  before = follow.given(ball, course, launch, settings).after(steps).path.points
+  now = follow.given(ball, course, launch, settings).after(steps).now
+  prove steps <= settings.max_steps
+  within_passes(ball, course, launch, plain, steps)
+  if steps < follow.given(ball, course, launch, plain).passes() {
+    points_are_kept(ball, course, launch, plain, steps + 1)
+  }
+
+  if steps == settings.max_steps {
+    prove identical(cut, whole)
+  } else if now.stage != :roll {
+    prove identical(cut, whole)
+  } else {
+    prove step_on_ground(ball, course, now, settings.time_step) succeeds
+    step = step_on_ground(ball, course, now, settings.time_step)
+    nothing_creeps_below_zero(ball, course, step.reached.motion)
+    prove identical(with_rest(ball, course, step, 0.0), step)
+    if identical(with_rest(ball, course, step, settings.rest_speed), step) {
+      prove identical(cut, whole)
+    } else {
+      prove identical(before.last(), now)
+      prove step.ending is none and step.next is none
+      prove cut.ending == :stopped
+      prove identical(cut.points, before + [at_rest(step.reached)])
+      prove follow.given(ball, course, launch, plain).reaches(steps + 1)
+      prove identical(
+        follow.given(ball, course, launch, plain).after(steps + 1).path.points,
+        before + [step.reached],
+      )
+      prove is_cut_from(ball, course, settings.rest_speed, cut.points, whole.points)
+    }
+  }
+}
