@@ -175,6 +175,7 @@ proof fn one_more_shot(
   require explains_marks(ball, ranges, marks), explains_marks(ball, more, [mark])
   claim explains_marks(ball, ranges.union(more), marks + [mark])
 
+  // The joined flight range is within the tables just if both of its parts are.
   within_widened(ball, ranges.flight, more.flight)
 
   // The same goes for the hops.

@@ -81,7 +81,6 @@ pub proof fn path_is_cut(ball: Ball, course: Course, launch: Launch, settings: S
   same_until_rest(ball, course, launch, settings, steps)
   before = follow.given(ball, course, launch, settings).after(steps).path.points
   now = follow.given(ball, course, launch, settings).after(steps).now
-  prove steps <= settings.max_steps
   within_passes(ball, course, launch, plain, steps)
   if steps < follow.given(ball, course, launch, plain).passes() {
     points_are_kept(ball, course, launch, plain, steps + 1)
@@ -92,23 +91,16 @@ pub proof fn path_is_cut(ball: Ball, course: Course, launch: Launch, settings: S
   } else if now.stage != :roll {
     prove identical(cut, whole)
   } else {
-    prove step_on_ground(ball, course, now, settings.time_step) succeeds
     step = step_on_ground(ball, course, now, settings.time_step)
     nothing_creeps_below_zero(ball, course, step.reached.motion)
-    prove identical(with_rest(ball, course, step, 0.0), step)
     if identical(with_rest(ball, course, step, settings.rest_speed), step) {
       prove identical(cut, whole)
     } else {
-      prove identical(before.last(), now)
-      prove step.ending is none and step.next is none
-      prove cut.ending == :stopped
       prove identical(cut.points, before + [at_rest(step.reached)])
-      prove follow.given(ball, course, launch, plain).reaches(steps + 1)
       prove identical(
         follow.given(ball, course, launch, plain).after(steps + 1).path.points,
         before + [step.reached],
       )
-      prove is_cut_from(ball, course, settings.rest_speed, cut.points, whole.points)
     }
   }
 }
