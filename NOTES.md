@@ -49,13 +49,10 @@
 - Where a slope equals its friction the ball stays. If rounding makes the slope the steeper, the ball
   is never reported as stopped there, and the shot may run out of steps.
 - A ball on the ground keeps any spin about the upright, like a top's, until it first has no speed.
-- `rest_speed` is from 0 to 0.5 m/s. A ball is creeping if its speed, and the speed that spin gives
-  its surface, are both below that. A top's spin doesn't count, and on a slope "upright" means
-  straight out of the ground.
+- For the rest speed, the upright on a slope is straight out of the ground, and not the vertical.
 - Only a step of a roll can end in rest, so a ball that's launched or lands creeping takes one first.
-  A step that holes the ball, lifts it off or takes it off the map does that instead.
-- A creeping ball stays short of a cup that it would have reached. One that's grazing the cup without
-  dropping may come to rest just inside the rim, and is `stopped`.
+- A creeping ball that's crossing the edge of the cup, too fast to drop before the far rim, comes to
+  rest inside the rim, and is `stopped`.
 - `time_step` is at most 0.05 s. Steps are shortened on a fine grid, and end at each layer of wind
   and wherever the wind has changed by 0.5 m/s. Each counts toward `max_steps`.
 - Marks come from three moments of each step. So one may be missing or false if the ball turns back

@@ -45,6 +45,25 @@ up, but a field named `_degrees` or `_rpm` is in those, and `Distances` are in c
 The bounce is a simple model, after Penner's "The run of a golf ball" (2002). Fit each turf's numbers
 to your own drop and roll tests. The tables in the caller are made up.
 
+## The rest speed
+A filmed roll test ends when the ball is barely moving. To end shots, comparisons and trials the same
+way, set `rest_speed`, in m/s. It may be from 0 to 0.5, and anything else is refused as `bad_settings`.
+The standard settings have 0, with which a ball rolls until it has no speed at all.
+
+    rollout_Settings settings = rollout_Settings_standard();
+    settings.rest_speed = 0.1;
+
+A ball is *creeping* if its own speed, and the speed that spin gives its surface, are both below the
+rest speed. Spin about the upright, like a top's, doesn't count. If a step of its roll leaves it
+creeping, the shot ends there as `stopped`. That point is its last, with no speed or spin, and
+distances are measured to it. The points before it don't change.
+
+- **Friction still has to hold the ball.** On a slope that's too steep for that, it rolls on however
+  slow it is, as when a putt turns around and comes back down.
+- A ball in the air is never at rest. A step that holes the ball, lifts it off the ground or takes it
+  off the map does so with any rest speed.
+- A ball that would have crept into the cup later stays short.
+
 ## Trials
 One shot is a poor basis for judging a design, so `rollout_trial` compares the balls on a list of
 launches. `run_trial` in the caller shows how. It keeps no paths or dents, so 10,000 drives need
@@ -80,6 +99,13 @@ Each line says where its proof stops. What's left there is only tested.
   both its turf's grip and its rolling resistance. Finding that slope and turf from the grid is only
   tested, as is that the ball is on the ground, and that it does stop where it can. A holed
   ball ends at the lab's cup. Whether it should have dropped is only tested.
+- **The rest speed.** If a shot is played with one and with 0, and neither is refused, then either
+  they're the same, or the first is `stopped` at a point of the second where a step of the roll left
+  the ball creeping. It has that point's time and place, and all of the points before it. A ball
+  never rolls on from a step that left it creeping where friction can hold it, and never stops in a
+  flight or a hop. A step that holes it, lifts it off or takes it off the map is left as it is, and
+  with 0 so is every step. Finding the upright from the grid is only tested, as is that a shot that's
+  cut short keeps its dents and isn't refused for `overflow`.
 - **Distances.** Flight, bounce and roll add up exactly to the total, forward and sideways. The total
   is measured to the path's last point, and each stage gets the centimeters that were passed on the
   way to its points. Turning a point into centimeters is only tested, as is when each stage begins.
@@ -117,6 +143,7 @@ that no such point is returned.
 - On random hills, with random balls, air and wind: no point is below the ground, the turf gives no
   energy, and each flow and dent agrees with one that's worked out again from the lab's numbers. A
   ball that lifts off gets into the air, and one that leaves the map is at its edge.
+- On those hills, with or without a cup, a rest speed gives the path that trimming by hand would.
 - A ball that's struck along a plane, or brushes it, doesn't roll if it would have risen 6 mm.
 - In random layers of wind, as thin as 0.1 mm, a throw of 15 to 40 m/s with no lift or drag is marked
   if its airspeed is ever 1 cm/s outside the tables, and not if it stays that far inside.
