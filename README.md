@@ -88,49 +88,56 @@ about 5 MB while it runs, and 2 MB afterward.
   counting from 0. Bad settings, an empty list and an unknown mark come first, and have no place.
 
 ## What's proved
-Each line says where its proof stops. What's left there is only tested.
+The proofs are about how a shot is marked, ended and added up. They don't show that its path is
+right. So every rule below relies on these jobs, which are only tested:
 
-- **Marks.** A flight or bounce point is marked just if it's outside either table, or the step that
-  led to it looked up a flow that is. A roll is never marked. A shot is marked just if a point is,
-  and as `left_in_flight` just if a flight point is. A comparison has the worse of its shots' marks.
-  Working out the wind, the Reynolds number and the spin ratio is only tested. So is that a step's
-  lookups, at its start, its middle and its end, are close enough together to miss nothing.
-- **Stopping.** A ball that's reported as stopped has no speed or spin, on a slope no steeper than
-  both its turf's grip and its rolling resistance. Finding that slope and turf from the grid is only
-  tested, as is that the ball is on the ground, and that it does stop where it can. A holed
-  ball ends at the lab's cup. Whether it should have dropped is only tested.
-- **The rest speed.** If a shot is played with one and with 0, and neither is refused, then either
-  they're the same, or the first is `stopped` at a point of the second where a step of the roll left
-  the ball creeping. It has that point's time and place, and all of the points before it. A ball
-  never rolls on from a step that left it creeping where friction can hold it, and never stops in a
-  flight or a hop. A step that holes it, lifts it off or takes it off the map is left as it is, and
-  with 0 so is every step. Finding the upright from the grid is only tested, as is that a shot that's
-  cut short keeps its dents and isn't refused for `overflow`.
+- the physics, from turning a launch into motion to deciding whether a ball drops into the cup
+- deciding when a ball is in the air and when it's rolling, and so which stage a point is in
+- finding the ground's height, slope and turf from the grid, and whether a place is on the map
+- working out the wind, the Reynolds number and the spin ratio
+
+A rule that has a gap of its own ends with it.
+
+- **Marks.** A point in a flight or a hop is marked just if the ball is outside either table there,
+  or was when the step that led there looked them up. A point in a roll is never marked. A shot is
+  marked just if one of its points is, and as `left_in_flight` just if a flight point is. A step
+  looks only at its start, its middle and its end. That it misses nothing in between is only tested.
+- **Stopping.** A `stopped` ball ends in a roll, with no speed or spin. The slope there is no steeper
+  than its turf's grip, and no steeper than its rolling resistance. A `holed` ball ends at the lab's
+  cup. That a ball does stop where it can is only tested.
+- **The rest speed** only cuts a shot short. Either the shot is the same as with 0, or it's `stopped`
+  at the time and place where a step of the roll left the ball creeping, and every earlier point is
+  the same. A ball never rolls on from such a step if friction can hold it. A step that holes the
+  ball, lifts it off or takes it off the map is never changed, and with 0 no step is. That the shorter
+  shot keeps its dents, and isn't refused for `overflow`, is only tested.
 - **Distances.** Flight, bounce and roll add up exactly to the total, forward and sideways. The total
-  is measured to the path's last point, and each stage gets the centimeters that were passed on the
-  way to its points. Turning a point into centimeters is only tested, as is when each stage begins.
-- **Comparisons.** One holds exactly the shots that each ball gets alone. Its extras are their
-  differences, and add up exactly too. It's complete just if each ball stopped or was holed.
-- **Trials.** Each row holds what comparing on its launch gives, and the verdict that's described
-  above. The three counts are those of the rows, and add up to the launches. A trial is refused
-  just as described above, with that reason and place.
-- **Summaries.** There's one just if a launch is counted. Its mark, its counts, its least and its
-  greatest are those of the counted launches. Its averages add up exactly, across stages and between
-  balls, and each is under a centimeter from those launches' mean. The extra total is the nearest,
-  with halves away from zero. The standard error is missing just for one launch, but its value is
-  only tested. So is that neither the order nor an uncounted launch sways the choice of rounding.
+  is measured to the path's last point, and each stage gets the centimeters that the ball passed
+  during it. Measuring a point's distance from the tee, along the aim or across it, is only tested.
+- **Comparisons.** A comparison holds exactly the shot that each ball gets alone, and has the worse of
+  their marks. Its extras are the design's distances less the baseline's, and add up exactly too.
+  It's complete just if each ball stopped or was holed.
+- **Trials.** Each row holds what comparing the balls on its launch gives. The verdicts and the
+  refusals are just as [Trials](#trials) describes. The numbers of counted, marked and unfinished
+  launches match the rows, and add up to the number of launches.
+- **Summaries.** A trial has a summary just if a launch is counted. Its mark, its gains, ties and
+  losses, and its least and greatest are those of the counted launches. Its averages add up exactly,
+  across stages and between balls, and each is under a centimeter from the true mean. The extra
+  total is the nearest centimeter, with halves away from zero. Three things are only tested: the
+  standard error's value, that `forward` and `left` each average their own direction, and that
+  neither the order of the launches nor an uncounted one changes how an average is rounded.
 - **Ranges.** A ball's flight range lies within both its tables just if none of its shots is
-  `left_in_flight`, and both its ranges do just if none is marked. That a range is no wider or
-  narrower than the flows that could mark a shot is only tested, as is when a trial has none.
-- **Bounces.** A bounce is worked out from the turf and slope at the place where the ball lands.
-  Finding that place, what the bounce does, and whether a slow rebound hops, are only tested.
+  `left_in_flight`. Its flight and hop ranges both do just if none of its shots is marked. The
+  ranges' actual numbers, and when a trial has none, are only tested.
+- **Bounces.** When a landing makes a dent, the dent and the rebound are worked out from the ground at
+  that same place. That each landing does bounce and put its dent in the shot is only tested.
 - **The lab's own numbers.** A ball or a course is accepted just if its numbers are valid, and then
   holds the ones that it was given. A shot or a comparison is refused if its launch or settings
   aren't valid, and otherwise only for `overflow`. That ordinary shots don't overflow is only tested,
-  as are the reason that a refusal gives, and finding whether the tee or the cup is on the map.
-- **Limits.** Every shot ends, and no numbers can make a call panic. A shot isn't `out_of_steps`
-  with `max_steps` points or fewer, and has at most two points for each step, plus one. Running out
-  of memory still ends the process, and a point takes about 120 bytes.
+  as is which reason is given for numbers that aren't valid.
+- **Limits.** Every shot ends. It has at most two points for each of `max_steps`, plus one, and it's
+  `out_of_steps` only if it has more than `max_steps` points. No numbers in a ball, a course, a launch
+  or the settings can make a call panic. The process still ends if memory runs out (a point takes about
+  120 bytes), or if C passes a value that its type rules out, such as a byte that's no `rollout_Problem`.
 
 ## What's checked on every call
 A shot is refused with `overflow` if a position, a velocity or a spin isn't finite, and it's proved
