@@ -60,3 +60,67 @@ NOTES.md names each of these, or the rule that leads to it. I tried them, and ea
   stops at 25, which is inside the rim of a cup at (0.25, 0.053).
 - **Spin about the upright doesn't fade in a roll.** One iron shot still had 2000 rpm of it after
   rolling for 12 s. On a wavy green, that much moved the end of a 12 m putt by 16 cm.
+
+## 2027-01-09: a second look, at bounces, turfs and the cup
+
+I called it from C, and found two more bugs. Both are in how a ball bounces, and shorter steps change
+neither. The two above are still there, since the code hasn't changed.
+
+I tried firmness from 3e3 to 1e9 with tailwinds and downslopes, borders between turfs, and walls. I put
+the cup at 20,000 places on paths that were played without it, and every slow roll that came from
+outside the rim dropped. I played 20,000 shots on hills with up to five turfs, and they all ended,
+gained no energy, and agreed with the course turned 90°. A table of a million values and a finer grid
+changed no total of 2,000 shots. Tables that were widened to a trial's ranges left none of its 1,000
+launches marked. A trial's time grew evenly up to 10,000 launches, and its standard error was right.
+Memory stayed level over 20,000 rounds of making, refusing and dropping. The release build agreed.
+
+The ball, the air, the settings and the distances are as in the review above. The ground is a 10 m grid
+from x = −100 to 3000 and y = −50 to 50, and the turf is the fairway with only the changes given. The
+*drive* is 70 m/s, 11° and 2700 rpm from a 3 cm tee. A wind is one layer, at height 0, blowing along x.
+
+### Bug 3: a ball skips on for as long as a slope or a tailwind lasts
+- **Input.** No wind, a height of −0.1 x, and a `firmness` of 1e5. A chip of 12 m/s, 8° and 1000 rpm.
+- **Right answer.** Its hops die away, and it stops within some tens of meters. The slope is half of
+  what this turf can hold. With the fairway's own firmness the chip goes 3768, and on this turf a ball
+  that's rolled down at 30 m/s stops at 4648. Softer ground shouldn't keep a ball going.
+- **What it did.** It gives 704, 299296, 0, **300000**, `left_map`, after 560 s and 3,537 dents. It
+  hops 3 cm high at 5.5 m/s all the way. At its 1,000th landing it comes into the turf at 0.789 m/s
+  and leaves it at 0.791, though the restitution is 0.5. A rest speed of 0.5 changes nothing, and nor
+  do a `rolling_resistance` and a `drag` of 1. Of 154 shots at 4 to 30 m/s and 0 to 30°, 75 never stop.
+- **The unchanged fairway does it too.** The drive never stops with 9 m/s of wind on that slope, with
+  12 m/s on half of it, or with 18 m/s on level ground. With 1 m/s less, each stops within 481 m.
+- **Where the slope ends, it's `stopped` and counted.** Let the ground be level from x = 150. Then the
+  chip goes 1949 at 7 m/s, and **16536** at 7.5. Or let it be level from x = 500, with the unchanged
+  fairway and 9 m/s of wind. The drive goes **63837**, and a trial that accepts `left_in_bounce` counts
+  it, with the new ball 324 shorter. At 74 m/s the old one goes 43028, and the new is 761 longer.
+
+### Bug 4: a ball that buries itself runs backward, and further the softer the ground is
+- **Input.** Level ground, no wind, a `firmness` of 2e4 and a `restitution` of 0. A shot of 30 m/s at
+  45°, with no spin.
+- **Right answer.** It stays at its dent, at about 6750. The dent is 75 mm deep, and the ball is 43 mm
+  wide. It has no backspin, there's no slope, and the turf gives no speed back, so nothing can return it.
+- **What it did.** It lands going forward at 13.2 m/s, and leaves going backward at 1.5 m/s, with no
+  hop. It gives 6750, 0, **−97**, 6653. With a `firmness` of 1e4 the roll is −164.
+- **With spin it's many meters.** Take the caller's 8 iron (51 m/s, 18°, 7500 rpm) on its green turf,
+  and change only the firmness. With 3e5 it ends 66 cm behind its dent. With 1e5, 5e4 and 2e4, the
+  dents are 32, 45 and 71 mm deep, and it rolls back **772, 1365 and 1933**. Those three are `stopped`
+  and `measured`. A lab that enters a bunker or a soaked green would get this.
+
+### More on bugs 1 and 2
+- A wall that goes up is as unsteady as a ledge. On the green and a 0.25 m grid, with a height of 1 m
+  where x > 0, a ball at 9 m/s ends at −108 from x = −2.48, and at 672 from −2.47. With a `time_step`
+  of 0.0001 they end at 240 and 239.
+- Layers of wind that are all calm, from 0.1 mm up, changed 3 of the 20,000 shots, one by 14 m. Each
+  was struck from the ground, and had a flight only with the layers.
+
+### For the owner to decide
+- **A border can move a roll by meters,** where NOTES.md says "some centimeters". On a 5 m grid, put
+  the green beyond x = 0, and a rough before it (`grip` and `rolling_resistance` 0.6, `drag` 0.3). At
+  20 m/s a ball goes 5695 from x = −1.09 and 6035 from −1.08, where short steps give 5866 and 5890.
+  From the caller's fairway to its green, the error is up to 35 cm.
+- **A ball can bounce off the middle of the hole.** On a level green with the cup at x = 0.1, a putt of
+  1.5 m/s is holed. At 13° it hops 6 mm, lands within 1 mm of the cup's middle, makes a dent there and
+  goes 106. A chip of 10 m/s, 20° and 2500 rpm does so with the cup at 6.67, and goes 2356.
+- **Lift that's measured at a spin ratio of 0 acts in full on the least spin.** Change the caller's
+  first spin ratio from 0.02 to 0. The drive's flight is then 9530 at −1 rpm, 12773 at 0 and 17256 at
+  1 rpm, and none is `left_in_flight`. A tunnel's small offset at no spin would do a share of that.
