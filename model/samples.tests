@@ -4,6 +4,7 @@ import random { Rng }
 import vectors { vec2 }
 import ./ball { Air, Ball, Design }
 import ./course { Conditions, Course, WindLayer }
+import ./distances { Distances }
 import ./ground { Survey, Turf }
 import ./launch { Launch }
 import ./motion { Motion }
@@ -78,6 +79,8 @@ pub const green = Turf {
   drag: 0.0,
 }
 
+pub const callers_green = Turf { ..green, drag: 0.01 }
+
 // Surveys a square of `cells` by `cells`, whose middle is at (0, 0).
 pub fn survey_of(cells: Int, spacing: F64, turf: Turf, height: fn(Flat) -> F64) -> Survey {
   origin = vec2(-0.5, -0.5) * F64(cells) * spacing
@@ -127,6 +130,10 @@ pub const drive = Launch {
 
 pub fn putt(speed: F64) -> Launch {
   Launch { ..drive, tee_height: 0.0, speed, elevation_degrees: 0.0, spin_rpm: 0.0 }
+}
+
+pub fn cm(flight: Int, bounce: Int, roll: Int, total: Int) -> Distances {
+  Distances { flight, bounce, roll, total }
 }
 
 // The energy that a ball has from its speed, its spin and its height, for each kilogram.

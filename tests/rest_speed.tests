@@ -11,10 +11,9 @@ import /model/path { Ending, Point, Settings }
 import /model/problem { Problem }
 import /model/roll { comes_to_rest }
 import /model/samples {
-  calm, course_on, drive, driving_range, fairway, green, new_ball, putt, survey_of, tour_ball,
+  callers_green, calm, cm, course_on, drive, driving_range, fairway, green, new_ball, putt,
+  survey_of, tour_ball,
 }
-
-const callers_green = Turf { ..green, drag: 0.01 }
 
 fn sloping_green(x_slope: F64) -> Course { course_on(driving_range(callers_green, x_slope)) }
 
@@ -32,10 +31,6 @@ fn shot_of(launch: Launch, rest_speed: F64, course: Course = level_green()) -> S
 
 fn trial_of(launch: Launch, settings: Settings, course: Course) -> Trial {
   trial(tour_ball(), new_ball(), course, [launch], settings, u8(Int(Coverage.measured)))
-}
-
-fn cm(flight: Int, bounce: Int, roll: Int, total: Int) -> Distances {
-  Distances { flight, bounce, roll, total }
 }
 
 fn end_of(shot: Shot) -> Point { shot.path[shot.path.size - 1] }

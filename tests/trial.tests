@@ -6,11 +6,10 @@ import /rollout { Coverage, Extreme, Refusal, Summary, Trial, Verdict, compare, 
 import /model/averages { SideBySide }
 import /model/ball { Ball, Design }
 import /model/course { Conditions, Course }
-import /model/distances { Distances }
 import /model/launch { Launch }
 import /model/path { Ending, Ranges, Settings }
 import /model/samples {
-  between, calm, constant_ball, drive, driving_range, fairway, new_ball, putt, tour_ball,
+  between, calm, cm, constant_ball, drive, driving_range, fairway, new_ball, putt, tour_ball,
   tour_design,
 }
 import /model/tables { FlowRange, Measurements }
@@ -31,10 +30,6 @@ fn tried(
   design: Ball = new_ball(),
 ) -> Trial {
   trial(baseline, design, Course.new(level_fairway()), launches, settings, u8(Int(accepted)))
-}
-
-fn cm(flight: Int, bounce: Int, roll: Int, total: Int) -> Distances {
-  Distances { flight, bounce, roll, total }
 }
 
 fn verdicts(result: Trial) -> List<Verdict> { result.rows.map(row => row.verdict) }
