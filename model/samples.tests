@@ -109,6 +109,16 @@ pub fn driving_range(turf: Turf, x_slope: F64 = 0.0) -> Survey {
   }
 }
 
+// A plane through (0, 0, 0) that runs from x = -100 to 3000, and from y = -50 to 50.
+pub fn long_range(turf: Turf, x_slope: F64 = 0.0) -> Survey {
+  Survey {
+    ..driving_range(turf),
+    origin: vec2(-100.0, -50.0),
+    columns: 311,
+    heights: List.filled_by(311 * 11, i => x_slope * F64(i % 311 * 10 - 100)),
+  }
+}
+
 pub fn calm(ground: Survey) -> Conditions {
   Conditions { ground, air: sea_level, wind: [], cup: none }
 }
@@ -131,6 +141,12 @@ pub const drive = Launch {
 pub fn putt(speed: F64) -> Launch {
   Launch { ..drive, tee_height: 0.0, speed, elevation_degrees: 0.0, spin_rpm: 0.0 }
 }
+
+pub fn from_ground(speed: F64, elevation_degrees: F64, spin_rpm: F64 = 0.0) -> Launch {
+  Launch { ..putt(speed), elevation_degrees, spin_rpm }
+}
+
+pub const eight_iron = from_ground(51.0, 18.0, 7500.0)
 
 pub fn cm(flight: Int, bounce: Int, roll: Int, total: Int) -> Distances {
   Distances { flight, bounce, roll, total }
