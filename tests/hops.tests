@@ -1,13 +1,17 @@
 // Plays shots down slopes and with the wind, where a ball could skip on for as long as they last.
 
+import random
 import vectors { vec3 }
 import /rollout { Shot, play }
+import /model/ball { Ball }
 import /model/course { WindLayer }
 import /model/ground { Survey, Turf }
-import /model/launch { Launch }
+import /model/launch { Launch, direction }
+import /model/numbers { Vector }
 import /model/path { Settings }
 import /model/samples {
-  callers_green, cm, course_on, drive, eight_iron, fairway, from_ground, long_range, tour_ball,
+  between, callers_green, cm, course_on, drive, eight_iron, fairway, from_ground, long_range,
+  odd_design, survey_of, tour_ball, tour_design,
 }
 
 const slower_drive = Launch { ..drive, speed: 70.0 }
@@ -48,4 +52,33 @@ test "hops that die away by themselves aren't cut short" {
   )
 
   expect shot_on(long_range(turf), launch).forward == forward
+}
+
+test "hops die away on any even slope that the turf can hold, in any steady wind" (seed: u32) {
+  var rng = random.new(seed)
+  turf = Turf {
+    firmness: 10.0.pow(between(edit rng, 4.0, [7.0, 30.0][rng.below(2)])),
+    restitution: between(edit rng, -0.1, 1.2).clamp(0.0, 1.0),
+    grip: between(edit rng, 0.05, 1.0),
+    rolling_resistance: between(edit rng, 0.05, 0.5),
+    drag: between(edit rng, 0.01, 0.1),
+  }
+
+  steepness = min(turf.grip, turf.rolling_resistance) * rng.float()
+  slope = direction(between(edit rng, 0.0, 360.0)) * steepness
+  gale = direction(between(edit rng, 0.0, 360.0)) * between(edit rng, 0.0, 80.0)
+  wind = [WindLayer { height: 0.0, velocity: Vector.of(gale, between(edit rng, -3.0, 3.0)) }]
+  course = course_on(survey_of(2, 1e5, turf, place => place.dot(slope)), wind)
+  launch = from_ground(
+    between(edit rng, 1.0, 80.0),
+    between(edit rng, -10.0, 45.0),
+    between(edit rng, -3000.0, 10_000.0),
+  )
+
+  ball = Ball.new([tour_design(), odd_design()][rng.below(2)])
+  shot = play(ball, course, launch, Settings { time_step: 0.05, max_steps: 20_000 })
+
+  // A roll down a slope that can barely hold the ball may outlast the steps.
+  expect shot.path[shot.path.size - 1].stage == :roll and shot.dents.size < 30
+  if steepness < 0.9 * min(turf.grip, turf.rolling_resistance) { expect shot.ending == :stopped }
 }
