@@ -21,6 +21,8 @@
    `left_in_flight`. Both its ranges do just if none is marked.
 10. A rest speed of 0 changes no answer. Any other only cuts a shot short: every point before its
     last is the one that the shot has without it.
+11. Hops die away on any even slope that the turf can hold, whatever its firmness, in any steady wind.
+    (No rule of the turf's can bring down a ball that the wind holds up. See README.md.)
 
 ## Other rules
 - A distance is measured on the map, along the line of aim, so a ball that spins back has a negative

@@ -45,6 +45,23 @@ up, but a field named `_degrees` or `_rpm` is in those, and `Distances` are in c
 The bounce is a simple model, after Penner's "The run of a golf ball" (2002). Fit each turf's numbers
 to your own drop and roll tests. The tables in the caller are made up.
 
+## Hops die away
+In that model, a dent turns forward speed into height, and a slope or a tailwind can give the speed
+back forever. So there's one more rule, which was chosen and not measured. **At its second landing in
+a row, a ball leaves the turf at no more than 20 m/s, straight out of the ground. Each later landing
+takes a sixth off that limit, and at the 23rd the ball rolls, whatever its lift.** The count starts
+again whenever the ball rolls. The rule takes no spin, and no speed along the ground.
+
+- An ordinary drive lands about 8 times and never meets the limit, so it isn't changed at all.
+- A low shot that would skip over 23 times is shortened. On a level, calm fairway that's by up to
+  about 2%, and downhill or downwind it can be by many meters. There the bounce says as much about
+  this rule as about the ball.
+- The rule goes by the count alone. So it also deadens a ball on very lively ground, on a slope that
+  can't hold it, or that hops off a cliff late in its run.
+- It bounds the number of hops, and not their length, so a gale can still carry a ball a kilometer.
+  Air that blows out of the slope hard enough to bear the ball's weight, from about 20 m/s, can keep
+  it from landing at all. On bumpy ground, a rolling ball can take off again.
+
 ## The rest speed
 A filmed roll test ends when the ball is barely moving. To end shots, comparisons and trials the same
 way, set `rest_speed`, in m/s. It may be from 0 to 0.5, and anything else is refused as `bad_settings`.
@@ -129,7 +146,8 @@ A rule that has a gap of its own ends with it.
   `left_in_flight`. Its flight and hop ranges both do just if none of its shots is marked. The
   ranges' actual numbers, and when a trial has none, are only tested.
 - **Bounces.** When a landing makes a dent, the dent and the rebound are worked out from the ground at
-  that same place. That each landing does bounce and put its dent in the shot is only tested.
+  that same place. A ball that makes 23 dents gets to roll. That each landing does bounce and put its
+  dent in the shot is only tested, as is that the ball then stays down on an even slope.
 - **The lab's own numbers.** A ball or a course is accepted just if its numbers are valid, and then
   holds the ones that it was given. A shot or a comparison is refused if its launch or settings
   aren't valid, and otherwise only for `overflow`. That ordinary shots don't overflow is only tested,
@@ -151,6 +169,8 @@ that no such point is returned.
   energy, and each flow and dent agrees with one that's worked out again from the lab's numbers. A
   ball that lifts off gets into the air, and one that leaves the map is at its edge.
 - On those hills, with or without a cup, a rest speed gives the path that trimming by hand would.
+- On random turf and even slopes that it can hold, in winds of up to 80 m/s, a ball lands at most 23
+  times, and then rolls unless the air can bear its weight.
 - A ball that's struck along a plane, or brushes it, doesn't roll if it would have risen 6 mm.
 - In random layers of wind, as thin as 0.1 mm, a throw of 15 to 40 m/s with no lift or drag is marked
   if its airspeed is ever 1 cm/s outside the tables, and not if it stays that far inside.

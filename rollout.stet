@@ -7,14 +7,14 @@ part trial, summary
 
 import ./model/averages { SideBySide, average, is_average_of, standard_error }
 import ./model/ball { Ball }
-import ./model/bounce { Dent }
+import ./model/bounce { Dent, max_landings }
 import ./model/course { Course }
 import ./model/distances {
   Distances, adds_up, centimeters, is_difference, is_shared_by_stage, measure,
 }
 import ./model/launch { Launch, direction }
 import ./model/path {
-  Ending, Path, Point, Ranges, Settings, Stage, follow, has_finite_motion, is_held,
+  Ending, Path, Point, Ranges, Settings, Stage, follow, gets_to_roll, has_finite_motion, is_held,
   is_in_air_outside_tables, is_in_cup, is_marked_exactly, is_within_tables, within_widened,
   is_cut_from, never_creeps_on, path_is_cut,
 }
@@ -85,6 +85,11 @@ export fn play(ball: Ball, course: Course, launch: Launch, settings: Settings) -
   claim if succeeds {
     (result.coverage == :left_in_flight)
       == result.path.any(point => point.stage == :flight and point.is_unmeasured)
+  }
+
+  // **Hops die away,** so a ball that goes on landing gets to roll.
+  claim if succeeds {
+    result.dents.size < max_landings or gets_to_roll(result.path)
   }
 
   // **Held.**

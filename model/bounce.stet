@@ -21,12 +21,30 @@ pub data Dent {
   angle_degrees: F64,
 }
 
-pub data Bounce { motion: Motion, dent: Dent }
+pub data Bounce {
+  motion: Motion,
+  dent: Dent,
+  // Whether the turf keeps the ball on the ground, whatever its lift.
+  is_grounded: Bool,
+}
 
 // How fast restitution falls as the dent deepens, which is fitted to Penner's curve.
 const softening = 5.0
 
-pub fn bounce(ball: Ball, surface: Surface, from: Motion) -> Bounce {
+// The most times that a ball lands in a row, with no roll in between.
+pub const max_landings = 23
+
+// A dent's wall turns forward speed into height, and a slope or a tailwind can give that speed back
+// forever. So each landing in a row has a lower limit, in m/s, on how fast the ball leaves the
+// turf. An ordinary shot's hops die away before they meet it.
+fn max_rebound(earlier_landings: Int) -> F64 {
+  if earlier_landings <= 0 { return F64.infinity() }
+  if earlier_landings >= max_landings - 1 { return 0.0 }
+  20.0 * (5.0 / 6.0).powi(earlier_landings - 1)
+}
+
+// `earlier_landings` counts those since the ball was struck, or since it last rolled.
+pub fn bounce(ball: Ball, surface: Surface, from: Motion, earlier_landings: Int = 0) -> Bounce {
   normal = surface.normal()
   sinking = max(-from.velocity.dot(normal), 0.0)
   sliding = along_plane(from.velocity, normal)
@@ -46,8 +64,10 @@ pub fn bounce(ball: Ball, surface: Surface, from: Motion) -> Bounce {
     restitution: surface.turf.restitution / (1.0 + softening * depth / ball.radius),
   }
 
+  rebound = collide(ball, turf, wall, from).without_sinking(normal)
   Bounce {
-    motion: collide(ball, turf, wall, from).without_sinking(normal),
+    motion: rebound.rising_at_most(normal, max_rebound(earlier_landings)),
+    is_grounded: earlier_landings >= max_landings - 1,
     dent: Dent {
       position: from.position,
       depth,

@@ -83,6 +83,16 @@ test "enough backspin brings a ball back" {
   expect land(green, 12.0, 19.0, 100.0).motion.velocity.x > 0.0
 }
 
+test "each landing in a row has a lower limit on its rebound, and keeps its other speed and spin" {
+  (earlier, rebound) = each((0, 32.0), (1, 20.0), (2, 16.667), (21, 0.522), (22, 0.0))
+  from = Motion { ..Motion.still_at(Vector.zero()), velocity: vec3(7.0, 0.0, -40.0) }
+  level = Surface { height: 0.0, slope: vec2(0.0, 0.0), turf: concrete }
+  after = bounce(Ball.new(tour_design()), level, from, earlier)
+  expect is_close(after.motion.velocity, vec3(5.0, 0.0, rebound), 1e-3)
+  expect after.motion.spin == land(concrete, 7.0, 40.0).motion.spin
+  expect after.is_grounded == (earlier == 22)
+}
+
 data Triple { x: i8, y: i8, z: i8 }
 
 fn Triple.vector(self) -> Vector { vec3(F64(@x), F64(@y), F64(@z)) }
@@ -94,6 +104,7 @@ test "no bounce adds energy, or sends the ball into the ground" (
   softness: u8,
   restitution: u8,
   grip: u8,
+  earlier_landings: u8,
 ) {
   turf = Turf {
     ..fairway,
@@ -110,7 +121,7 @@ test "no bounce adds energy, or sends the ball into the ground" (
   }
 
   design = either_design()
-  after = bounce(Ball.new(design), surface, before).motion
+  after = bounce(Ball.new(design), surface, before, earlier_landings % 32).motion
   expect energy(design, after) <= energy(design, before) + 1e-9
   expect after.velocity.dot(surface.normal()) >= -1e-12
 }

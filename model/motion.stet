@@ -28,3 +28,9 @@ pub fn Motion.along_ground(self, normal: Vector) -> Motion {
 pub fn Motion.without_sinking(self, normal: Vector) -> Motion {
   if @velocity.dot(normal) < 0.0 { @along_ground(normal) } else { self }
 }
+
+// Takes away any speed out of the ground that's over `speed`.
+pub fn Motion.rising_at_most(self, normal: Vector, speed: F64) -> Motion {
+  excess = @velocity.dot(normal) - speed
+  if excess > 0.0 { Motion { ..self, velocity: @velocity - normal * excess } } else { self }
+}

@@ -3,7 +3,7 @@
 part path_lemmas
 
 import ./ball { Ball }
-import ./bounce { Dent, bounce }
+import ./bounce { Dent, bounce, max_landings }
 import ./course { Course }
 import ./cup { drops }
 import ./flight { fly, is_outside_tables, load_on, strays }
@@ -265,6 +265,11 @@ pub spec fn never_creeps_on(ball: Ball, course: Course, rest_speed: F64, points:
   }
 }
 
+// Says whether a ball is on the ground at any point after its launch.
+pub spec fn gets_to_roll(points: [Point]) -> Bool {
+  any i in 1..points.size { points[i].stage == :roll }
+}
+
 pub spec fn is_in_cup(course: Course, motion: Motion) -> Bool {
   identical(course.cup, motion.position.xy()) and motion.velocity == Vector.zero()
 }
@@ -309,6 +314,10 @@ pub fn follow(ball: Ball, course: Course, launch: Launch, settings: Settings) ->
     every point in result.points { has_finite_motion(point) }
   }
 
+  claim if succeeds {
+    result.dents.size < max_landings or gets_to_roll(result.points)
+  }
+
   claim if succeeds { result.points.size <= 1 + 2 * settings.max_steps }
   claim if succeeds and result.ending == :out_of_steps { result.points.size > settings.max_steps }
 
@@ -320,7 +329,10 @@ pub fn follow(ball: Ball, course: Course, launch: Launch, settings: Settings) ->
   proof one_more_point(ball, path.ranges, path.points, now, none)
   path.points.push(now)
   path.ranges = path.ranges.including(now)
+  var landings_in_a_row = 0
   for steps in 0..settings.max_steps {
+    invariant 0 <= landings_in_a_row <= steps
+    invariant path.dents.size == landings_in_a_row < max_landings or gets_to_roll(path.points)
     invariant steps < path.points.size <= 1 + 2 * steps
     invariant identical(path.points.last(), now)
     invariant is_marked_exactly(ball, course, settings.time_step, path.points)
@@ -337,7 +349,7 @@ pub fn follow(ball: Ball, course: Course, launch: Launch, settings: Settings) ->
       rolled = step_on_ground(ball, course, now, settings.time_step)
       with_rest(ball, course, rolled, settings.rest_speed)
     } else {
-      step_in_air(ball, course, now, settings.time_step)
+      step_in_air(ball, course, now, landings_in_a_row, settings.time_step)
     }
 
     if not step.reached.motion.is_finite() { fail :overflow }
@@ -347,7 +359,12 @@ pub fn follow(ball: Ball, course: Course, launch: Launch, settings: Settings) ->
     path.points.push(step.reached)
     path.ranges = path.ranges.including(step.reached, step.flows)
     now = step.reached
-    if step.dent is some(dent) { path.dents.push(dent) }
+    if step.dent is some(dent) {
+      path.dents.push(dent)
+      landings_in_a_row += 1
+    }
+
+    if now.stage == :roll { landings_in_a_row = 0 }
     if step.next is some(next) {
       if not next.motion.is_finite() { fail :overflow }
       proof one_more_point(ball, path.ranges, path.points, next, none)
@@ -446,7 +463,13 @@ spec fn is_marked_by_its_flows(ball: Ball, step: Step) -> Bool {
     and if step.next is some(next) { is_marked_by(ball, next, none) }
 }
 
-fn step_in_air(ball: Ball, course: Course, from: Point, time_step: F64) -> Step fails Problem {
+fn step_in_air(
+  ball: Ball,
+  course: Course,
+  from: Point,
+  earlier_landings: Int,
+  time_step: F64,
+) -> Step fails Problem {
   claim if succeeds and from.stage != :roll { is_marked_by_its_flows(ball, result) }
   claim if succeeds {
     is_marked_after_flying(ball, course, time_step, from, result.reached)
@@ -461,7 +484,8 @@ fn step_in_air(ball: Ball, course: Course, from: Point, time_step: F64) -> Step 
 
   // A ball bounces off the turf and the slope of the very place where it lands.
   claim if succeeds and result.dent is some(dent) {
-    result.next is some(next) and is_bounce(ball, course, result.reached, dent, next)
+    result.next is some(next)
+      and is_bounce(ball, course, result.reached, earlier_landings, dent, next)
   }
 
   flown = fly(ball, course, from.motion, step_seconds(course, from.motion, time_step))
@@ -477,19 +501,35 @@ fn step_in_air(ball: Ball, course: Course, from: Point, time_step: F64) -> Step 
         return Step { reached, flows, next: on_ground(seconds, in_cup), ending: :holed }
       }
 
-      after = bounce(ball, course.ground.surface_at(flown.motion.position.xy()), flown.motion)
+      surface = course.ground.surface_at(flown.motion.position.xy())
+      after = bounce(ball, surface, flown.motion, earlier_landings)
       if not after.dent.depth.is_finite() or not after.dent.speed.is_finite() { fail :overflow }
-      next = hop_or_roll(ball, course, seconds, :bounce, after.motion, time_step)
+      next = if after.is_grounded {
+        on_ground(seconds, after.motion)
+      } else {
+        hop_or_roll(ball, course, seconds, :bounce, after.motion, time_step)
+      }
+
       Step { reached, flows, next, dent: after.dent }
     }
   }
 }
 
-spec fn is_bounce(ball: Ball, course: Course, landing: Point, dent: Dent, next: Point) -> Bool {
-  after = bounce(ball, course.ground.surface_at(dent.position.xy()), landing.motion)
+spec fn is_bounce(
+  ball: Ball,
+  course: Course,
+  landing: Point,
+  earlier_landings: Int,
+  dent: Dent,
+  next: Point,
+) -> Bool {
+  surface = course.ground.surface_at(dent.position.xy())
+  after = bounce(ball, surface, landing.motion, earlier_landings)
   identical(dent.position, landing.motion.position)
     and identical(dent, after.dent)
-    and if next.stage == :roll {
+    and if after.is_grounded {
+      next.stage == :roll and identical(next.motion, after.motion)
+    } else if next.stage == :roll {
       is_roll_of(course, after.motion, next)
     } else {
       next.stage == :bounce and identical(next.motion, after.motion)

@@ -38,6 +38,8 @@ proof fn same_until_rest(
     follow.given(ball, course, launch, settings).after(steps).now,
     follow.given(ball, course, launch, settings.without_rest()).after(steps).now,
   )
+  claim follow.given(ball, course, launch, settings).after(steps).landings_in_a_row
+    == follow.given(ball, course, launch, settings.without_rest()).after(steps).landings_in_a_row
   decreases steps
 
   if steps > 0 { same_until_rest(ball, course, launch, settings, steps - 1) }

@@ -42,16 +42,31 @@ test "a drive stops, downhill and downwind" {
 }
 
 test "hops that die away by themselves aren't cut short" {
-  // The flat drives land 19, 21 and 26 times.
+  // The flat drives land 19 and 21 times.
   (turf, launch, forward) = each(
     (fairway, slower_drive, cm(22652, 1955, 1041, 25648)),
     (callers_green, eight_iron, cm(14544, 77, 77, 14698)),
     (fairway, from_ground(70.0, 0.0, 2700.0), cm(14404, 9214, 1921, 25539)),
     (fairway, from_ground(70.0, -0.3, 2700.0), cm(0, 22821, 1937, 24758)),
-    (fairway, from_ground(55.0, 0.0, 2700.0), cm(1623, 16616, 1987, 20226)),
   )
 
   expect shot_on(long_range(turf), launch).forward == forward
+}
+
+test "a drive that would skip 26 times loses under 1% of its distance" {
+  total = shot_on(long_range(fairway), from_ground(55.0, 0.0, 2700.0)).forward.total
+  expect 20_226 - 202 < total < 20_226
+}
+
+test "a ball that has rolled bounces as if it had never hopped" {
+  // It skips until its hops run out, and then rolls off a cliff at x = 20.
+  lively = Turf { firmness: 1e30, restitution: 1.0, grip: 0.4, rolling_resistance: 0.0, drag: 0.0 }
+  cliff = survey_of(80, 1.0, lively, at => if at.x <= 20.0 { 5.0 } else { 0.0 })
+  shot = shot_on(cliff, from_ground(6.0, 8.0))
+  expect shot.dents.count(dent => dent.position.x < 19.0) == 23
+
+  below = shot.dents.filter(dent => dent.position.x > 21.0)
+  expect below[1].speed > 0.8 * below[0].speed > 7.0
 }
 
 test "hops die away on any even slope that the turf can hold, in any steady wind" (seed: u32) {
@@ -77,8 +92,12 @@ test "hops die away on any even slope that the turf can hold, in any steady wind
 
   ball = Ball.new([tour_design(), odd_design()][rng.below(2)])
   shot = play(ball, course, launch, Settings { time_step: 0.05, max_steps: 20_000 })
+  expect shot.dents.size <= 23
+
+  // Air that leaves the slope at 19 m/s can bear the lighter ball's weight, so it needn't land.
+  if wind[0].velocity.dot(course.ground.surface_at(launch.tee).normal()) > 19.0 { return }
+  expect shot.path[shot.path.size - 1].stage == :roll
 
   // A roll down a slope that can barely hold the ball may outlast the steps.
-  expect shot.path[shot.path.size - 1].stage == :roll and shot.dents.size < 30
   if steepness < 0.9 * min(turf.grip, turf.rolling_resistance) { expect shot.ending == :stopped }
 }
