@@ -58,7 +58,7 @@ again whenever the ball rolls. The rule takes no spin, and no speed along the gr
   this rule as about the ball.
 - The rule goes by the count alone. So it also deadens a ball on very lively ground, on a slope that
   can't hold it, or that hops off a cliff late in its run.
-- It bounds the number of hops, and not their length, so a gale can still carry a ball a kilometer.
+- It bounds the number of hops, and not their length, so a gale can still carry a ball for kilometers.
   Air that blows out of the slope hard enough to bear the ball's weight, from about 20 m/s, can keep
   it from landing at all. On bumpy ground, a rolling ball can take off again.
 

@@ -69,7 +69,7 @@ test "a ball that has rolled bounces as if it had never hopped" {
   expect below[1].speed > 0.8 * below[0].speed > 7.0
 }
 
-test "hops die away on any even slope that the turf can hold, in any steady wind" (seed: u32) {
+fn check_hops_die_away(seed: u32) {
   var rng = random.new(seed)
   turf = Turf {
     firmness: 10.0.pow(between(edit rng, 4.0, [7.0, 30.0][rng.below(2)])),
@@ -83,7 +83,7 @@ test "hops die away on any even slope that the turf can hold, in any steady wind
   slope = direction(between(edit rng, 0.0, 360.0)) * steepness
   gale = direction(between(edit rng, 0.0, 360.0)) * between(edit rng, 0.0, 80.0)
   wind = [WindLayer { height: 0.0, velocity: Vector.of(gale, between(edit rng, -3.0, 3.0)) }]
-  course = course_on(survey_of(2, 1e5, turf, place => place.dot(slope)), wind)
+  course = course_on(survey_of(2, 1e6, turf, place => place.dot(slope)), wind)
   launch = from_ground(
     between(edit rng, 1.0, 80.0),
     between(edit rng, -10.0, 45.0),
@@ -91,7 +91,7 @@ test "hops die away on any even slope that the turf can hold, in any steady wind
   )
 
   ball = Ball.new([tour_design(), odd_design()][rng.below(2)])
-  shot = play(ball, course, launch, Settings { time_step: 0.05, max_steps: 20_000 })
+  shot = play(ball, course, launch, Settings { time_step: 0.05, max_steps: 100_000 })
   expect shot.dents.size <= 23
 
   // Air that leaves the slope at 19 m/s can bear the lighter ball's weight, so it needn't land.
@@ -101,3 +101,10 @@ test "hops die away on any even slope that the turf can hold, in any steady wind
   // A roll down a slope that can barely hold the ball may outlast the steps.
   if steepness < 0.9 * min(turf.grip, turf.rolling_resistance) { expect shot.ending == :stopped }
 }
+
+test "hops die away on any even slope that the turf can hold, in any steady wind" (seed: u32) {
+  check_hops_die_away(seed)
+}
+
+// The wind nearly bears this one's weight, so each of its hops is 3 km long.
+test "a ball that glides between its landings still gets to roll" { check_hops_die_away(10_495) }
