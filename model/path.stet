@@ -488,6 +488,13 @@ fn step_in_air(
       and is_bounce(ball, course, result.reached, earlier_landings, dent, next)
   }
 
+  // One that sinks deeper than its radius stays in its dent, with no speed or spin.
+  claim if succeeds and result.dent is some(dent) and dent.depth > ball.radius {
+    result.next is some(next)
+      and next.stage == :roll
+      and identical(next.motion, Motion.still_at(dent.position))
+  }
+
   flown = fly(ball, course, from.motion, step_seconds(course, from.motion, time_step))
   seconds = from.seconds + flown.seconds
   flows = flown.flows

@@ -12,7 +12,7 @@ import /model/launch { Launch, direction }
 import /model/motion { Motion }
 import /model/numbers { Vector }
 import /model/path { Point, Settings, Stage, follow }
-import /model/samples { between, constant, course_on, energy, tour_ball, tour_design }
+import /model/samples { between, constant, course_on, energy, putt, tour_ball, tour_design }
 import /model/tables { Measurements }
 
 // The ground ranges from nearly level to jagged, and each cell has one of three turfs.
@@ -236,6 +236,23 @@ test "with any ball, air and wind, flows and dents are right, and turf gives no 
   }
 
   expect landings == shot.dents.size
+}
+
+test "from a dent that's deeper than its radius, a ball is like one that's set down" (seed: u32) {
+  var rng = random.new(seed)
+  (design, conditions) = (random_design(edit rng), random_conditions(edit rng))
+  turfs =
+    conditions.ground.turfs.map(turf => Turf { ..turf, firmness: turf.firmness.sqrt() * 20.0 })
+  course = Course.new(Conditions { ..conditions, ground: Survey { ..conditions.ground, turfs } })
+  ball = Ball.new(design)
+  shot = play(ball, course, random_launch(edit rng, course), Settings.standard())
+  dent = shot.dents.first_where(dent => dent.depth > design.diameter / 2.0) else return
+
+  set_down =
+    play(ball, course, Launch { ..putt(0.0), tee: dent.position.xy() }, Settings.standard())
+  from_dent = shot.path.last_items(set_down.path.size)
+  expect from_dent.map(point => point.motion) == set_down.path.map(point => point.motion)
+  expect shot.ending == set_down.ending
 }
 
 // Trims a shot as the lab would by hand. Returns the place of the point where it comes to rest.
