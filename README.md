@@ -45,6 +45,13 @@ up, but a field named `_degrees` or `_rpm` is in those, and `Distances` are in c
 The bounce is a simple model, after Penner's "The run of a golf ball" (2002). Fit each turf's numbers
 to your own drop and roll tests. The tables in the caller are made up.
 
+## Plugged balls
+A ball whose dent is deeper than its radius is *plugged*. It loses all of its speed and spin at that
+dent, which is reported like any other, so compare a dent's `depth` with the ball's radius to tell.
+From there it's like a ball that was set down: it's `stopped` where friction can hold it, and
+otherwise it rolls away, since a dent doesn't change the course. There's nothing in between. A ball
+whose dent is a little shallower bounces as usual, and an 8 iron then spins back by nearly 2 m.
+
 ## Hops die away
 In that model, a dent turns forward speed into height, and a slope or a tailwind can give the speed
 back forever. So there's one more rule, which was chosen and not measured. **At its second landing in
@@ -146,8 +153,9 @@ A rule that has a gap of its own ends with it.
   `left_in_flight`. Its flight and hop ranges both do just if none of its shots is marked. The
   ranges' actual numbers, and when a trial has none, are only tested.
 - **Bounces.** When a landing makes a dent, the dent and the rebound are worked out from the ground at
-  that same place. A ball that makes 23 dents gets to roll. That each landing does bounce and put its
-  dent in the shot is only tested, as is that the ball then stays down on an even slope.
+  that same place. If that dent is deeper than the ball's radius, it leaves the ball on the ground
+  there, with no speed or spin. A ball that makes 23 dents gets to roll. That each landing does bounce
+  and put its dent in the shot is only tested, as is that a ball then stays down on an even slope.
 - **The lab's own numbers.** A ball or a course is accepted just if its numbers are valid, and then
   holds the ones that it was given. A shot or a comparison is refused if its launch or settings
   aren't valid, and otherwise only for `overflow`. That ordinary shots don't overflow is only tested,
@@ -168,6 +176,7 @@ that no such point is returned.
 - On random hills, with random balls, air and wind: no point is below the ground, the turf gives no
   energy, and each flow and dent agrees with one that's worked out again from the lab's numbers. A
   ball that lifts off gets into the air, and one that leaves the map is at its edge.
+- On those hills, a plugged ball goes on just as one that's set down at its dent.
 - On those hills, with or without a cup, a rest speed gives the path that trimming by hand would.
 - On random turf and even slopes that it can hold, in winds of up to 80 m/s, a ball lands at most 23
   times, and then rolls unless the air can bear its weight.

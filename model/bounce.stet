@@ -53,6 +53,18 @@ pub fn bounce(ball: Ball, surface: Surface, from: Motion, earlier_landings: Int 
   // The turf pushes back with its firmness over the dent's area, until the ball stops sinking.
   depth = sinking * (ball.mass / (2.0 * pi * ball.radius * surface.turf.firmness)).sqrt()
   rim_angle = max(1.0 - depth / ball.radius, 0.0).acos()
+  dent = Dent {
+    position: from.position,
+    depth,
+    width: 2.0 * ball.radius * rim_angle.sin(),
+    speed,
+    angle_degrees: sinking.atan2(sliding.length()).to_degrees(),
+  }
+
+  // A ball that has sunk past its middle is plugged, and has no wall to bounce off.
+  if depth > ball.radius {
+    return Bounce { motion: Motion.still_at(from.position), dent, is_grounded: true }
+  }
 
   // The wall is steeper in a deeper dent. The steeper the landing, the more the back of the dent
   // pushes too, and evens that out. Tilt has to fade in step with depth, as Penner's does, or
@@ -67,14 +79,8 @@ pub fn bounce(ball: Ball, surface: Surface, from: Motion, earlier_landings: Int 
   rebound = collide(ball, turf, wall, from).without_sinking(normal)
   Bounce {
     motion: rebound.rising_at_most(normal, max_rebound(earlier_landings)),
+    dent,
     is_grounded: earlier_landings >= max_landings - 1,
-    dent: Dent {
-      position: from.position,
-      depth,
-      width: 2.0 * ball.radius * rim_angle.sin(),
-      speed,
-      angle_degrees: sinking.atan2(sliding.length()).to_degrees(),
-    },
   }
 }
 
