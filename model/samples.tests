@@ -119,6 +119,15 @@ pub fn long_range(turf: Turf, x_slope: F64 = 0.0) -> Survey {
   }
 }
 
+// A strip of fairway from x = -20 to 200 that's `drop` high as far as x = 0, and at 0 after that.
+pub fn ledge(spacing: F64, drop: F64) -> Survey {
+  cells = (20.0 / spacing).round().to_int() else panic("a spacing is positive")
+  columns = 11 * cells + 1
+  heights = List.filled_by(columns * 5, i => if i % columns <= cells { drop } else { 0.0 })
+  origin = vec2(-20.0, -2.0 * spacing)
+  Survey { origin, spacing, columns, heights, turfs: [fairway], turf_map: [] }
+}
+
 pub fn calm(ground: Survey) -> Conditions {
   Conditions { ground, air: sea_level, wind: [], cup: none }
 }
