@@ -7,6 +7,7 @@ import /rollout { Shot, play }
 import /model/ball { Air, Ball, Design }
 import /model/bounce { Dent }
 import /model/course { Conditions, Course, WindLayer }
+import /model/flight { load_on }
 import /model/ground { Surface, Survey, Turf }
 import /model/launch { Launch, direction }
 import /model/motion { Motion }
@@ -145,6 +146,29 @@ test "a ball that skims the hills doesn't cut into them, whatever the time step"
     for i in 1..path.size {
       if path[i].stage != :roll { check_way_between(course, path[i - 1], path[i]) }
     }
+  }
+}
+
+// Only gravity and the air can turn a ball toward the ground. This allows 2 cm/s more in a step.
+fn check_never_pulled_down(ball: Ball, course: Course, path: [Point]) {
+  for i in 1..path.size {
+    (from, to) = (path[i - 1], path[i])
+    if from.stage != :roll or to.stage != :roll { continue }
+    upright =
+      course.ground.surface_at(from.motion.position.mix(to.motion.position, 0.5).xy()).normal()
+    air = load_on(ball, course, from.motion).acceleration
+    pressing = 9.80665 * upright.z + max(-air.dot(upright), 0.0)
+    turn = (from.motion.velocity - to.motion.velocity).dot(upright)
+    expect turn <= pressing * (to.seconds - from.seconds) + 0.02
+  }
+}
+
+test "the ground never pulls a ball down, whatever its shape and the time step" (seed: u32) {
+  var rng = random.new(seed)
+  (ball, course) = (Ball.new(random_design(edit rng)), Course.new(random_conditions(edit rng)))
+  for launch in [random_launch(edit rng, course), skimming_launch(edit rng, course)] {
+    settings = Settings { time_step: between(edit rng, 0.005, 0.05), max_steps: 2000 }
+    check_never_pulled_down(ball, course, play(ball, course, launch, settings).path)
   }
 }
 
