@@ -23,6 +23,7 @@
     last is the one that the shot has without it.
 11. Hops die away on any even slope that the turf can hold, whatever its firmness, in any steady wind.
     (No rule of the turf's can bring down a ball that the wind holds up. See README.md.)
+12. The ground never pulls a ball down.
 
 ## Other rules
 - A distance is measured on the map, along the line of aim, so a ball that spins back has a negative
@@ -40,7 +41,8 @@
   ground, and that's not marked if it stays.
 - A ball that would hop under 5 mm, counting its lift, rolls instead. One that's launched that flat
   from the ground has no flight. Nor has one whose lift can't keep it off ground that curves up.
-- A rolling ball lifts off a crest if it would then stay in the air for a step, however low.
+- A rolling ball lifts off a crest if it would then stay in the air for a step of its roll, however
+  low. Until it does, a step may turn it down by about 1 cm/s more than gravity and the air would.
 - A dent is reported, but doesn't change the course, so the order of shots never matters.
 - The ground is a smooth curve through the heights, so it dips and swells a little beside a sharp
   ledge. The ball is treated as a point on it, which may brush it by 0.1 mm and not land.
@@ -55,8 +57,9 @@
 - Only a step of a roll can end in rest, so a ball that's launched or lands creeping takes one first.
 - A creeping ball that's crossing the edge of the cup, too fast to drop before the far rim, comes to
   rest inside the rim, and is `stopped`.
-- `time_step` is at most 0.05 s. Steps are shortened on a fine grid, and end at each layer of wind
-  and wherever the wind has changed by 0.5 m/s. Each counts toward `max_steps`.
+- `time_step` is at most 0.05 s. Steps are shortened on a fine grid, and where the ground turns a
+  rolling ball faster than gravity could. They end at each layer of wind and wherever the wind has
+  changed by 0.5 m/s. Each counts toward `max_steps`, and a sharp ledge or wall can take hundreds.
 - Marks come from three moments of each step. So one may be missing or false if the ball turns back
   within about 1 cm/s of a table's edge (more for a slow hop), or within 0.1 mm of a gust (3 mm with
   the longest step).

@@ -176,6 +176,8 @@ that no such point is returned.
 - On random hills, with random balls, air and wind: no point is below the ground, the turf gives no
   energy, and each flow and dent agrees with one that's worked out again from the lab's numbers. A
   ball that lifts off gets into the air, and one that leaves the map is at its edge.
+- On those hills, no step of a roll turns the ball down by 2 cm/s more than gravity and the air could.
+  Over a ledge and up a wall, the standard steps come within 5% of ones a hundredth as long.
 - On those hills, a plugged ball goes on just as one that's set down at its dent.
 - On those hills, with or without a cup, a rest speed gives the path that trimming by hand would.
 - On random turf and even slopes that it can hold, in winds of up to 80 m/s, a ball lands at most 23

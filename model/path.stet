@@ -558,9 +558,8 @@ fn step_on_ground(ball: Ball, course: Course, from: Point, time_step: F64) -> St
     result.next is none and is_in_cup(course, result.reached.motion)
   }
 
-  seconds = step_seconds(course, from.motion, time_step)
-  rolled = roll(ball, course.ground, from.motion, seconds)
-  reached = on_ground(from.seconds + seconds, rolled.motion)
+  rolled = roll(ball, course.ground, from.motion, step_seconds(course, from.motion, time_step))
+  reached = on_ground(from.seconds + rolled.seconds, rolled.motion)
   reach = (rolled.motion.position.xy() - from.motion.position.xy()).length()
   if (holed(ball, course, from.motion, reach) else holed(ball, course, rolled.motion, 0.0))
       is some(in_cup) {
@@ -570,7 +569,7 @@ fn step_on_ground(ball: Ball, course: Course, from: Point, time_step: F64) -> St
   match rolled.progress {
     :at_rest => Step { reached, ending: :stopped }
     :at_edge => Step { reached, ending: :left_map }
-    :lifted_off if gets_clear(ball, course, rolled.motion, time_step) => Step {
+    :lifted_off if gets_clear(ball, course, rolled.motion, rolled.seconds) => Step {
       reached,
       next: in_air(ball, course, reached.seconds, :bounce, rolled.motion),
     }

@@ -8,35 +8,79 @@ import ./numbers { Vector, along_plane, at_most }
 
 pub type Progress = rolling | at_rest | lifted_off | at_edge
 
-pub data RollStep { motion: Motion, progress: Progress }
+pub data RollStep { motion: Motion, seconds: F64, progress: Progress }
 
-// Moves for half of the time, applies all of the forces there, and moves for the other half.
-pub fn roll(ball: Ball, ground: Ground, from: Motion, seconds: F64) -> RollStep {
-  middle = from.position.xy() + from.velocity.xy() * (seconds / 2.0)
-  surface = ground.surface_at(middle)
-  pushed = apply_forces(ball, surface, from, seconds)
-  end = middle + pushed.velocity.xy() * (seconds / 2.0)
+// This bounds a step's work, and lets it shrink to a millionth of its length.
+const max_halvings = 20
 
-  position = ground.point_at(ground.nearest(end))
-  moved = Motion { ..pushed, position }.along_ground(ground.surface_at(end).normal())
-  motion = without_gain(ball, from, moved)
-  if not ground.has(end) { return RollStep { motion, progress: :at_edge } }
+// Rolls for up to `max_seconds`. Where the ground bends sharply the step is shorter, so that it
+// can't carry the ball around a lip that it would have flown off.
+pub fn roll(ball: Ball, ground: Ground, from: Motion, max_seconds: F64) -> RollStep {
+  var stride = advance(ball, ground, from, max_seconds)
+  for _ in 0..max_halvings {
+    if not stride.is_too_long { break }
+    stride = advance(ball, ground, from, stride.seconds / 2.0)
+  }
+
+  Stride { motion, seconds, .. } = stride
+  if stride.is_off_map { return RollStep { motion, seconds, progress: :at_edge } }
 
   // A ball also has no speed as it turns around on a slope, so having none isn't enough.
-  if is_slower(ball, pushed, surface.normal(), speed_rounding) {
+  if stride.is_spent {
     here = ground.surface_at(motion.position.xy())
     if here.can_hold() {
-      return RollStep { motion: Motion.still_at(motion.position), progress: :at_rest }
+      return RollStep { motion: Motion.still_at(motion.position), seconds, progress: :at_rest }
     }
 
     // Nothing else slows a ball that spins like a top. On curved ground that spin can brake it, so
     // that it creeps toward a slope that would hold it and never gets there.
     spin = along_plane(motion.spin, here.normal())
-    return RollStep { motion: Motion { ..motion, spin }, progress: :rolling }
+    return RollStep { motion: Motion { ..motion, spin }, seconds, progress: :rolling }
   }
 
   is_airborne = is_lifting(ground, motion, seconds)
-  RollStep { motion, progress: if is_airborne { :lifted_off } else { :rolling } }
+  RollStep { motion, seconds, progress: if is_airborne { :lifted_off } else { :rolling } }
+}
+
+// One try at a step.
+data Stride {
+  motion: Motion,
+  seconds: F64,
+  is_too_long: Bool,
+  is_off_map: Bool,
+  // Whether friction has taken all of the ball's speed, and the spin that could give it more.
+  is_spent: Bool,
+}
+
+// Moves for half of the time, applies all of the forces there, and moves for the other half.
+fn advance(ball: Ball, ground: Ground, from: Motion, seconds: F64) -> Stride {
+  middle = from.position.xy() + from.velocity.xy() * (seconds / 2.0)
+  surface = ground.surface_at(middle)
+  pushed = apply_forces(ball, surface, from, seconds)
+  end = middle + pushed.velocity.xy() * (seconds / 2.0)
+
+  (middle_normal, end_normal) = (surface.normal(), ground.surface_at(end).normal())
+  position = ground.point_at(ground.nearest(end))
+  Stride {
+    motion: without_gain(ball, from, Motion { ..pushed, position }.along_ground(end_normal)),
+    seconds,
+    is_too_long: is_sharp_bend(from.velocity, middle_normal, seconds / 2.0)
+      or is_sharp_bend(pushed.velocity, end_normal, seconds / 2.0),
+    is_off_map: not ground.has(end),
+    is_spent: is_slower(ball, pushed, middle_normal, speed_rounding),
+  }
+}
+
+// How much more than gravity would half of a step may turn a ball. Turning it down is an error,
+// and is in m/s. Turning it up is in radians, and only loses speed if it's done all at once.
+const max_pull = 0.005
+const max_turn = 0.01
+
+// Returns whether it's too much to turn a ball along the ground that it gets to in `seconds`.
+fn is_sharp_bend(velocity: Vector, normal: Vector, seconds: F64) -> Bool {
+  rising = velocity.dot(normal)
+  fall = gravity * normal.z * seconds
+  rising > fall + max_pull or -rising > fall + max_turn * velocity.length()
 }
 
 // In m/s. Where friction exactly matches the slope, rounding leaves a ball less speed than this.

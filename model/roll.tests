@@ -27,7 +27,7 @@ fn roll_on(
     motion = step.motion
   }
 
-  RollStep { motion, progress: :rolling }
+  RollStep { motion, seconds: 0.01, progress: :rolling }
 }
 
 test "a putt up or down a plane goes as far as its energy lasts" {
@@ -189,6 +189,14 @@ test "it's the ground ahead that decides whether a ball lifts off" {
   speed = each(10.0, -10.0)
   motion = Motion { ..Motion.still_at(Vector.zero()), velocity: vec3(speed, 0.0, 0.0) }
   expect is_lifting(ground, motion, 0.1) == (speed > 0.0)
+}
+
+test "a step is only shortened where the ground turns the ball faster than gravity could" {
+  // The radius is 5 m, so that's from 7 m/s.
+  (bend, speed) = (each(-0.1, 0.1), each(6.9, 30.0))
+  ground = Ground.new(survey_of(20, 1.0, green, at => bend * at.x * at.x))
+  from = Motion { ..Motion.still_at(Vector.zero()), velocity: vec3(speed, 0.0, 0.0) }
+  expect (roll(tour_ball(), ground, from, 0.01).seconds == 0.01) == (speed < 7.0)
 }
 
 test "a roll ends at the edge of the map" {

@@ -73,23 +73,29 @@ fn check_ending(course: Course, shot: Shot) {
   }
 }
 
-// Joins two points in the air by a cubic, which mustn't cut 0.1 mm into the ground.
-fn check_way_between(course: Course, from: Point, to: Point) {
+// Joins two points in the air by a cubic, and returns its heights above the ground between them.
+fn heights_between(course: Course, from: Point, to: Point) -> List<F64> {
   chord = to.motion.position - from.motion.position
   seconds = to.seconds - from.seconds
   (early, late) = (from.motion.velocity * seconds - chord, chord - to.motion.velocity * seconds)
-  for i in 1..16 {
-    t = F64(i) / 16.0
-    position = from.motion.position + chord * t + early.mix(late, t) * (t * (1.0 - t))
-    expect course.clearance(position) > -1e-4
-  }
+  List.filled_by(15, i => {
+    t = F64(i + 1) / 16.0
+    course.clearance(from.motion.position + chord * t + early.mix(late, t) * (t * (1.0 - t)))
+  })
 }
 
-// A ball that goes from a roll to a hop is above the ground at its next point.
+fn check_way_between(course: Course, from: Point, to: Point) {
+  for height in heights_between(course, from, to) { expect height > -1e-4 }
+}
+
+// A ball that goes from a roll to a hop is above the ground at its next point, or on the way there
+// if the hop is shorter than a step.
 fn check_lift_offs(course: Course, path: [Point]) {
   for i in 2..path.size {
     if path[i - 2].stage == :roll and path[i - 1].stage != :roll {
+      expect path[i].seconds > path[i - 1].seconds
       expect course.clearance(path[i].motion.position) > 0.0
+        or heights_between(course, path[i - 1], path[i]).any(height => height > 0.0)
     }
   }
 }
