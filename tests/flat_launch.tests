@@ -1,13 +1,17 @@
 // Strikes balls nearly along a slope, and checks that only those that would stay in the grass roll.
 
 import random
-import /rollout { play }
-import /model/course { Course }
+import vectors { vec2, vec3 }
+import /rollout { Shot, play }
+import /model/course { Course, WindLayer }
 import /model/flight { fly }
+import /model/ground { Survey }
 import /model/launch { Launch }
 import /model/motion { Motion }
 import /model/path { Settings }
-import /model/samples { between, course_on, drive, fairway, plane, tour_ball }
+import /model/samples {
+  between, cm, course_on, drive, fairway, from_ground, ledge, plane, putt, survey_of, tour_ball,
+}
 
 // Returns how high a ball would get in the next second, before it first lands.
 fn highest(course: Course, from: Motion) -> F64 {
@@ -45,4 +49,52 @@ test "a ball doesn't start to roll if it would have risen out of the grass" (see
   rise = highest(course, launch.motion(course.ground))
   if rise > 0.006 { expect path[0].stage == :flight }
   if rise < 0.004 and speed < 30.0 and launch.tee_height == 0.0 { expect path[0].stage == :roll }
+}
+
+fn shot_on(course: Course, launch: Launch) -> Shot {
+  play(tour_ball(), course, launch, Settings.standard())
+}
+
+// Checks a flight to 5 cm, and the total to 1% of that from a tee a thousandth of a millimeter
+// high.
+fn check_flies(course: Course, launch: Launch, flight: Int) {
+  forward = shot_on(course, launch).forward
+  teed = shot_on(course, Launch { ..launch, tee_height: 1e-6 }).forward
+  expect (forward.flight - flight).abs() <= 5
+  expect (forward.total - teed.total).abs() * 100 <= teed.total
+}
+
+// The small caller's heights.
+fn gentle_hills() -> Survey {
+  heights = List.filled_by(91 * 25, i => {
+    (x, y) = (F64(i % 91 * 5 - 10), F64(i / 91 * 5 - 60))
+    -0.01 * x + 0.3 * (x / 25.0).sin() + 0.005 * y
+  })
+
+  Survey { ..plane(fairway), origin: vec2(-10.0, -60.0), spacing: 5.0, columns: 91, heights }
+}
+
+fn along_crest(speed: F64) -> Launch {
+  Launch { ..from_ground(speed, -0.59, 2700.0), tee: vec2(40.0, 0.0) }
+}
+
+test "a flat shot from a gentle crest flies, as it does from the lowest tee" {
+  (speed, flight) = each((53.0, 3562), (52.0, 2734))
+  check_flies(course_on(gentle_hills()), along_crest(speed), flight)
+}
+
+test "a flat shot that would rise under a millimeter from that crest rolls" {
+  expect shot_on(course_on(gentle_hills()), along_crest(50.0)).forward == cm(0, 0, 4979, 4979)
+}
+
+test "a ball that's struck on a lip has a flight" {
+  check_flies(course_on(ledge(1.0, 1.0)), Launch { ..putt(40.0), tee: vec2(-0.33, 0.0) }, 1825)
+}
+
+test "layers of wind that are all calm don't give a ball a flight" {
+  // Its lift would bear it, but the ground curves up to meet it within a step.
+  bowl = survey_of(40, 10.0, fairway, at => at.x * at.x / 60.0)
+  layers = [0.0, 1e-4].map(height => WindLayer { height, velocity: vec3(0.0, 0.0, 0.0) })
+  launch = from_ground(70.0, 0.2, 2700.0)
+  expect shot_on(course_on(bowl, layers), launch) == shot_on(course_on(bowl), launch)
 }
