@@ -5,9 +5,9 @@ import random { Rng }
 import vectors { vec2, vec3 }
 import /rollout { Shot, play }
 import /model/ball { Air, Ball, Design }
-import /model/bounce { Dent }
+import /model/bounce { Dent, bounce }
 import /model/course { Conditions, Course, WindLayer }
-import /model/flight { load_on }
+import /model/flight { fly, load_on }
 import /model/ground { Surface, Survey, Turf }
 import /model/launch { Launch, direction }
 import /model/motion { Motion }
@@ -197,6 +197,44 @@ fn random_conditions(edit rng: Rng) -> Conditions {
       WindLayer { height, velocity }
     }),
     cup: none,
+  }
+}
+
+// Flies a ball in steps of a millisecond, to see if it would rise 6 mm before it touches the
+// ground.
+fn would_rise(ball: Ball, course: Course, from: Motion) -> Bool {
+  var motion = from
+  loop {
+    step = fly(ball, course, motion, 0.001)
+    if step.arrival != :in_air { return false }
+    if course.clearance(step.motion.position) >= 0.006 { return true }
+    motion = step.motion
+  }
+}
+
+test "a ball that's struck along any ground, or lands on it, flies if it would rise 6 mm" (
+  seed: u32,
+) {
+  var rng = random.new(seed)
+  (ball, course) = (Ball.new(random_design(edit rng)), Course.new(random_conditions(edit rng)))
+  for _ in 0..20 {
+    skimming = skimming_launch(edit rng, course)
+    surface = course.ground.surface_at(skimming.tee)
+    slope = surface.slope.dot(direction(skimming.aim_degrees))
+    elevation = slope.atan() + between(edit rng, 0.0, 0.4) / skimming.speed
+    launch = Launch { ..skimming, tee_height: 0.0, elevation_degrees: elevation.to_degrees() }
+    settings = Settings { time_step: between(edit rng, 0.005, 0.05), max_steps: 10 }
+    path = play(ball, course, launch, settings).path
+    if would_rise(ball, course, launch.motion(course.ground)) { expect path[0].stage == :flight }
+
+    // The same goes for the hop after a landing, if the ball isn't plugged.
+    at = path.find_where(point => point.stage != :flight) else continue
+    if at == 0 { continue }
+    landing = path[at - 1].motion
+    after = bounce(ball, course.ground.surface_at(landing.position.xy()), landing)
+    if not after.is_grounded and would_rise(ball, course, after.motion) {
+      expect path[at].stage == :bounce
+    }
   }
 }
 
