@@ -23,7 +23,8 @@
     last is the one that the shot has without it.
 11. Hops die away on any even slope that the turf can hold, whatever its firmness, in any steady wind.
     (No rule of the turf's can bring down a ball that the wind holds up. See README.md.)
-12. The ground never pulls a ball down.
+12. The ground never pulls a ball down. One that's struck along it flies if it would have risen 6 mm
+    before touching again, whatever the ground's shape.
 
 ## Other rules
 - A distance is measured on the map, along the line of aim, so a ball that spins back has a negative
@@ -39,8 +40,9 @@
 - A ball on the ground feels no wind and doesn't use the tables, so a roll never marks a shot. The
   turf's `drag` stands in for the air there. The air only has a say in whether a ball leaves the
   ground, and that's not marked if it stays.
-- A ball that would hop under 5 mm, counting its lift, rolls instead. One that's launched that flat
-  from the ground has no flight. Nor has one whose lift can't keep it off ground that curves up.
+- A ball that would hop under 5 mm, counting its lift and the ground's shape, rolls instead. One
+  that's launched that flat from the ground has no flight. But if its lift as it sets off would be
+  enough on a plane, and it stays up for a step, it's in the air however low it then stays.
 - A rolling ball lifts off a crest if it would then stay in the air for a step of its roll, however
   low. Until it does, a step may turn it down by about 1 cm/s more than gravity and the air would.
 - A dent is reported, but doesn't change the course, so the order of shots never matters.

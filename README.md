@@ -182,7 +182,8 @@ that no such point is returned.
 - On those hills, with or without a cup, a rest speed gives the path that trimming by hand would.
 - On random turf and even slopes that it can hold, in winds of up to 80 m/s, a ball lands at most 23
   times, and then rolls unless the air can bear its weight.
-- A ball that's struck along a plane, or brushes it, doesn't roll if it would have risen 6 mm.
+- A ball that's struck along a plane or random hills, or brushes them, doesn't roll if it would have
+  risen 6 mm.
 - In random layers of wind, as thin as 0.1 mm, a throw of 15 to 40 m/s with no lift or drag is marked
   if its airspeed is ever 1 cm/s outside the tables, and not if it stays that far inside.
 - Between two points in the air, the ball doesn't cut 0.1 mm into random hills, even if it skims

@@ -43,8 +43,15 @@ pub spec fn strays(ball: Ball, course: Course, from: Motion, seconds: F64) -> Bo
 }
 
 // Flies for up to `max_seconds`, and stops early at the ground or at the edge of the map. It also
-// stops where it leaves its band of wind, so that every layer is felt and can mark a shot.
-pub fn fly(ball: Ball, course: Course, from: Motion, max_seconds: F64) -> AirStep fails Problem {
+// stops where it leaves its band of wind, so that every layer is felt and can mark a shot, and
+// where it rises to `ceiling` above the ground.
+pub fn fly(
+  ball: Ball,
+  course: Course,
+  from: Motion,
+  max_seconds: F64,
+  ceiling: F64 = F64.infinity(),
+) -> AirStep fails Problem {
   claim succeeds or fails :overflow
 
   // Only the part that was flown counts, and not a longer step that was tried and cut short.
@@ -56,7 +63,8 @@ pub fn fly(ball: Ball, course: Course, from: Motion, max_seconds: F64) -> AirSte
   seconds = if rate * max_seconds > max_change { max_change / rate } else { max_seconds }
   whole = advance(ball, course, from, seconds)
   if not whole.motion.is_finite() { fail :overflow }
-  band = course.wind_band(course.clearance(from.position))
+  wind = course.wind_band(course.clearance(from.position))
+  band = Band { ..wind, high: min(wind.high, ceiling) }
   obstructed = obstruction(ball, course, band, from, whole) else return whole
 
   var clear = advance(ball, course, from, 0.0), blocked = obstructed

@@ -382,10 +382,14 @@ pub fn follow(ball: Ball, course: Course, launch: Launch, settings: Settings) ->
   path
 }
 
-// With no lift, a ball that leaves the turf more slowly than this, in m/s, would rise under 5 mm.
+// In meters. A ball that would rise less than this stays in the grass.
+const min_hop_height = 0.005
+
+// With no lift, a ball that leaves level turf more slowly than this, in m/s, would rise under 5 mm.
 const min_hop_speed = 0.313
 
-// A ball that's struck along the ground, as in a putt, has no flight unless its lift gives it one.
+// A ball that's struck along the ground, as in a putt, has no flight unless its lift gives it one,
+// or the ground falls away.
 fn start(ball: Ball, course: Course, launch: Launch, time_step: F64) -> Point fails Problem {
   claim if launch.is_valid(course.ground) { succeeds or fails :overflow } else { fails }
   claim if succeeds { is_marked_by(ball, result, none) }
@@ -418,11 +422,14 @@ fn hop_or_roll(
 
   normal = course.ground.surface_at(motion.position.xy()).normal()
   rising = motion.velocity.dot(normal)
+  if rising >= min_hop_speed { return in_air(ball, course, seconds, stage, motion) }
 
-  // Lift bears a share of the ball's weight, and may bear all of it.
+  // Lift bears a share of the ball's weight, and may bear all of it. If it's enough for a hop as
+  // the ball sets off, the ball needs only to stay up for a step, though its lift may then fade.
   borne = load_on(ball, course, motion).acceleration.dot(normal) / gravity
   is_lifted = rising * rising >= min_hop_speed * min_hop_speed * (1.0 - borne)
-  if rising >= min_hop_speed or (is_lifted and gets_clear(ball, course, motion, time_step)) {
+  long_enough = if is_lifted { step_seconds(course, motion, time_step) } else { F64.infinity() }
+  if gets_clear(ball, course, motion, time_step, long_enough) {
     return in_air(ball, course, seconds, stage, motion)
   }
 
@@ -569,7 +576,7 @@ fn step_on_ground(ball: Ball, course: Course, from: Point, time_step: F64) -> St
   match rolled.progress {
     :at_rest => Step { reached, ending: :stopped }
     :at_edge => Step { reached, ending: :left_map }
-    :lifted_off if gets_clear(ball, course, rolled.motion, rolled.seconds) => Step {
+    :lifted_off if gets_clear(ball, course, rolled.motion, time_step, rolled.seconds) => Step {
       reached,
       next: in_air(ball, course, reached.seconds, :bounce, rolled.motion),
     }
@@ -597,10 +604,27 @@ fn with_rest(ball: Ball, course: Course, step: Step, rest_speed: F64) -> Step {
   Step { ..step, reached, ending: :stopped }
 }
 
-// Returns whether a ball that's leaving the ground would stay off it for a step. The air may press
-// it down again, or the ground may rise before it falls away.
-fn gets_clear(ball: Ball, course: Course, motion: Motion, time_step: F64) -> Bool fails Problem {
-  fly(ball, course, motion, step_seconds(course, motion, time_step)).arrival == :in_air
+// This bounds the work of looking ahead. A ball that's in the air for so many steps is flying.
+const max_steps_ahead = 10_000
+
+// Returns whether a ball that's leaving the ground would rise out of the grass, or stay off the
+// ground for `seconds`, before it touches again. The air may press it down, or the ground may rise
+// before it falls away, so this takes the very steps that the ball would.
+fn gets_clear(ball: Ball, course: Course, from: Motion, time_step: F64, seconds: F64) -> Bool
+    fails Problem {
+  claim succeeds or fails :overflow
+
+  var motion = from, left = seconds
+  for _ in 0..max_steps_ahead {
+    longest = min(step_seconds(course, motion, time_step), left)
+    flown = fly(ball, course, motion, longest, ceiling: min_hop_height)
+    if flown.arrival != :in_air { return false }
+    motion = flown.motion
+    left -= flown.seconds
+    if left <= 0.0 or course.clearance(motion.position) >= min_hop_height { break }
+  }
+
+  true
 }
 
 // Returns the ball at rest in the cup, if it drops there within `reach` meters.

@@ -123,8 +123,9 @@ test "a ball that rolls off a ledge drops, and rolls on below" {
 }
 
 test "a ball that lifts off a crest doesn't dent it as it leaves" {
-  crest = survey_of(20, 1.0, green, at => -at.x * at.x / 10.0)
-  path = path_on(crest, putt(8.0 + F64(each(0..20)) / 10.0))
+  // It starts on the level, and is fast enough to clear the swell before the top.
+  crest = survey_of(20, 1.0, green, at => -max(at.x, 0.0).powi(2) / 10.0)
+  path = path_on(crest, Launch { ..putt(11.0 + F64(each(0..20)) / 10.0), tee: vec2(-2.0, 0.0) })
   expect path.stages()[..2] == [:roll, :bounce]
   expect path.dents.all(dent => dent.position.x > 1.0)
 }

@@ -91,6 +91,11 @@ test "a ball that's struck on a lip has a flight" {
   check_flies(course_on(ledge(1.0, 1.0)), Launch { ..putt(40.0), tee: vec2(-0.33, 0.0) }, 1825)
 }
 
+test "a flat drive whose lift bears it at first still flies, though it stays low" {
+  shot = shot_on(course_on(plane(fairway)), from_ground(54.5, 0.0, 2700.0))
+  expect shot.forward == cm(1068, 0, 4921, 5989)
+}
+
 test "layers of wind that are all calm don't give a ball a flight" {
   // Its lift would bear it, but the ground curves up to meet it within a step.
   bowl = survey_of(40, 10.0, fairway, at => at.x * at.x / 60.0)

@@ -128,8 +128,9 @@ test "a step that holes a creeping ball, or takes it off the map, doesn't stop i
 }
 
 test "a step that lifts a creeping ball off the ground doesn't stop it" {
-  // The crest's radius is 5 mm. The first step ends on a slope of 0.1, which could hold the ball.
-  crest = course_on(survey_of(40, 0.001, fairway, at => -at.x * at.x / 0.01))
+  // The crest's radius is 5 mm, and the map ends before the ball is high enough to have a flight.
+  // The first step ends on a slope that could hold the ball.
+  crest = course_on(survey_of(16, 0.001, fairway, at => -at.x * at.x / 0.01))
   shot = shot_of(putt(0.3), 0.5, crest)
   expect shot.path[2].stage == :bounce and shot == shot_of(putt(0.3), 0.0, crest)
   expect comes_to_rest(tour_ball(), crest.ground, shot.path[1].motion, 0.5)
