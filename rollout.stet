@@ -16,7 +16,7 @@ import ./model/launch { Launch, direction }
 import ./model/path {
   Ending, Path, Point, Ranges, Settings, Stage, follow, gets_to_roll, has_finite_motion, is_held,
   is_in_air_outside_tables, is_in_cup, is_marked_exactly, is_within_tables, within_widened,
-  is_cut_from, never_creeps_on, path_is_cut,
+  is_struck_down, is_cut_from, never_creeps_on, path_is_cut,
 }
 import ./model/problem { Problem }
 
@@ -85,6 +85,11 @@ export fn play(ball: Ball, course: Course, launch: Launch, settings: Settings) -
   claim if succeeds {
     (result.coverage == :left_in_flight)
       == result.path.any(point => point.stage == :flight and point.is_unmeasured)
+  }
+
+  // **No flight** for a ball that's struck down into the turf.
+  claim if succeeds and is_struck_down(course, launch) {
+    result.coverage != :left_in_flight and every point in result.path { point.stage != :flight }
   }
 
   // **Hops die away,** so a ball that goes on landing gets to roll.

@@ -265,6 +265,13 @@ pub spec fn never_creeps_on(ball: Ball, course: Course, rest_speed: F64, points:
   }
 }
 
+// Says whether a ball is struck from the ground, and into it fast enough to make a dent.
+pub spec fn is_struck_down(course: Course, launch: Launch) -> Bool {
+  launch.tee_height == 0.0
+    and launch.motion(course.ground) returns motion
+    and motion.velocity.dot(course.ground.surface_at(launch.tee).normal()) <= -0.313
+}
+
 // Says whether a ball is on the ground at any point after its launch.
 pub spec fn gets_to_roll(points: [Point]) -> Bool {
   any i in 1..points.size { points[i].stage == :roll }
@@ -316,6 +323,10 @@ pub fn follow(ball: Ball, course: Course, launch: Launch, settings: Settings) ->
 
   claim if succeeds {
     result.dents.size < max_landings or gets_to_roll(result.points)
+  }
+
+  claim if succeeds and is_struck_down(course, launch) {
+    result.ranges.flight is none and every point in result.points { point.stage != :flight }
   }
 
   claim if succeeds { result.points.size <= 1 + 2 * settings.max_steps }

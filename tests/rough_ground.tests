@@ -238,6 +238,25 @@ test "a ball that's struck along any ground, or lands on it, flies if it would r
   }
 }
 
+test "a ball that's struck from the ground only has a flight if it gets into the air" (seed: u32) {
+  var rng = random.new(seed)
+  (ball, course) = (Ball.new(random_design(edit rng)), Course.new(random_conditions(edit rng)))
+  for launch in [random_launch(edit rng, course), skimming_launch(edit rng, course)] {
+    settings = Settings { time_step: between(edit rng, 0.005, 0.05), max_steps: 10 }
+    path = follow(ball, course, Launch { ..launch, tee_height: 0.0 }, settings)
+    flight = path.points.filter(point => point.stage == :flight)
+    expect (path.ranges.flight is not none) == flight.any(point => point.seconds > 0.0)
+
+    // One that's struck down still makes its dent, at the tee.
+    sinking =
+      -launch.motion(course.ground).velocity.dot(course.ground.surface_at(launch.tee).normal())
+    if sinking >= 0.313 {
+      expect flight.is_empty() and path.dents[0].position.xy() == launch.tee
+      expect path.dents[0].speed.is_near(launch.speed, 1e-9)
+    }
+  }
+}
+
 // Works out a point's flow from the lab's own numbers, and checks its mark against that.
 fn check_flow(design: Design, air: Air, course: Course, point: Point) {
   flow = point.flow else {
