@@ -32,8 +32,9 @@
 - A ball that drops into the cup has finished. One that drops off a ledge is in the air again, and
   that part counts as bounce.
 - Hops use the tables, and mark only the bounce if they leave them.
-- A flight ends at the first touch of turf, even at once. So a level putt of 6 m/s up a 6% slope is
-  marked `left_in_flight`, and a drive at -0.3 degrees has 240 m of bounce and no flight.
+- A ball that's struck from the ground and goes into it at 0.313 m/s or more, as if it had dropped
+  5 mm, is struck down. It has no flight. Its first point is its launch, as a `roll`, and its first
+  step makes its dent and takes no time. A gentler one is struck along the ground, and makes no dent.
 - A table is a full grid, with no gaps. Its edges count as measured.
 - Below a table's least spin ratio, lift falls evenly to zero. Spin about the line of flight doesn't
   count toward the spin ratio.
@@ -57,6 +58,7 @@
 - A ball on the ground keeps any spin about the upright, like a top's, until it first has no speed.
 - For the rest speed, the upright on a slope is straight out of the ground, and not the vertical.
 - Only a step of a roll can end in rest, so a ball that's launched or lands creeping takes one first.
+  For one that's struck down, the step that makes its dent counts, unless it hops.
 - A creeping ball that's crossing the edge of the cup, too fast to drop before the far rim, comes to
   rest inside the rim, and is `stopped`.
 - `time_step` is at most 0.05 s. Steps are shortened on a fine grid, and where the ground turns a

@@ -39,7 +39,8 @@ up, but a field named `_degrees` or `_rpm` is in those, and `Distances` are in c
 **Look at two things before you trust a distance.**
 - `coverage` is `measured`, `left_in_bounce` or `left_in_flight`. The last two mean that the ball
   left the tables' range, and the nearest measurements stood in. Each point's `flow` says where in
-  the tables it was, and so what to measure next.
+  the tables it was, and so what to measure next. A ball that's struck from the ground down into the
+  turf makes its dent at the tee and has no flight, so only its hops can be marked.
 - `ending` is `stopped` or `holed` for a whole shot, and `left_map` or `out_of_steps` for part of one.
 
 The bounce is a simple model, after Penner's "The run of a golf ball" (2002). Fit each turf's numbers
@@ -126,6 +127,9 @@ A rule that has a gap of its own ends with it.
   or was when the step that led there looked them up. A point in a roll is never marked. A shot is
   marked just if one of its points is, and as `left_in_flight` just if a flight point is. A step
   looks only at its start, its middle and its end. That it misses nothing in between is only tested.
+- **No flight.** A ball that's struck from the ground, and into it at 0.313 m/s or more, has no point
+  in flight. It's never `left_in_flight`, and has no flight range. That it makes its dent is only
+  tested, as is that any other ball with a flight spends some time in the air.
 - **Stopping.** A `stopped` ball ends in a roll, with no speed or spin. The slope there is no steeper
   than its turf's grip, and no steeper than its rolling resistance. A `holed` ball ends at the lab's
   cup. That a ball does stop where it can is only tested.

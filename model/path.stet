@@ -19,7 +19,7 @@ pub type Stage =
   | flight
   // In the air, after the ball has been on the ground.
   | bounce
-  // On the ground, whether it's skidding or rolling.
+  // On the ground, whether it's skidding or rolling, or has just been struck down into the turf.
   | roll
 
 pub type Ending =
@@ -400,18 +400,25 @@ const min_hop_height = 0.005
 const min_hop_speed = 0.313
 
 // A ball that's struck along the ground, as in a putt, has no flight unless its lift gives it one,
-// or the ground falls away.
+// or the ground falls away. One that's struck down into the turf has none, and starts on the
+// ground.
 fn start(ball: Ball, course: Course, launch: Launch, time_step: F64) -> Point fails Problem {
   claim if launch.is_valid(course.ground) { succeeds or fails :overflow } else { fails }
   claim if succeeds { is_marked_by(ball, result, none) }
 
   motion = launch.motion(course.ground)
   normal = course.ground.surface_at(launch.tee).normal()
-  if launch.tee_height == 0.0 and motion.velocity.dot(normal).abs() < min_hop_speed {
+  if launch.tee_height == 0.0 and is_sinking(motion, normal) { return on_ground(0.0, motion) }
+  if launch.tee_height == 0.0 and motion.velocity.dot(normal) < min_hop_speed {
     return hop_or_roll(ball, course, 0.0, :flight, motion.without_sinking(normal), time_step)
   }
 
   in_air(ball, course, 0.0, :flight, motion)
+}
+
+// Returns whether a ball is going into the turf as fast as one that has dropped 5 mm.
+fn is_sinking(motion: Motion, normal: Vector) -> Bool {
+  motion.velocity.dot(normal) <= -min_hop_speed
 }
 
 // Puts a ball that's leaving the turf in the air as `stage`. If it would rise under 5 mm, it stays
@@ -506,13 +513,6 @@ fn step_in_air(
       and is_bounce(ball, course, result.reached, earlier_landings, dent, next)
   }
 
-  // One that sinks deeper than its radius stays in its dent, with no speed or spin.
-  claim if succeeds and result.dent is some(dent) and dent.depth > ball.radius {
-    result.next is some(next)
-      and next.stage == :roll
-      and identical(next.motion, Motion.still_at(dent.position))
-  }
-
   flown = fly(ball, course, from.motion, step_seconds(course, from.motion, time_step))
   seconds = from.seconds + flown.seconds
   flows = flown.flows
@@ -522,21 +522,35 @@ fn step_in_air(
     :in_air => Step { reached, flows }
     :at_edge => Step { reached, flows, ending: :left_map }
     :landed => {
-      if holed(ball, course, flown.motion, 0.0) is some(in_cup) {
-        return Step { reached, flows, next: on_ground(seconds, in_cup), ending: :holed }
-      }
-
-      surface = course.ground.surface_at(flown.motion.position.xy())
-      after = bounce(ball, surface, flown.motion, earlier_landings)
-      if not after.dent.depth.is_finite() or not after.dent.speed.is_finite() { fail :overflow }
-      next = if after.is_grounded {
-        on_ground(seconds, after.motion)
-      } else {
-        hop_or_roll(ball, course, seconds, :bounce, after.motion, time_step)
-      }
-
-      Step { reached, flows, next, dent: after.dent }
+      after = land(ball, course, reached, earlier_landings, time_step)
+      Step { ..after, reached, flows, next: after.reached }
     }
+  }
+}
+
+// Holes or bounces a ball that's meeting the turf, which takes no time.
+fn land(ball: Ball, course: Course, from: Point, earlier_landings: Int, time_step: F64) -> Step
+    fails Problem {
+  Point { seconds, motion, .. } = from
+  if holed(ball, course, motion, 0.0) is some(in_cup) {
+    return Step { reached: on_ground(seconds, in_cup), ending: :holed }
+  }
+
+  after = bounce(ball, course.ground.surface_at(motion.position.xy()), motion, earlier_landings)
+  if not after.dent.depth.is_finite() or not after.dent.speed.is_finite() { fail :overflow }
+  reached = if after.is_grounded {
+    on_ground(seconds, after.motion)
+  } else {
+    hop_or_roll(ball, course, seconds, :bounce, after.motion, time_step)
+  }
+
+  Step { reached, dent: after.dent }
+}
+
+// Says whether a ball that sank deeper than its radius is in its dent, with no speed or spin.
+spec fn is_plugged_if_deep(ball: Ball, dent: Dent, next: Point) -> Bool {
+  if dent.depth > ball.radius {
+    next.stage == :roll and identical(next.motion, Motion.still_at(dent.position))
   }
 }
 
@@ -552,6 +566,7 @@ spec fn is_bounce(
   after = bounce(ball, surface, landing.motion, earlier_landings)
   identical(dent.position, landing.motion.position)
     and identical(dent, after.dent)
+    and is_plugged_if_deep(ball, dent, next)
     and if after.is_grounded {
       next.stage == :roll and identical(next.motion, after.motion)
     } else if next.stage == :roll {
@@ -565,7 +580,9 @@ fn step_on_ground(ball: Ball, course: Course, from: Point, time_step: F64) -> St
   claim succeeds or fails :overflow
   claim if succeeds { is_marked_by_its_flows(ball, result) }
   claim if succeeds {
-    is_marked_on_ground(result.reached) and is_next_marked(ball, course, result)
+    (is_marked_on_ground(result.reached)
+        or is_marked_at_takeoff(ball, course, from, result.reached))
+      and is_next_marked(ball, course, result)
   }
 
   claim if succeeds and result.ending == :stopped {
@@ -574,6 +591,16 @@ fn step_on_ground(ball: Ball, course: Course, from: Point, time_step: F64) -> St
 
   claim if succeeds and result.ending == :holed {
     result.next is none and is_in_cup(course, result.reached.motion)
+  }
+
+  claim if succeeds and result.dent is some(dent) {
+    is_bounce(ball, course, from, 0, dent, result.reached)
+  }
+
+  // A ball that was struck down into the turf lands at its tee.
+  if from.seconds == 0.0
+      and is_sinking(from.motion, course.ground.surface_at(from.motion.position.xy()).normal()) {
+    return land(ball, course, from, 0, time_step)
   }
 
   rolled = roll(ball, course.ground, from.motion, step_seconds(course, from.motion, time_step))
@@ -597,7 +624,7 @@ fn step_on_ground(ball: Ball, course: Course, from: Point, time_step: F64) -> St
 
 // Ends a step of a roll in rest, if the ball would only have crept on where friction can hold it.
 fn with_rest(ball: Ball, course: Course, step: Step, rest_speed: F64) -> Step {
-  spec rolls_on = step.ending is none and step.next is none
+  spec rolls_on = step.reached.stage == :roll and step.ending is none and step.next is none
   spec rest = at_rest(step.reached)
 
   claim if rolls_on
@@ -608,7 +635,7 @@ fn with_rest(ball: Ball, course: Course, step: Step, rest_speed: F64) -> Step {
     identical(result, step)
   }
 
-  if step.ending is not none or step.next is not none { return step }
+  if step.reached.stage != :roll or step.ending is not none or step.next is not none { return step }
   motion = step.reached.motion
   if not comes_to_rest(ball, course.ground, motion, rest_speed) { return step }
   reached = Point { ..step.reached, motion: Motion.still_at(motion.position) }

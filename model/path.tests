@@ -226,7 +226,8 @@ test "a path has a range for just the stages that it was in the air for" {
   expect (path.ranges.hops is not none) == has_hops
 }
 
-test "a ball that's struck into the turf has a flight range of just its launch" {
+test "a ball that's struck into the turf starts with its launch, and has no flight range" {
   path = path_on(plane(fairway, 0.06), putt(6.0))
-  expect path.points[0].flow is some(flow) and path.ranges.flight == FlowRange.at(flow)
+  expect path.points[0] == on_ground(0.0, putt(6.0).motion(course_on(plane(fairway, 0.06)).ground))
+  expect path.ranges.flight is none
 }

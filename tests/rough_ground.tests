@@ -314,9 +314,10 @@ test "with any ball, air and wind, flows and dents are right, and turf gives no 
       expect energy(design, point.motion) <= energy(design, before.motion) + 1e-9
     }
 
+    // A ball makes a dent as it lands, or as it's struck down.
     if shot.dents.get(landings) is some(dent)
         and dent.position == before.motion.position
-        and before.stage != :roll {
+        and (before.stage != :roll or i == 1) {
       check_dent(design, conditions.ground, course, dent, before.motion.velocity)
       landings += 1
     }

@@ -1,11 +1,13 @@
 // Strikes balls from the ground down into the turf.
 
+import vectors { vec2 }
 import /rollout { Coverage, Shot, play, trial }
-import /model/course { Course }
+import /model/course { Conditions, Course }
+import /model/ground { Turf }
 import /model/launch { Launch }
 import /model/path { Ranges, Settings }
 import /model/samples {
-  callers_green, cm, course_on, fairway, from_ground, long_range, new_ball, putt, tour_ball,
+  callers_green, calm, cm, course_on, fairway, from_ground, long_range, new_ball, putt, tour_ball,
 }
 
 fn uphill_green() -> Course { course_on(long_range(callers_green, 0.06)) }
@@ -32,4 +34,29 @@ test "a ball that's struck down marks only its hops, and one that's struck up ma
   (down, up) = (shot_of(from_ground(10.0, -10.0)), shot_of(from_ground(10.0, 10.0)))
   expect down.forward.flight == 0 and down.forward.bounce > 0 and down.coverage == :left_in_bounce
   expect up.forward.flight == 343 and up.coverage == :left_in_flight
+}
+
+test "a ball that's struck down can plug at its tee, or drop into the cup there" {
+  soaked = course_on(long_range(Turf { ..fairway, firmness: 2e4 }))
+  plugged = shot_of(from_ground(30.0, -45.0), soaked)
+  expect plugged.forward == cm(0, 0, 0, 0)
+    and plugged.ending == :stopped
+    and plugged.dents.size == 1
+
+  with_cup = Course.new(Conditions { ..calm(long_range(fairway)), cup: vec2(0.0, 0.0) })
+  holed = shot_of(from_ground(30.0, -45.0), with_cup)
+  expect holed.ending == :holed and holed.coverage == :measured and holed.dents.is_empty()
+}
+
+test "a ball that's struck down may come to rest at its dent, but not if it hops from there" {
+  // Each leaves its dent more slowly than the rest speed.
+  (speed, dents, points) = each((0.4, 1, 2), (0.8, 2, 12))
+  settings = Settings { ..Settings.standard(), rest_speed: 0.5 }
+  shot = play(tour_ball(), course_on(long_range(fairway)), from_ground(speed, -90.0), settings)
+  expect shot.ending == :stopped and shot.dents.size == dents and shot.path.size == points
+}
+
+test "a drive that's too nearly level to make a dent is struck along the ground, and flies" {
+  shot = shot_of(from_ground(70.0, -0.2, 2700.0))
+  expect shot.forward.flight == 14404 and shot.dents[0].position.x > 144.0
 }
