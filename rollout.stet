@@ -7,7 +7,7 @@ part trial, summary
 
 import ./model/averages { SideBySide, average, is_average_of, standard_error }
 import ./model/ball { Ball }
-import ./model/bounce { Dent, max_landings }
+import ./model/bounce { Dent }
 import ./model/course { Course }
 import ./model/distances {
   Distances, adds_up, centimeters, is_difference, is_shared_by_stage, measure,
@@ -93,9 +93,7 @@ export fn play(ball: Ball, course: Course, launch: Launch, settings: Settings) -
   }
 
   // **Hops die away,** so a ball that goes on landing gets to roll.
-  claim if succeeds {
-    result.dents.size < max_landings or gets_to_roll(result.path)
-  }
+  claim if succeeds { result.dents.size < 23 or gets_to_roll(result.path) }
 
   // **Held.**
   claim if succeeds and result.ending == :stopped {

@@ -307,6 +307,10 @@ pub fn follow(ball: Ball, course: Course, launch: Launch, settings: Settings) ->
     result.points.last() is some(end) and (result.ending != :stopped or is_held(course, end.motion))
   }
 
+  claim if succeeds and result.ending == :stopped {
+    result.points.last() is some(end) and end.stage == :roll
+  }
+
   claim if succeeds and result.ending == :holed {
     result.points.last() is some(end) and is_in_cup(course, end.motion)
   }
