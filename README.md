@@ -44,7 +44,8 @@ up, but a field named `_degrees` or `_rpm` is in those, and `Distances` are in c
 - `ending` is `stopped` or `holed` for a whole shot, and `left_map` or `out_of_steps` for part of one.
 
 The bounce is a simple model, after Penner's "The run of a golf ball" (2002). Fit each turf's numbers
-to your own drop and roll tests. The tables in the caller are made up.
+to your own drop and roll tests. The tables in the caller are made up. [NOTES.md](NOTES.md) ends with
+the model's limits that could mislead a lab, and their sizes.
 
 ## Plugged balls
 A ball whose dent is deeper than its radius is *plugged*. It loses all of its speed and spin at that
@@ -128,8 +129,8 @@ A rule that has a gap of its own ends with it.
   marked just if one of its points is, and as `left_in_flight` just if a flight point is. A step
   looks only at its start, its middle and its end. That it misses nothing in between is only tested.
 - **No flight.** A ball that's struck from the ground, and into it at 0.313 m/s or more, has no point
-  in flight. It's never `left_in_flight`, and has no flight range. That it makes its dent is only
-  tested, as is that any other ball with a flight spends some time in the air.
+  in flight, and is never `left_in_flight`. That it makes its dent and adds nothing to a trial's flight
+  range is only tested, as is that a ball with a flight spends some time in the air.
 - **Stopping.** A `stopped` ball ends in a roll, with no speed or spin. The slope there is no steeper
   than its turf's grip, and no steeper than its rolling resistance. A `holed` ball ends at the lab's
   cup. That a ball does stop where it can is only tested.
@@ -158,8 +159,9 @@ A rule that has a gap of its own ends with it.
   ranges' actual numbers, and when a trial has none, are only tested.
 - **Bounces.** When a landing makes a dent, the dent and the rebound are worked out from the ground at
   that same place. If that dent is deeper than the ball's radius, it leaves the ball on the ground
-  there, with no speed or spin. A ball that makes 23 dents gets to roll. That each landing does bounce
-  and put its dent in the shot is only tested, as is that a ball then stays down on an even slope.
+  there, with no speed or spin. No ball makes 23 dents without ever rolling. That each landing does
+  bounce and put its dent in the shot is only tested. So are the limits on the rebounds, that later
+  runs of hops end too, and that a rolling ball stays down on an even slope.
 - **The lab's own numbers.** A ball or a course is accepted just if its numbers are valid, and then
   holds the ones that it was given. A shot or a comparison is refused if its launch or settings
   aren't valid, and otherwise only for `overflow`. That ordinary shots don't overflow is only tested,
@@ -181,7 +183,7 @@ that no such point is returned.
   energy, and each flow and dent agrees with one that's worked out again from the lab's numbers. A
   ball that lifts off gets into the air, and one that leaves the map is at its edge.
 - On those hills, no step of a roll turns the ball down by 2 cm/s more than gravity and the air could.
-  Over a ledge and up a wall, the standard steps come within 5% of ones a hundredth as long.
+  Over two ledges and up a wall, the standard steps come within 5% of ones a hundredth as long.
 - On those hills, a plugged ball goes on just as one that's set down at its dent.
 - On those hills, with or without a cup, a rest speed gives the path that trimming by hand would.
 - On random turf and even slopes that it can hold, in winds of up to 80 m/s, a ball lands at most 23
