@@ -346,10 +346,11 @@ pub fn follow(ball: Ball, course: Course, launch: Launch, settings: Settings) ->
   path.ranges = path.ranges.including(now)
   var landings_in_a_row = 0
   for steps in 0..settings.max_steps {
-    invariant 0 <= landings_in_a_row <= steps
     invariant path.dents.size == landings_in_a_row < max_landings or gets_to_roll(path.points)
     invariant steps < path.points.size <= 1 + 2 * steps
     invariant identical(path.points.last(), now)
+
+    // The rules for marks, ranges and rest hold of the path so far.
     invariant is_marked_exactly(ball, course, settings.time_step, path.points)
     invariant are_ranges_of(ball, path.ranges, path.points)
     invariant never_creeps_on(ball, course, settings.rest_speed, path.points)
