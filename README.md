@@ -55,7 +55,7 @@ otherwise it rolls away, since a dent doesn't change the course. There's nothing
 whose dent is a little shallower bounces as usual, and an 8 iron then spins back by nearly 2 m.
 
 ## Hops die away
-In that model, a dent turns forward speed into height, and a slope or a tailwind can give the speed
+In the bounce model, a dent turns forward speed into height, and a slope or a tailwind can give the speed
 back forever. So there's one more rule, which was chosen and not measured. **At its second landing in
 a row, a ball leaves the turf at no more than 20 m/s, straight out of the ground. Each later landing
 takes a sixth off that limit, and at the 23rd the ball rolls, whatever its lift.** The count starts

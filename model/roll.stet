@@ -71,12 +71,14 @@ fn advance(ball: Ball, ground: Ground, from: Motion, seconds: F64) -> Stride {
   }
 }
 
-// How much more than gravity would half of a step may turn a ball. Turning it down is an error,
-// and is in m/s. Turning it up is in radians, and only loses speed if it's done all at once.
+// In m/s. Half of a step may turn a ball down by this much more than gravity would.
 const max_pull = 0.005
+
+// In radians, and also beyond gravity's share. A ball that's turned up all at once loses speed.
 const max_turn = 0.01
 
-// Returns whether it's too much to turn a ball along the ground that it gets to in `seconds`.
+// Returns whether the ground bends too much in `seconds` for a ball to be turned along it at once.
+// `normal` is the ground's at the end of that time.
 fn is_sharp_bend(velocity: Vector, normal: Vector, seconds: F64) -> Bool {
   rising = velocity.dot(normal)
   fall = gravity * normal.z * seconds
