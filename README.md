@@ -191,7 +191,8 @@ that no such point is returned.
 - A ball that's struck along a plane or random hills, or brushes them, doesn't roll if it would have
   risen 6 mm.
 - In random layers of wind, as thin as 0.1 mm, a throw of 15 to 40 m/s with no lift or drag is marked
-  if its airspeed is ever 1 cm/s outside the tables, and not if it stays that far inside.
+  if its airspeed is ever 1 cm/s outside the tables, and not if it stays that far inside. The top 0.1 mm
+  of the throw may be missed, or up to 3 mm if it's just under a layer and the steps are long.
 - Between two points in the air, the ball doesn't cut 0.1 mm into random hills, even if it skims
   them with long steps, or go through the top or the face of a thin wall.
 - From C: threads that share a course of ten million heights, and 10,000 sets of wild numbers, of

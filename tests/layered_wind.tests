@@ -72,19 +72,31 @@ fn Throw.is_marked(self, wind: [WindLayer], time_step: F64, slowest: F64, fastes
   play(ball, course, launch, Settings { time_step, max_steps: 2000 }).coverage == :left_in_flight
 }
 
-test "a flight is marked just if it's 1 cm/s outside the tables, at whatever height" (seed: u32) {
+fn check_marks(seed: u32) {
   var rng = random.new(seed)
   wind = random_wind(edit rng)
   throw = Throw { forward: between(edit rng, 15.0, 40.0), up: between(edit rng, 1.0, 6.0) }
   time_step = between(edit rng, 0.005, 0.05)
 
-  // The last 0.1 mm at the top may be missed.
-  surely = throw.airspeeds(wind, throw.top() - 1e-4).sorted()
+  // The last 0.1 mm at the top may be missed. So may up to 3 mm with a long step, as NOTES.md says,
+  // if the ball turns back that close under a layer.
+  reach = max(gravity * time_step * time_step / 8.0, 1e-4)
+  is_under_layer = wind.any(layer => 0.0 < layer.height - throw.top() < reach)
+  surely = throw.airspeeds(wind, throw.top() - if is_under_layer { reach } else { 1e-4 }).sorted()
   expect throw.is_marked(wind, time_step, surely[0] + 0.01, 99.0)
   expect throw.is_marked(wind, time_step, 0.0, surely[surely.size - 1] - 0.01)
 
   // A step's first estimate of its middle is on a parabola that's a little higher.
   higher = Throw { ..throw, up: throw.up.hypot(gravity * time_step / 2.0) }
-  perhaps = (surely + higher.airspeeds(wind, higher.top())).sorted()
+  perhaps =
+    (throw.airspeeds(wind, throw.top() - 1e-4) + higher.airspeeds(wind, higher.top())).sorted()
   expect not throw.is_marked(wind, time_step, perhaps[0] - 0.01, perhaps[perhaps.size - 1] + 0.01)
+}
+
+test "a flight is marked just if it's 1 cm/s outside the tables, at whatever height" (seed: u32) {
+  check_marks(seed)
+}
+
+test "a ball that turns back 0.6 mm under a gust is marked as far as a step of 40 ms can tell" {
+  check_marks(3_943_277_428)
 }
