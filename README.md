@@ -39,13 +39,20 @@ up, but a field named `_degrees` or `_rpm` is in those, and `Distances` are in c
 **Look at two things before you trust a distance.**
 - `coverage` is `measured`, `left_in_bounce` or `left_in_flight`. The last two mean that the ball
   left the tables' range, and the nearest measurements stood in. Each point's `flow` says where in
-  the tables it was, and so what to measure next. A ball that's struck from the ground down into the
-  turf makes its dent at the tee and has no flight, so only its hops can be marked.
+  the tables it was, and so what to measure next. Hops use the tables too, and mark only the
+  bounce if they leave them.
 - `ending` is `stopped` or `holed` for a whole shot, and `left_map` or `out_of_steps` for part of one.
 
 The bounce is a simple model, after Penner's "The run of a golf ball" (2002). Fit each turf's numbers
 to your own drop and roll tests. The tables in the caller are made up. [NOTES.md](NOTES.md) ends with
 the model's limits that could mislead a lab, and their sizes.
+
+## Struck-down balls
+A ball is *struck down* if it's struck from the ground and goes into it at 0.313 m/s or more, as if it
+had dropped 5 mm. It has no flight, so only its hops can be marked. Its first point is its launch, as a
+`roll`, and its first step makes its dent at the tee and takes no time. A gentler one is struck along
+the ground, and makes no dent there. So a drive of 70 m/s at -0.25 degrees has a flight, and one at
+-0.26 has none.
 
 ## Plugged balls
 A ball whose dent is deeper than its radius is *plugged*. It loses all of its speed and spin at that
@@ -105,13 +112,15 @@ about 5 MB while it runs, and 2 MB afterward.
   standard error of the mean, which is none for one launch.
 - **The averages** are rounded up or down so that the stages add up to each total, and the baseline
   plus the extra is the design. So one may not be the nearest centimeter, but the extra total
-  always is, with halves away from zero.
+  always is, with halves away from zero. The order of the launches never changes one.
 - **`baseline_ranges` and `design_ranges`** say what to measure next. They have the least and greatest
   Reynolds number and spin ratio in the ball's flights, and in its hops, over every launch, counted
-  or not. They include flows between a path's points. A range is none if the ball was never in that
+  or not. They cover every flow that could mark a shot, even between a path's points, and no other.
+  A range is none if the ball was never in that
   stage. New measurements will change the shots a little, so leave a margin.
 - **A refusal** has a `problem`, and the `place` of the first launch that a comparison would refuse,
-  counting from 0. Bad settings, an empty list and an unknown mark come first, and have no place.
+  counting from 0. Bad settings, an empty list and an unknown mark come first, in that order, and have
+  no place.
 
 ## What's proved
 The proofs are about how a shot is marked, ended and added up. They don't show that its path is
