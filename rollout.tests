@@ -2,10 +2,9 @@ import vectors { vec2, vec3 }
 import ./model/ball { Air, Design }
 import ./model/course { Conditions, WindLayer }
 import ./model/samples {
-  calm, constant_ball, course_on, drive, fairway, green, plane, putt, survey_of, tour_ball,
-  tour_design,
+  calm, coasting_ball, constant_ball, course_on, drive, fairway, green, plane, putt, reynolds_at,
+  survey_of, tour_ball, tour_design,
 }
-import ./model/tables { Measurements }
 
 fn shot_of(launch: Launch, wind: [WindLayer] = [], ball: Ball = tour_ball()) -> Shot {
   play(ball, course_on(plane(fairway), wind), launch, Settings.standard())
@@ -133,13 +132,7 @@ test "a gust marks just the steps on which it takes a drive out of the tables" {
 test "a flight is marked if it's only outside the tables between two of its points" {
   // With no drag, the ball has 14 m/s halfway through its 11th step, and 14.002 at its ends.
   (least_speed, coverage) = each((14.001, Coverage.left_in_flight), (13.999, :left_in_bounce))
-  nothing = Measurements {
-    reynolds: [1.225 * least_speed * 0.0427 / 1.8e-5, 1e9],
-    spin_ratios: [0.0],
-    values: [0.0, 0.0],
-  }
-
-  ball = Ball.new(Design { ..tour_design(), lift: nothing, drag: nothing })
+  ball = coasting_ball(reynolds_at(least_speed), 1e9)
   up = 9.80665 * 0.525
   lob = Launch { ..putt(up.hypot(14.0)), elevation_degrees: up.atan2(14.0).to_degrees() }
   shot = play(ball, course_on(plane(fairway)), lob, Settings { time_step: 0.05, max_steps: 100 })
@@ -166,13 +159,7 @@ test "a gust that's thinner than a step slows a drive as it does with short step
 test "a flight isn't marked if it lands just before it would leave the tables" {
   // With no drag, a ball falls 1 m to land at 4.429 m/s. Its last step would have ended at 4.511.
   (top_speed, coverage) = each((4.44, Coverage.measured), (4.42, :left_in_flight))
-  nothing = Measurements {
-    reynolds: [0.0, 1.225 * top_speed * 0.0427 / 1.8e-5],
-    spin_ratios: [0.0],
-    values: [0.0, 0.0],
-  }
-
-  ball = Ball.new(Design { ..tour_design(), lift: nothing, drag: nothing })
+  ball = coasting_ball(0.0, reynolds_at(top_speed))
   expect shot_of(Launch { ..putt(0.0), tee_height: 1.0 }, [], ball).coverage == coverage
 }
 

@@ -63,6 +63,17 @@ pub fn constant_ball(lift: F64, drag: F64) -> Ball {
   Ball.new(Design { ..tour_design(), lift: constant(lift), drag: constant(drag) })
 }
 
+// The tour ball's Reynolds number at an airspeed, at sea level.
+pub fn reynolds_at(airspeed: F64) -> F64 { 1.225 * airspeed * 0.0427 / 1.8e-5 }
+
+// A ball with no lift or drag, whose flight is a parabola. Its tables run from one Reynolds number
+// to another, with no spin.
+pub fn coasting_ball(least_reynolds: F64, greatest_reynolds: F64) -> Ball {
+  reynolds: List<F64> = [least_reynolds, greatest_reynolds]
+  nothing = Measurements { reynolds, spin_ratios: [0.0], values: [0.0, 0.0] }
+  Ball.new(Design { ..tour_design(), lift: nothing, drag: nothing })
+}
+
 pub const fairway = Turf {
   firmness: 1e6,
   restitution: 0.5,
@@ -71,6 +82,7 @@ pub const fairway = Turf {
   drag: 0.04,
 }
 
+// It has no drag, so a putt on it follows a formula that a test can work out by hand.
 pub const green = Turf {
   firmness: 6e5,
   restitution: 0.5,
@@ -79,6 +91,7 @@ pub const green = Turf {
   drag: 0.0,
 }
 
+// The small caller's own green, for the cases whose distances were taken with that caller.
 pub const callers_green = Turf { ..green, drag: 0.01 }
 
 // Surveys a square of `cells` by `cells`, whose middle is at (0, 0).
@@ -97,26 +110,12 @@ pub fn plane(turf: Turf, x_slope: F64 = 0.0, y_slope: F64 = 0.0) -> Survey {
   survey_of(2, 1000.0, turf, place => place.dot(vec2(x_slope, y_slope)))
 }
 
-// A plane through (0, 0, 0) that runs from x = -10 to 270, and from y = -50 to 50.
-pub fn driving_range(turf: Turf, x_slope: F64 = 0.0) -> Survey {
-  Survey {
-    origin: vec2(-10.0, -50.0),
-    spacing: 10.0,
-    columns: 29,
-    heights: List.filled_by(29 * 11, i => x_slope * F64(i % 29 * 10 - 10)),
-    turfs: [turf],
-    turf_map: [],
-  }
-}
-
-// A plane through (0, 0, 0) that runs from x = -100 to 3000, and from y = -50 to 50.
-pub fn long_range(turf: Turf, x_slope: F64 = 0.0) -> Survey {
-  Survey {
-    ..driving_range(turf),
-    origin: vec2(-100.0, -50.0),
-    columns: 311,
-    heights: List.filled_by(311 * 11, i => x_slope * F64(i % 311 * 10 - 100)),
-  }
+// A plane through (0, 0, 0), on a 10 m grid from x = -100 to `far_edge` and from y = -50 to 50.
+pub fn driving_range(turf: Turf, x_slope: F64 = 0.0, far_edge: Int = 3000) -> Survey {
+  columns = (far_edge + 100) / 10 + 1
+  heights = List.filled_by(columns * 11, i => x_slope * F64(i % columns * 10 - 100))
+  origin = vec2(-100.0, -50.0)
+  Survey { origin, spacing: 10.0, columns, heights, turfs: [turf], turf_map: [] }
 }
 
 // A strip of fairway from x = -20 to 200 that's `drop` high as far as x = 0, and at 0 after that.
@@ -146,6 +145,8 @@ pub const drive = Launch {
   spin_rpm: 2700.0,
   axis_degrees: 0.0,
 }
+
+pub const slower_drive = Launch { ..drive, speed: 70.0 }
 
 pub fn putt(speed: F64) -> Launch {
   Launch { ..drive, tee_height: 0.0, speed, elevation_degrees: 0.0, spin_rpm: 0.0 }

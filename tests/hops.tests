@@ -10,11 +10,9 @@ import /model/launch { Launch, direction }
 import /model/numbers { Vector }
 import /model/path { Settings }
 import /model/samples {
-  between, callers_green, cm, course_on, drive, eight_iron, fairway, from_ground, long_range,
-  odd_design, survey_of, tour_ball, tour_design,
+  between, callers_green, cm, course_on, driving_range, eight_iron, fairway, from_ground,
+  odd_design, slower_drive, survey_of, tour_ball, tour_design,
 }
-
-const slower_drive = Launch { ..drive, speed: 70.0 }
 
 fn shot_on(ground: Survey, launch: Launch, tailwind: F64 = 0.0) -> Shot {
   wind = [WindLayer { height: 0.0, velocity: vec3(tailwind, 0.0, 0.0) }]
@@ -22,7 +20,7 @@ fn shot_on(ground: Survey, launch: Launch, tailwind: F64 = 0.0) -> Shot {
 }
 
 fn soft_chip(speed: F64) -> Shot {
-  shot_on(long_range(Turf { ..fairway, firmness: 1e5 }, -0.1), from_ground(speed, 8.0, 1000.0))
+  shot_on(driving_range(Turf { ..fairway, firmness: 1e5 }, -0.1), from_ground(speed, 8.0, 1000.0))
 }
 
 test "a chip down a soft slope stops" {
@@ -37,7 +35,7 @@ test "a slightly harder chip down a soft slope goes only slightly further" {
 
 test "a drive stops, downhill and downwind" {
   (slope, tailwind, flight) = each((-0.1, 9.0, 29169), (-0.05, 12.0, 27388), (0.0, 18.0, 24644))
-  shot = shot_on(long_range(fairway, slope), slower_drive, tailwind)
+  shot = shot_on(driving_range(fairway, slope), slower_drive, tailwind)
   expect shot.ending == :stopped and shot.forward.flight == flight and shot.forward.total < 50_000
 }
 
@@ -50,11 +48,11 @@ test "hops that die away by themselves aren't cut short" {
     (fairway, from_ground(70.0, -0.3, 2700.0), cm(0, 22821, 1937, 24758)),
   )
 
-  expect shot_on(long_range(turf), launch).forward == forward
+  expect shot_on(driving_range(turf), launch).forward == forward
 }
 
 test "a drive that would skip 26 times loses under 1% of its distance" {
-  total = shot_on(long_range(fairway), from_ground(55.0, 0.0, 2700.0)).forward.total
+  total = shot_on(driving_range(fairway), from_ground(55.0, 0.0, 2700.0)).forward.total
   expect 20_226 - 202 < total < 20_226
 }
 

@@ -4,13 +4,11 @@
 import random { Rng }
 import vectors { vec3 }
 import /rollout { play }
-import /model/ball { Ball, Design }
 import /model/course { WindLayer }
 import /model/ground { Turf }
 import /model/launch { Launch }
 import /model/path { Settings }
-import /model/samples { between, course_on, drive, fairway, plane, tour_design }
-import /model/tables { Measurements }
+import /model/samples { between, coasting_ball, course_on, drive, fairway, plane, reynolds_at }
 
 const gravity = 9.80665
 
@@ -52,13 +50,7 @@ fn Throw.airspeeds(self, wind: [WindLayer], top: F64) -> List<F64> {
 
 // Says whether the flight is marked, if the tables go from one airspeed to another.
 fn Throw.is_marked(self, wind: [WindLayer], time_step: F64, slowest: F64, fastest: F64) -> Bool {
-  nothing = Measurements {
-    reynolds: [slowest, fastest].map(airspeed => 1.225 * airspeed * 0.0427 / 1.8e-5),
-    spin_ratios: [0.0],
-    values: [0.0, 0.0],
-  }
-
-  ball = Ball.new(Design { ..tour_design(), lift: nothing, drag: nothing })
+  ball = coasting_ball(reynolds_at(slowest), reynolds_at(fastest))
   launch = Launch {
     ..drive,
     tee_height: 0.0,

@@ -5,11 +5,11 @@ import /model/ground { Turf }
 import /model/launch { Launch }
 import /model/path { Settings }
 import /model/samples {
-  callers_green, cm, course_on, eight_iron, fairway, from_ground, long_range, tour_ball,
+  callers_green, cm, course_on, driving_range, eight_iron, fairway, from_ground, tour_ball,
 }
 
 fn shot_on(turf: Turf, launch: Launch, x_slope: F64 = 0.0) -> Shot {
-  play(tour_ball(), course_on(long_range(turf, x_slope)), launch, Settings.standard())
+  play(tour_ball(), course_on(driving_range(turf, x_slope)), launch, Settings.standard())
 }
 
 fn soaked(firmness: F64) -> Turf { Turf { ..callers_green, firmness } }

@@ -12,7 +12,7 @@ import /model/problem { Problem }
 import /model/roll { comes_to_rest }
 import /model/samples {
   callers_green, calm, cm, course_on, drive, driving_range, fairway, green, new_ball, putt,
-  survey_of, tour_ball,
+  slower_drive, survey_of, tour_ball,
 }
 
 fn sloping_green(x_slope: F64) -> Course { course_on(driving_range(callers_green, x_slope)) }
@@ -97,7 +97,7 @@ test "a ball that gets to the cup before it creeps is holed" {
 
 test "both balls of a comparison get the rest speed" {
   course = course_on(driving_range(fairway))
-  both = compare(tour_ball(), new_ball(), course, Launch { ..drive, speed: 70.0 }, resting_at(0.5))
+  both = compare(tour_ball(), new_ball(), course, slower_drive, resting_at(0.5))
   expect stops_at(both.baseline, cm(22652, 1955, 1032, 25639))
   expect stops_at(both.design, cm(23255, 1961, 1025, 26241))
   expect both.extra_forward == cm(603, 6, -7, 602)
@@ -120,7 +120,7 @@ test "a ball doesn't come to rest as it turns around on a slope that can't hold 
 }
 
 test "a step that holes a creeping ball, or takes it off the map, doesn't stop it" {
-  (x, ending) = each((0.0, Ending.holed), (269.999, :left_map))
+  (x, ending) = each((0.0, Ending.holed), (2999.999, :left_map))
   launch = Launch { ..putt(0.3), tee: vec2(x, 0.0) }
   shot = shot_of(launch, 0.5, green_with_cup(0.055))
   expect shot.ending == ending and shot.path.size == 2

@@ -7,12 +7,13 @@ import /model/ground { Turf }
 import /model/launch { Launch }
 import /model/path { Ranges, Settings }
 import /model/samples {
-  callers_green, calm, cm, course_on, fairway, from_ground, long_range, new_ball, putt, tour_ball,
+  callers_green, calm, cm, course_on, driving_range, fairway, from_ground, new_ball, putt,
+  tour_ball,
 }
 
-fn uphill_green() -> Course { course_on(long_range(callers_green, 0.06)) }
+fn uphill_green() -> Course { course_on(driving_range(callers_green, 0.06)) }
 
-fn shot_of(launch: Launch, course: Course = course_on(long_range(fairway))) -> Shot {
+fn shot_of(launch: Launch, course: Course = course_on(driving_range(fairway))) -> Shot {
   play(tour_ball(), course, launch, Settings.standard())
 }
 
@@ -37,13 +38,13 @@ test "a ball that's struck down marks only its hops, and one that's struck up ma
 }
 
 test "a ball that's struck down can plug at its tee, or drop into the cup there" {
-  soaked = course_on(long_range(Turf { ..fairway, firmness: 2e4 }))
+  soaked = course_on(driving_range(Turf { ..fairway, firmness: 2e4 }))
   plugged = shot_of(from_ground(30.0, -45.0), soaked)
   expect plugged.forward == cm(0, 0, 0, 0)
     and plugged.ending == :stopped
     and plugged.dents.size == 1
 
-  with_cup = Course.new(Conditions { ..calm(long_range(fairway)), cup: vec2(0.0, 0.0) })
+  with_cup = Course.new(Conditions { ..calm(driving_range(fairway)), cup: vec2(0.0, 0.0) })
   holed = shot_of(from_ground(30.0, -45.0), with_cup)
   expect holed.ending == :holed and holed.coverage == :measured and holed.dents.is_empty()
 }
@@ -52,7 +53,7 @@ test "a ball that's struck down may come to rest at its dent, but not if it hops
   // Each leaves its dent more slowly than the rest speed.
   (speed, dents, points) = each((0.4, 1, 2), (0.8, 2, 12))
   settings = Settings { ..Settings.standard(), rest_speed: 0.5 }
-  shot = play(tour_ball(), course_on(long_range(fairway)), from_ground(speed, -90.0), settings)
+  shot = play(tour_ball(), course_on(driving_range(fairway)), from_ground(speed, -90.0), settings)
   expect shot.ending == :stopped and shot.dents.size == dents and shot.path.size == points
 }
 

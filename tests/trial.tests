@@ -4,22 +4,22 @@ import random { Rng }
 import vectors { vec2 }
 import /rollout { Coverage, Extreme, Refusal, Summary, Trial, Verdict, compare, play, trial }
 import /model/averages { SideBySide }
-import /model/ball { Ball, Design }
+import /model/ball { Ball }
 import /model/course { Conditions, Course }
 import /model/launch { Launch }
 import /model/path { Ending, Ranges, Settings }
 import /model/samples {
-  between, calm, cm, constant_ball, drive, driving_range, fairway, new_ball, putt, tour_ball,
-  tour_design,
+  between, calm, cm, coasting_ball, constant_ball, drive, driving_range, fairway, new_ball, putt,
+  slower_drive, tour_ball,
 }
-import /model/tables { FlowRange, Measurements }
+import /model/tables { FlowRange }
 
-fn level_fairway() -> Conditions { calm(driving_range(fairway)) }
+// The new ball runs off its end on the faster drive.
+fn level_fairway() -> Conditions { calm(driving_range(fairway, far_edge: 270)) }
 
 fn five_launches() -> List<Launch> {
-  slower = Launch { ..drive, speed: 70.0 }
   wedge = Launch { ..putt(45.6), elevation_degrees: 24.2, spin_rpm: 9304.0 }
-  [slower, drive, wedge, putt(3.0), slower]
+  [slower_drive, drive, wedge, putt(3.0), slower_drive]
 }
 
 fn tried(
@@ -225,13 +225,7 @@ test "a putt counts, and gives no range for flights or for hops" {
 
 test "a range takes in a flow that's only met between two points" {
   (start, coverage) = each((2950.0, Coverage.left_in_flight), (2900.0, :left_in_bounce))
-  nothing = Measurements {
-    reynolds: [start, 240e3],
-    spin_ratios: [0.0, 1.0],
-    values: List.filled(4, 0.0),
-  }
-
-  ball = Ball.new(Design { ..tour_design(), lift: nothing, drag: nothing })
+  ball = coasting_ball(start, 240e3)
   up = 10.0518
   lob = Launch { ..putt(up.hypot(1.0)), elevation_degrees: up.atan2(1.0).to_degrees() }
   settings = Settings { ..Settings.standard(), time_step: 0.05 }
