@@ -5,12 +5,11 @@ import ./model/samples {
   calm, coasting_ball, constant_ball, course_on, drive, fairway, green, plane, putt, reynolds_at,
   survey_of, tour_ball, tour_design,
 }
-
-fn shot_of(launch: Launch, wind: [WindLayer] = [], ball: Ball = tour_ball()) -> Shot {
-  play(ball, course_on(plane(fairway), wind), launch, Settings.standard())
-}
+import ./tests/playing { shot_of }
 
 fn steady(x: F64, y: F64) -> WindLayer { WindLayer { height: 0.0, velocity: vec3(x, y, 0.0) } }
+
+fn fairway_in(wind: [WindLayer]) -> Course { course_on(plane(fairway), wind) }
 
 test "a drive's stages end at its first dent, its last dent and its resting place" {
   Shot { forward, left, dents, path, .. } = shot_of(drive)
@@ -35,9 +34,9 @@ test "a slice is the mirror image of a hook" {
 
 test "a headwind costs more than a tailwind gives, and a crosswind pushes the ball aside" {
   still = shot_of(drive).forward.flight
-  gain = shot_of(drive, [steady(5.0, 0.0)]).forward.flight - still
-  loss = still - shot_of(drive, [steady(-5.0, 0.0)]).forward.flight
-  expect 0 < gain < loss and shot_of(drive, [steady(0.0, 5.0)]).left.flight > 1000
+  gain = shot_of(drive, fairway_in([steady(5.0, 0.0)])).forward.flight - still
+  loss = still - shot_of(drive, fairway_in([steady(-5.0, 0.0)])).forward.flight
+  expect 0 < gain < loss and shot_of(drive, fairway_in([steady(0.0, 5.0)])).left.flight > 1000
 }
 
 test "a layer of wind only moves a shot that rises into it" {
@@ -46,8 +45,8 @@ test "a layer of wind only moves a shot that rises into it" {
     WindLayer { ..steady(0.0, 9.0), height: 16.0 },
   ]
 
-  expect shot_of(Launch { ..drive, elevation_degrees: 3.0 }, wind).left.total == 0
-  expect shot_of(drive, wind).left.total > 1000
+  expect shot_of(Launch { ..drive, elevation_degrees: 3.0 }, fairway_in(wind)).left.total == 0
+  expect shot_of(drive, fairway_in(wind)).left.total > 1000
 }
 
 test "a drive that's struck flat from the ground is carried up by its lift" {
@@ -62,7 +61,7 @@ test "a drive that just brushes the grass is carried up again" {
 }
 
 test "a shot that stays in the tables isn't marked" {
-  expect shot_of(drive, [], constant_ball(0.2, 0.25)).coverage == :measured
+  expect shot_of(drive, ball: constant_ball(0.2, 0.25)).coverage == :measured
   expect shot_of(putt(3.0)).coverage == :measured
 }
 
@@ -100,7 +99,7 @@ test "a lob that's too slow only at its top is marked" {
 }
 
 test "it's airspeed that counts, so a headwind can take a drive out of the tables" {
-  expect shot_of(drive, [steady(-10.0, 0.0)]).coverage == :left_in_flight
+  expect shot_of(drive, fairway_in([steady(-10.0, 0.0)])).coverage == :left_in_flight
 }
 
 // A headwind that peaks at one height, and is gone `depth` above and below it.
@@ -115,7 +114,7 @@ fn gust(headwind: F64, height: F64, depth: F64) -> List<WindLayer> {
 test "a gust marks just the steps on which it takes a drive out of the tables" {
   // The tables end at 82.6 m/s, which takes a headwind of 8.8 m/s.
   (headwind, coverage) = each((15.0, Coverage.left_in_flight), (5.0, :left_in_bounce))
-  shot = shot_of(drive, gust(headwind, 0.1, 0.04))
+  shot = shot_of(drive, fairway_in(gust(headwind, 0.1, 0.04)))
   expect shot.coverage == coverage
 
   flight = shot.path.filter(point => point.stage == :flight)
@@ -147,11 +146,11 @@ test "a flight is marked if it's only outside the tables between two of its poin
 test "a drive is marked by a gust that's thinner than a step, or by the very peak of a deep one" {
   // The drive rises 14 cm in a step.
   wind = each(gust(15.0, 0.13, 0.02), gust(10.8, 1.0, 1.0))
-  expect shot_of(drive, wind).coverage == :left_in_flight
+  expect shot_of(drive, fairway_in(wind)).coverage == :left_in_flight
 }
 
 test "a gust that's thinner than a step slows a drive as it does with short steps" {
-  course = course_on(plane(fairway), gust(15.0, 0.13, 0.02))
+  course = fairway_in(gust(15.0, 0.13, 0.02))
   fine = play(tour_ball(), course, drive, Settings { time_step: 0.0005, max_steps: 20_000 })
   expect play(tour_ball(), course, drive, Settings.standard()).forward.flight == fine.forward.flight
 }
@@ -160,7 +159,7 @@ test "a flight isn't marked if it lands just before it would leave the tables" {
   // With no drag, a ball falls 1 m to land at 4.429 m/s. Its last step would have ended at 4.511.
   (top_speed, coverage) = each((4.44, Coverage.measured), (4.42, :left_in_flight))
   ball = coasting_ball(0.0, reynolds_at(top_speed))
-  expect shot_of(Launch { ..putt(0.0), tee_height: 1.0 }, [], ball).coverage == coverage
+  expect shot_of(Launch { ..putt(0.0), tee_height: 1.0 }, ball: ball).coverage == coverage
 }
 
 test "the lab's own air decides whether a drive is in the tables" {
@@ -189,7 +188,8 @@ test "less drag gains in every stage, and each ball's shot is the one that it ge
   (baseline, design) = (constant_ball(0.16, 0.26), constant_ball(0.16, 0.24))
   hook = Launch { ..drive, axis_degrees: 5.0 }
   both = compared(baseline, design, hook)
-  expect both.baseline == shot_of(hook, [], baseline) and both.design == shot_of(hook, [], design)
+  expect both.baseline == shot_of(hook, ball: baseline)
+    and both.design == shot_of(hook, ball: design)
 
   Distances { flight, bounce, roll, total } = both.extra_forward
   expect flight > 500 and bounce > 0 and roll > 0 and flight + bounce + roll == total

@@ -2,7 +2,7 @@
 
 import random
 import vectors { vec2, vec3 }
-import /rollout { Shot, play }
+import /rollout { play }
 import /model/course { Course, WindLayer }
 import /model/flight { fly }
 import /model/ground { Survey }
@@ -12,6 +12,7 @@ import /model/path { Settings }
 import /model/samples {
   between, cm, course_on, drive, fairway, from_ground, ledge, plane, putt, survey_of, tour_ball,
 }
+import ./playing { shot_of }
 
 // Returns how high a ball would get in the next second, before it first lands.
 fn highest(course: Course, from: Motion) -> F64 {
@@ -51,15 +52,11 @@ test "a ball doesn't start to roll if it would have risen out of the grass" (see
   if rise < 0.004 and speed < 30.0 and launch.tee_height == 0.0 { expect path[0].stage == :roll }
 }
 
-fn shot_on(course: Course, launch: Launch) -> Shot {
-  play(tour_ball(), course, launch, Settings.standard())
-}
-
 // Checks a flight to 5 cm, and the total to 1% of that from a tee a thousandth of a millimeter
 // high.
 fn check_flies(course: Course, launch: Launch, flight: Int) {
-  forward = shot_on(course, launch).forward
-  teed = shot_on(course, Launch { ..launch, tee_height: 1e-6 }).forward
+  forward = shot_of(launch, course).forward
+  teed = shot_of(Launch { ..launch, tee_height: 1e-6 }, course).forward
   expect (forward.flight - flight).abs() <= 5
   expect (forward.total - teed.total).abs() * 100 <= teed.total
 }
@@ -84,7 +81,7 @@ test "a flat shot from a gentle crest flies, as it does from the lowest tee" {
 }
 
 test "a flat shot that would rise under a millimeter from that crest rolls" {
-  expect shot_on(course_on(gentle_hills()), along_crest(50.0)).forward == cm(0, 0, 4979, 4979)
+  expect shot_of(along_crest(50.0), course_on(gentle_hills())).forward == cm(0, 0, 4979, 4979)
 }
 
 test "a ball that's struck on a lip has a flight" {
@@ -92,7 +89,7 @@ test "a ball that's struck on a lip has a flight" {
 }
 
 test "a flat drive whose lift bears it at first still flies, though it stays low" {
-  shot = shot_on(course_on(plane(fairway)), from_ground(54.5, 0.0, 2700.0))
+  shot = shot_of(from_ground(54.5, 0.0, 2700.0))
   expect shot.forward == cm(1068, 0, 4921, 5989)
 }
 
@@ -101,5 +98,5 @@ test "layers of wind that are all calm don't give a ball a flight" {
   bowl = survey_of(40, 10.0, fairway, at => at.x * at.x / 60.0)
   layers = [0.0, 1e-4].map(height => WindLayer { height, velocity: vec3(0.0, 0.0, 0.0) })
   launch = from_ground(70.0, 0.2, 2700.0)
-  expect shot_on(course_on(bowl, layers), launch) == shot_on(course_on(bowl), launch)
+  expect shot_of(launch, course_on(bowl, layers)) == shot_of(launch, course_on(bowl))
 }

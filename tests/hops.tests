@@ -5,22 +5,19 @@ import vectors { vec3 }
 import /rollout { Shot, play }
 import /model/ball { Ball }
 import /model/course { WindLayer }
-import /model/ground { Survey, Turf }
-import /model/launch { Launch, direction }
+import /model/ground { Turf }
+import /model/launch { direction }
 import /model/numbers { Vector }
 import /model/path { Settings }
 import /model/samples {
   between, callers_green, cm, course_on, driving_range, eight_iron, fairway, from_ground,
-  odd_design, slower_drive, survey_of, tour_ball, tour_design,
+  odd_design, slower_drive, survey_of, tour_design,
 }
-
-fn shot_on(ground: Survey, launch: Launch, tailwind: F64 = 0.0) -> Shot {
-  wind = [WindLayer { height: 0.0, velocity: vec3(tailwind, 0.0, 0.0) }]
-  play(tour_ball(), course_on(ground, wind), launch, Settings.standard())
-}
+import ./playing { shot_of }
 
 fn soft_chip(speed: F64) -> Shot {
-  shot_on(driving_range(Turf { ..fairway, firmness: 1e5 }, -0.1), from_ground(speed, 8.0, 1000.0))
+  soft_slope = course_on(driving_range(Turf { ..fairway, firmness: 1e5 }, -0.1))
+  shot_of(from_ground(speed, 8.0, 1000.0), soft_slope)
 }
 
 test "a chip down a soft slope stops" {
@@ -35,7 +32,8 @@ test "a slightly harder chip down a soft slope goes only slightly further" {
 
 test "a drive stops, downhill and downwind" {
   (slope, tailwind, flight) = each((-0.1, 9.0, 29169), (-0.05, 12.0, 27388), (0.0, 18.0, 24644))
-  shot = shot_on(driving_range(fairway, slope), slower_drive, tailwind)
+  wind = [WindLayer { height: 0.0, velocity: vec3(tailwind, 0.0, 0.0) }]
+  shot = shot_of(slower_drive, course_on(driving_range(fairway, slope), wind))
   expect shot.ending == :stopped and shot.forward.flight == flight and shot.forward.total < 50_000
 }
 
@@ -48,11 +46,11 @@ test "hops that die away by themselves aren't cut short" {
     (fairway, from_ground(70.0, -0.3, 2700.0), cm(0, 22821, 1937, 24758)),
   )
 
-  expect shot_on(driving_range(turf), launch).forward == forward
+  expect shot_of(launch, course_on(driving_range(turf))).forward == forward
 }
 
 test "a drive that would skip 26 times loses under 1% of its distance" {
-  total = shot_on(driving_range(fairway), from_ground(55.0, 0.0, 2700.0)).forward.total
+  total = shot_of(from_ground(55.0, 0.0, 2700.0), course_on(driving_range(fairway))).forward.total
   expect 20_226 - 202 < total < 20_226
 }
 
@@ -60,7 +58,7 @@ test "a ball that has rolled bounces as if it had never hopped" {
   // It skips until its hops run out, and then rolls off a cliff at x = 20.
   lively = Turf { firmness: 1e30, restitution: 1.0, grip: 0.4, rolling_resistance: 0.0, drag: 0.0 }
   cliff = survey_of(80, 1.0, lively, at => if at.x <= 20.0 { 5.0 } else { 0.0 })
-  shot = shot_on(cliff, from_ground(6.0, 8.0))
+  shot = shot_of(from_ground(6.0, 8.0), course_on(cliff))
   expect shot.dents.count(dent => dent.position.x < 19.0) == 23
 
   below = shot.dents.filter(dent => dent.position.x > 21.0)

@@ -1,21 +1,17 @@
 // Strikes balls from the ground down into the turf.
 
 import vectors { vec2 }
-import /rollout { Coverage, Shot, play, trial }
 import /model/course { Conditions, Course }
 import /model/ground { Turf }
-import /model/launch { Launch }
 import /model/path { Ranges, Settings }
 import /model/samples {
-  callers_green, calm, cm, course_on, driving_range, fairway, from_ground, new_ball, putt,
-  tour_ball,
+  callers_green, calm, cm, course_on, driving_range, fairway, from_ground, putt,
 }
+import ./playing { shot_of, trial_of }
 
 fn uphill_green() -> Course { course_on(driving_range(callers_green, 0.06)) }
 
-fn shot_of(launch: Launch, course: Course = course_on(driving_range(fairway))) -> Shot {
-  play(tour_ball(), course, launch, Settings.standard())
-}
+fn level_fairway() -> Course { course_on(driving_range(fairway)) }
 
 test "a level putt up a slope makes its dent, and isn't marked" {
   shot = shot_of(putt(6.0), uphill_green())
@@ -24,15 +20,14 @@ test "a level putt up a slope makes its dent, and isn't marked" {
 }
 
 test "a trial counts that putt, and has nothing to measure for it" {
-  measured = u8(Int(Coverage.measured))
-  result =
-    trial(tour_ball(), new_ball(), uphill_green(), [putt(6.0)], Settings.standard(), measured)
+  result = trial_of([putt(6.0)], :measured, uphill_green())
   expect result.counted == 1
   expect result.baseline_ranges == Ranges {} and result.design_ranges == Ranges {}
 }
 
 test "a ball that's struck down marks only its hops, and one that's struck up marks its flight" {
-  (down, up) = (shot_of(from_ground(10.0, -10.0)), shot_of(from_ground(10.0, 10.0)))
+  down = shot_of(from_ground(10.0, -10.0), level_fairway())
+  up = shot_of(from_ground(10.0, 10.0), level_fairway())
   expect down.forward.flight == 0 and down.forward.bounce > 0 and down.coverage == :left_in_bounce
   expect up.forward.flight == 343 and up.coverage == :left_in_flight
 }
@@ -53,11 +48,11 @@ test "a ball that's struck down may come to rest at its dent, but not if it hops
   // Each leaves its dent more slowly than the rest speed.
   (speed, dents, points) = each((0.4, 1, 2), (0.8, 2, 12))
   settings = Settings { ..Settings.standard(), rest_speed: 0.5 }
-  shot = play(tour_ball(), course_on(driving_range(fairway)), from_ground(speed, -90.0), settings)
+  shot = shot_of(from_ground(speed, -90.0), level_fairway(), settings)
   expect shot.ending == :stopped and shot.dents.size == dents and shot.path.size == points
 }
 
 test "a drive that's too nearly level to make a dent is struck along the ground, and flies" {
-  shot = shot_of(from_ground(70.0, -0.2, 2700.0))
+  shot = shot_of(from_ground(70.0, -0.2, 2700.0), level_fairway())
   expect shot.forward.flight == 14404 and shot.dents[0].position.x > 144.0
 }

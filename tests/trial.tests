@@ -4,7 +4,6 @@ import random { Rng }
 import vectors { vec2 }
 import /rollout { Coverage, Extreme, Refusal, Summary, Trial, Verdict, compare, play, trial }
 import /model/averages { SideBySide }
-import /model/ball { Ball }
 import /model/course { Conditions, Course }
 import /model/launch { Launch }
 import /model/path { Ending, Ranges, Settings }
@@ -13,29 +12,17 @@ import /model/samples {
   slower_drive, tour_ball,
 }
 import /model/tables { FlowRange }
-
-// The new ball runs off its end on the faster drive.
-fn level_fairway() -> Conditions { calm(driving_range(fairway, far_edge: 270)) }
+import ./playing { short_fairway, trial_of }
 
 fn five_launches() -> List<Launch> {
   wedge = Launch { ..putt(45.6), elevation_degrees: 24.2, spin_rpm: 9304.0 }
   [slower_drive, drive, wedge, putt(3.0), slower_drive]
 }
 
-fn tried(
-  launches: [Launch],
-  accepted: Coverage = :left_in_bounce,
-  settings: Settings = Settings.standard(),
-  baseline: Ball = tour_ball(),
-  design: Ball = new_ball(),
-) -> Trial {
-  trial(baseline, design, Course.new(level_fairway()), launches, settings, u8(Int(accepted)))
-}
-
 fn verdicts(result: Trial) -> List<Verdict> { result.rows.map(row => row.verdict) }
 
 test "each launch gets a row, in order" {
-  rows = tried(five_launches()).rows
+  rows = trial_of(five_launches()).rows
   expect rows.map(row => (row.baseline.forward, row.design.forward, row.coverage)) == [
     (cm(22652, 1955, 1041, 25648), cm(23255, 1961, 1034, 26250), :left_in_bounce),
     (cm(24253, 1735, 946, 26934), cm(24923, 1738, 339, 27000), :left_in_bounce),
@@ -50,8 +37,8 @@ test "each launch gets a row, in order" {
 test "a row has what comparing the balls on its launch gives" {
   hook = Launch { ..drive, speed: 60.0, axis_degrees: 8.0 }
   (baseline, design) = (constant_ball(0.2, 0.3), new_ball())
-  alone = compare(baseline, design, Course.new(level_fairway()), hook, Settings.standard())
-  row = tried([drive, hook], baseline: baseline).rows[1]
+  alone = compare(baseline, design, short_fairway(), hook, Settings.standard())
+  row = trial_of([drive, hook], baseline: baseline).rows[1]
   for (outcome, shot) in [(row.baseline, alone.baseline), (row.design, alone.design)] {
     expect outcome.coverage == shot.coverage and outcome.ending == shot.ending
     expect outcome.forward == shot.forward and outcome.left == shot.left
@@ -68,7 +55,7 @@ test "a launch counts if both balls finish, with no worse a mark than the lab ac
     (:measured, :marked, :marked, 1, 3),
   )
 
-  result = tried(five_launches(), accepted)
+  result = trial_of(five_launches(), accepted)
   expect verdicts(result) == [drives, :unfinished, wedge, :counted, drives]
   expect result.counted == counted and result.marked == marked and result.unfinished == 1
 }
@@ -76,15 +63,14 @@ test "a launch counts if both balls finish, with no worse a mark than the lab ac
 test "one ball's mark or ending keeps a launch from counting for either" {
   (inside, outside) = (constant_ball(0.2, 0.4), new_ball())
   (baseline, design) = each((inside, outside), (outside, inside))
-  result = tried(five_launches()[..2], :measured, baseline: baseline, design: design)
+  result = trial_of(five_launches()[..2], :measured, baseline: baseline, design: design)
   expect verdicts(result) == [:marked, :unfinished]
 }
 
 test "a launch that's holed counts, and one that runs out of steps doesn't" {
-  course = Course.new(Conditions { ..level_fairway(), cup: vec2(1.6, 0.0) })
+  course = Course.new(Conditions { ..calm(driving_range(fairway)), cup: vec2(1.6, 0.0) })
   settings = Settings { ..Settings.standard(), max_steps: 300 }
-  any_mark = u8(Int(Coverage.left_in_flight))
-  result = trial(tour_ball(), new_ball(), course, [putt(3.0), drive], settings, any_mark)
+  result = trial_of([putt(3.0), drive], :left_in_flight, course, settings)
   expect result.rows.map(row => row.design.ending) == [Ending.holed, :out_of_steps]
   expect verdicts(result) == [:counted, :unfinished]
 }
@@ -94,14 +80,14 @@ fn summary_of(result: Trial) -> Summary { result.summary else panic("no launch w
 const zero = cm(0, 0, 0, 0)
 
 test "the summary is of the counted launches, and its averages add up" {
-  summary = summary_of(tried(five_launches()))
+  summary = summary_of(trial_of(five_launches()))
   expect summary.coverage == :left_in_bounce and summary.forward.extra == cm(402, 4, -5, 401)
   expect [
     (cm(15101, 1304, 750, 17155), cm(15503, 1308, 745, 17556)),
     (cm(15102, 1303, 750, 17155), cm(15504, 1307, 745, 17556)),
   ].has((summary.forward.baseline, summary.forward.design))
   expect summary.left == SideBySide { baseline: zero, design: zero, extra: zero }
-  expect summary_of(tried(five_launches().reversed())).forward == summary.forward
+  expect summary_of(trial_of(five_launches().reversed())).forward == summary.forward
 
   expect summary.gained == 2 and summary.tied == 1 and summary.lost == 0
   expect summary.least == Extreme { extra: 0, place: 3 }
@@ -110,7 +96,7 @@ test "the summary is of the counted launches, and its averages add up" {
 }
 
 test "accepting any mark leaves out only the launch that left the map" {
-  summary = summary_of(tried(five_launches(), :left_in_flight))
+  summary = summary_of(trial_of(five_launches(), :left_in_flight))
   expect summary.forward == SideBySide {
     baseline: cm(14339, 982, 564, 15885),
     design: cm(14614, 983, 560, 16157),
@@ -123,21 +109,21 @@ test "accepting any mark leaves out only the launch that left the map" {
 }
 
 test "with the balls swapped, half a centimeter still goes away from zero" {
-  result = tried(five_launches(), :left_in_flight, baseline: new_ball(), design: tour_ball())
+  result = trial_of(five_launches(), :left_in_flight, baseline: new_ball(), design: tour_ball())
   expect summary_of(result).forward.extra.total == -272
   expect summary_of(result).least == Extreme { extra: -602, place: 0 }
 }
 
 test "one counted launch is its own average, with its own mark and no standard error" {
-  summary = summary_of(tried(five_launches(), :measured))
+  summary = summary_of(trial_of(five_launches(), :measured))
   rolled = cm(0, 0, 168, 168)
   expect summary.forward == SideBySide { baseline: rolled, design: rolled, extra: zero }
   expect summary.coverage == :measured and summary.standard_error is none
-  expect summary_of(tried([putt(3.0)], :left_in_flight)).coverage == :measured
+  expect summary_of(trial_of([putt(3.0)], :left_in_flight)).coverage == :measured
 }
 
 test "the sideways averages are of the sideways distances" {
-  result = tried([Launch { ..drive, speed: 60.0, axis_degrees: 8.0 }])
+  result = trial_of([Launch { ..drive, speed: 60.0, axis_degrees: 8.0 }])
   row = result.rows[0]
   expect summary_of(result).left
     == SideBySide { baseline: row.baseline.left, design: row.design.left, extra: row.extra_left }
@@ -157,13 +143,13 @@ test "only the places change if the counted launches are shuffled and tried alon
   var rng = random.new(seed)
   launches = List.filled_by(5, _ => random_launch(edit rng))
   (accepted, settings) = (Coverage.all[rng.below(3)], Settings { time_step: 0.05, max_steps: 500 })
-  whole = tried(launches, accepted, settings)
+  whole = trial_of(launches, accepted, settings: settings)
   var places = List.filled_by(5, i => i).filter(i => whole.rows[i].verdict == :counted)
   expect (whole.summary is none) == places.is_empty()
   if places.is_empty() { return }
 
   rng.shuffle(edit places)
-  var alone = summary_of(tried(places.map(i => launches[i]), accepted, settings))
+  var alone = summary_of(trial_of(places.map(i => launches[i]), accepted, settings: settings))
   (least, greatest) = (summary_of(whole).least, summary_of(whole).greatest)
   alone.least.place = least.place
   alone.greatest.place = greatest.place
@@ -179,12 +165,12 @@ fn all_ranges(result: Trial) -> List<FlowRange?> {
 fn flight_range(ranges: Ranges) -> FlowRange { ranges.flight else panic("the ball didn't fly") }
 
 test "the ranges cover every launch, whichever of them count" {
-  result = tried(five_launches(), each(Coverage.all))
+  result = trial_of(five_launches(), each(Coverage.all))
   FlowRange { least, greatest } = flight_range(result.baseline_ranges)
   expect least.reynolds.is_near(47_440.0, 5.0) and greatest.reynolds.is_near(215_042.0, 0.5)
   expect least.spin_ratio.is_near(0.0816, 5e-5) and greatest.spin_ratio.is_near(1.17, 0.005)
 
-  usual = tried(five_launches())
+  usual = trial_of(five_launches())
   expect result.baseline_ranges == usual.baseline_ranges
   expect result.design_ranges == usual.design_ranges
 }
@@ -193,8 +179,8 @@ test "a range runs from the least of any launch to the greatest of any" (seed: u
   var rng = random.new(seed)
   launches = List.filled_by(3, _ => random_launch(edit rng))
   settings = Settings { time_step: 0.05, max_steps: 200 }
-  whole = all_ranges(tried(launches, settings: settings))
-  alone = launches.map(launch => all_ranges(tried([launch], settings: settings)))
+  whole = all_ranges(trial_of(launches, settings: settings))
+  alone = launches.map(launch => all_ranges(trial_of([launch], settings: settings)))
   for i, range in whole {
     parts = alone.filter_map(ranges => ranges[i])
     expect range?.least.reynolds == parts.map(part => part.least.reynolds).min()
@@ -205,20 +191,20 @@ test "a range runs from the least of any launch to the greatest of any" (seed: u
 }
 
 test "each ball has its own ranges, even if no launch counts" {
-  result = tried(five_launches()[1..3])
+  result = trial_of(five_launches()[1..3])
   expect verdicts(result) == [:unfinished, :marked] and result.summary is none
   for ranges in [result.baseline_ranges, result.design_ranges] {
     expect ranges.hops is some(hops) and hops.least.reynolds < flight_range(ranges).least.reynolds
   }
 
-  swapped = tried(five_launches()[1..3], baseline: new_ball(), design: tour_ball())
+  swapped = trial_of(five_launches()[1..3], baseline: new_ball(), design: tour_ball())
   expect swapped.baseline_ranges == result.design_ranges
   expect swapped.design_ranges == result.baseline_ranges
   expect result.baseline_ranges != result.design_ranges
 }
 
 test "a putt counts, and gives no range for flights or for hops" {
-  result = tried([putt(3.0)])
+  result = trial_of([putt(3.0)])
   expect verdicts(result) == [:counted]
   expect result.baseline_ranges == Ranges {} and result.design_ranges == Ranges {}
 }
@@ -229,11 +215,11 @@ test "a range takes in a flow that's only met between two points" {
   up = 10.0518
   lob = Launch { ..putt(up.hypot(1.0)), elevation_degrees: up.atan2(1.0).to_degrees() }
   settings = Settings { ..Settings.standard(), time_step: 0.05 }
-  for point in play(ball, Course.new(level_fairway()), lob, settings).path {
+  for point in play(ball, short_fairway(), lob, settings).path {
     expect point.stage != :flight or (point.flow is some(flow) and flow.reynolds >= 2990.0)
   }
 
-  result = tried([lob], :left_in_bounce, settings, ball, ball)
+  result = trial_of([lob], :left_in_bounce, short_fairway(), settings, ball, ball)
   FlowRange { least, greatest } = flight_range(result.design_ranges)
   expect least.reynolds.is_near(2906.0, 0.5) and greatest.reynolds.is_near(29_354.0, 0.5)
   expect result.rows[0].coverage == coverage
@@ -243,12 +229,12 @@ const off_map = Launch { ..drive, tee: vec2(300.0, 0.0) }
 
 test "a trial is refused with the reason and the place of its first bad launch" {
   launches = [five_launches()[0], off_map, putt(-1.0)]
-  expect tried(launches) fails Refusal { problem: :tee_off_map, place: some(1) }
-  expect tried(launches.reversed()) fails Refusal { problem: :bad_launch, place: some(0) }
+  expect trial_of(launches) fails Refusal { problem: :tee_off_map, place: some(1) }
+  expect trial_of(launches.reversed()) fails Refusal { problem: :bad_launch, place: some(0) }
 }
 
 test "a launch that overflows as it's played is refused before a later one that's invalid" {
-  expect tried([drive, Launch { ..drive, speed: 1e200 }, off_map]) fails Refusal {
+  expect trial_of([drive, Launch { ..drive, speed: 1e200 }, off_map]) fails Refusal {
     problem: :overflow,
     place: some(1),
   }
@@ -258,12 +244,16 @@ test "bad settings are refused first, and then an empty list, with no place" {
   launches: List<Launch> = each([five_launches()[0], off_map, putt(-1.0)], [])
   settings =
     each(Settings { time_step: 0.0, max_steps: 9 }, Settings { time_step: 0.01, max_steps: 0 })
-  expect tried(launches, settings: settings) fails Refusal { problem: :bad_settings, place: none }
-  expect tried([]) fails Refusal { problem: :no_launches, place: none }
+  expect trial_of(launches, settings: settings) fails Refusal {
+    problem: :bad_settings,
+    place: none,
+  }
+
+  expect trial_of([]) fails Refusal { problem: :no_launches, place: none }
 }
 
 test "a byte that isn't a mark is refused" {
-  course = Course.new(level_fairway())
+  course = short_fairway()
   expect trial(
     tour_ball(),
     new_ball(),
