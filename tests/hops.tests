@@ -6,12 +6,12 @@ import /rollout { Shot, play }
 import /model/ball { Ball }
 import /model/course { WindLayer }
 import /model/ground { Turf }
-import /model/launch { direction }
+import /model/launch { Launch, direction }
 import /model/numbers { Vector }
 import /model/path { Settings }
 import /model/samples {
   between, callers_green, cm, course_on, driving_range, eight_iron, fairway, from_ground,
-  odd_design, slower_drive, survey_of, tour_design,
+  odd_design, putt, slower_drive, survey_of, tour_design,
 }
 import ./playing { shot_of }
 
@@ -63,6 +63,17 @@ test "a ball that has rolled bounces as if it had never hopped" {
 
   below = shot.dents.filter(dent => dent.position.x > 21.0)
   expect below[1].speed > 0.8 * below[0].speed > 7.0
+}
+
+test "a ball that's dropped on perfectly lively ground lands 23 times, and stops" {
+  lively = course_on(driving_range(Turf { ..fairway, firmness: 1e30, restitution: 1.0 }))
+  shot = shot_of(Launch { ..putt(0.0), tee_height: 1.0 }, lively)
+  expect shot.dents.size == 23 and shot.ending == :stopped and shot.forward == cm(0, 0, 0, 0)
+
+  // Only the air slows it, until the limit on its rebounds falls below them.
+  for (landing, speed) in [(1, 4.41), (11, 4.11), (12, 3.85), (13, 3.22), (23, 0.52)] {
+    expect shot.dents[landing - 1].speed.is_near(speed, 0.01)
+  }
 }
 
 fn check_hops_die_away(seed: u32) {

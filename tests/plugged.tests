@@ -1,9 +1,13 @@
 // Lands balls on ground that's soft enough to bury them.
 
-import /model/course { Course }
-import /model/ground { Turf }
+import vectors { vec2 }
+import /rollout { compare }
+import /model/course { Conditions, Course }
+import /model/ground { Survey, Turf }
+import /model/path { Settings }
 import /model/samples {
-  callers_green, cm, course_on, driving_range, eight_iron, fairway, from_ground,
+  callers_green, calm, cm, course_on, driving_range, eight_iron, fairway, from_ground, new_ball,
+  slower_drive, tour_ball,
 }
 import ./playing { shot_of }
 
@@ -34,4 +38,30 @@ test "a plugged ball stays on a slope that can hold it, and rolls down one that 
   steep = shot_of(eight_iron, soaked_green(2e4, 0.1))
   expect gentle.forward == cm(13884, 0, 0, 13884) and gentle.ending == :stopped
   expect steep.forward == cm(13201, 0, -23201, -10000) and steep.ending == :left_map
+}
+
+test "one ball can plug at its second dent, and the other at its first" {
+  // The cells from x = 230 on are sand.
+  bunker = course_on(Survey {
+    ..driving_range(fairway),
+    turfs: [fairway, Turf { ..fairway, firmness: 5000.0 }],
+    turf_map: List.filled_by(310 * 10, i => if i % 310 < 33 { u8(0) } else { 1 }),
+  })
+
+  both = compare(tour_ball(), new_ball(), bunker, slower_drive, Settings.standard())
+  for (shot, dents) in [(both.baseline, 2), (both.design, 1)] {
+    expect shot.dents.size == dents and shot.dents[dents - 1].depth > tour_ball().radius
+  }
+
+  expect both.baseline.forward == cm(22652, 997, 0, 23649)
+    and both.baseline.coverage == :left_in_bounce
+  expect both.design.forward == cm(23255, 0, 0, 23255) and both.design.coverage == :measured
+  expect both.extra_forward == cm(603, -997, 0, -394) and both.is_complete
+}
+
+test "a plugged ball can roll back into the cup" {
+  slope = driving_range(Turf { ..callers_green, firmness: 2e4 }, 0.1)
+  shot = shot_of(eight_iron, Course.new(Conditions { ..calm(slope), cup: vec2(131.5, 0.0) }))
+  expect shot.forward == cm(13201, 0, -51, 13150) and shot.dents.size == 1
+  expect shot.ending == :holed and shot.coverage == :measured
 }

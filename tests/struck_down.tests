@@ -1,9 +1,11 @@
 // Strikes balls from the ground down into the turf.
 
 import vectors { vec2 }
+import /rollout { Coverage, Verdict }
 import /model/course { Conditions, Course }
 import /model/ground { Turf }
-import /model/path { Ranges, Settings }
+import /model/launch { Launch }
+import /model/path { Ranges, Settings, Stage }
 import /model/samples {
   callers_green, calm, cm, course_on, driving_range, fairway, from_ground, putt,
 }
@@ -12,6 +14,8 @@ import ./playing { shot_of, trial_of }
 fn uphill_green() -> Course { course_on(driving_range(callers_green, 0.06)) }
 
 fn level_fairway() -> Course { course_on(driving_range(fairway)) }
+
+const topped = from_ground(10.0, -10.0)
 
 test "a level putt up a slope makes its dent, and isn't marked" {
   shot = shot_of(putt(6.0), uphill_green())
@@ -26,7 +30,7 @@ test "a trial counts that putt, and has nothing to measure for it" {
 }
 
 test "a ball that's struck down marks only its hops, and one that's struck up marks its flight" {
-  down = shot_of(from_ground(10.0, -10.0), level_fairway())
+  down = shot_of(topped, level_fairway())
   up = shot_of(from_ground(10.0, 10.0), level_fairway())
   expect down.forward.flight == 0 and down.forward.bounce > 0 and down.coverage == :left_in_bounce
   expect up.forward.flight == 343 and up.coverage == :left_in_flight
@@ -55,4 +59,57 @@ test "a ball that's struck down may come to rest at its dent, but not if it hops
 test "a drive that's too nearly level to make a dent is struck along the ground, and flies" {
   shot = shot_of(from_ground(70.0, -0.2, 2700.0), level_fairway())
   expect shot.forward.flight == 14404 and shot.dents[0].position.x > 144.0
+}
+
+test "a ball is struck down if it goes into the turf at 0.32 m/s, and not at 0.31" {
+  (speed, dents, points) = each((0.31, 0, 2), (0.32, 1, 3))
+  shot = shot_of(from_ground(speed, -90.0), level_fairway())
+  expect shot.dents.size == dents and shot.path.size == points
+  expect shot.forward == cm(0, 0, 0, 0) and shot.ending == :stopped and shot.coverage == :measured
+}
+
+test "a drive has a flight at -0.25 degrees, and none at -0.26" {
+  (degrees, forward) =
+    each((-0.25, cm(14404, 9213, 1921, 25538)), (-0.26, cm(0, 22992, 1938, 24930)))
+  expect shot_of(from_ground(70.0, degrees, 2700.0), level_fairway()).forward == forward
+}
+
+test "a ball isn't struck down from a tee" {
+  (tee_height, forward, coverage) = each(
+    (0.03, cm(16, 553, 1090, 1659), Coverage.left_in_flight),
+    (0.0, cm(0, 533, 1102, 1635), Coverage.left_in_bounce),
+  )
+
+  shot = shot_of(Launch { ..topped, tee_height }, level_fairway())
+  expect shot.forward == forward and shot.coverage == coverage
+  expect shot.ending == :stopped and shot.dents.size == 6
+}
+
+test "making the dent at the tee is one step, and takes no time" {
+  one = shot_of(topped, level_fairway(), Settings { ..Settings.standard(), max_steps: 1 })
+  expect one.forward == cm(0, 0, 0, 0) and one.dents.size == 1
+  expect one.ending == :out_of_steps and one.coverage == :left_in_bounce
+  expect one.path.map(point => (point.stage, point.is_unmeasured, point.seconds))
+    == [(Stage.roll, false, 0.0), (:bounce, true, 0.0)]
+
+  two = shot_of(topped, level_fairway(), Settings { ..Settings.standard(), max_steps: 2 })
+  expect two.path.size == 3 and two.forward == cm(0, 8, 0, 8)
+}
+
+test "a trial judges a struck-down ball by its hops, and gives it no flight range" {
+  strict = trial_of([topped, putt(3.0)], :measured, level_fairway())
+  expect strict.rows.map(row => row.verdict) == [Verdict.marked, :counted]
+
+  lenient = trial_of([topped, putt(3.0)], :left_in_bounce, level_fairway())
+  expect lenient.counted == 2 and lenient.rows.map(row => row.extra_forward.total) == [-3, 0]
+  expect lenient.summary is some(summary)
+    and summary.tied == 1
+    and summary.lost == 1
+    and summary.forward.extra.total == -2
+
+  for result in [strict, lenient] {
+    for ranges in [result.baseline_ranges, result.design_ranges] {
+      expect ranges.hops is not none and ranges.flight is none
+    }
+  }
 }
