@@ -64,31 +64,44 @@ fn Throw.is_marked(self, wind: [WindLayer], time_step: F64, slowest: F64, fastes
   play(ball, course, launch, Settings { time_step, max_steps: 2000 }).coverage == :left_in_flight
 }
 
-fn check_marks(seed: u32) {
+// In meters. A step of any length may miss this much of the top of a throw.
+const least_unseen = 1e-4
+
+// Returns how much of the top of a throw may be missed. That's 0.1 mm, or up to 3 mm with a long
+// step, as NOTES.md says, if the ball turns back that close under a layer.
+fn Throw.unseen_top(self, wind: [WindLayer], time_step: F64) -> F64 {
+  reach = max(gravity * time_step * time_step / 8.0, least_unseen)
+  if wind.any(layer => 0.0 < layer.height - @top() < reach) { reach } else { least_unseen }
+}
+
+fn Throw.check_marks(self, wind: [WindLayer], time_step: F64, unseen: F64) {
+  surely = @airspeeds(wind, @top() - unseen).sorted()
+  expect @is_marked(wind, time_step, surely[0] + 0.01, 99.0)
+  expect @is_marked(wind, time_step, 0.0, surely[surely.size - 1] - 0.01)
+
+  // A step's first estimate of its middle is on a parabola that's a little higher.
+  higher = Throw { ..self, up: @up.hypot(gravity * time_step / 2.0) }
+  perhaps =
+    (@airspeeds(wind, @top() - least_unseen) + higher.airspeeds(wind, higher.top())).sorted()
+  expect not @is_marked(wind, time_step, perhaps[0] - 0.01, perhaps[perhaps.size - 1] + 0.01)
+}
+
+fn check_random_throw(seed: u32) {
   var rng = random.new(seed)
   wind = random_wind(edit rng)
   throw = Throw { forward: between(edit rng, 15.0, 40.0), up: between(edit rng, 1.0, 6.0) }
   time_step = between(edit rng, 0.005, 0.05)
+  unseen = throw.unseen_top(wind, time_step)
+  throw.check_marks(wind, time_step, unseen)
 
-  // The last 0.1 mm at the top may be missed. So may up to 3 mm with a long step, as NOTES.md says,
-  // if the ball turns back that close under a layer.
-  reach = max(gravity * time_step * time_step / 8.0, 1e-4)
-  is_under_layer = wind.any(layer => 0.0 < layer.height - throw.top() < reach)
-  surely = throw.airspeeds(wind, throw.top() - if is_under_layer { reach } else { 1e-4 }).sorted()
-  expect throw.is_marked(wind, time_step, surely[0] + 0.01, 99.0)
-  expect throw.is_marked(wind, time_step, 0.0, surely[surely.size - 1] - 0.01)
-
-  // A step's first estimate of its middle is on a parabola that's a little higher.
-  higher = Throw { ..throw, up: throw.up.hypot(gravity * time_step / 2.0) }
-  perhaps =
-    (throw.airspeeds(wind, throw.top() - 1e-4) + higher.airspeeds(wind, higher.top())).sorted()
-  expect not throw.is_marked(wind, time_step, perhaps[0] - 0.01, perhaps[perhaps.size - 1] + 0.01)
+  // What a long step may miss, one of 5 ms has to see.
+  if unseen > least_unseen { throw.check_marks(wind, 0.005, least_unseen) }
 }
 
 test "a flight is marked just if it's 1 cm/s outside the tables, at whatever height" (seed: u32) {
-  check_marks(seed)
+  check_random_throw(seed)
 }
 
-test "a ball that turns back 0.6 mm under a gust is marked as far as a step of 40 ms can tell" {
-  check_marks(3_943_277_428)
+test "a ball that turns back 0.6 mm under a gust is marked as far as steps of 40 and 5 ms can tell" {
+  check_random_throw(3_943_277_428)
 }
