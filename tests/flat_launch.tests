@@ -4,29 +4,14 @@ import random
 import vectors { vec2, vec3 }
 import /rollout { play }
 import /model/course { Course, WindLayer }
-import /model/flight { fly }
 import /model/ground { Survey }
 import /model/launch { Launch }
-import /model/motion { Motion }
 import /model/path { Settings }
 import /model/samples {
   between, cm, course_on, drive, fairway, from_ground, ledge, plane, putt, survey_of, tour_ball,
 }
+import ./checks { would_rise }
 import ./playing { shot_of }
-
-// Returns how high a ball would get in the next second, before it first lands.
-fn highest(course: Course, from: Motion) -> F64 {
-  ball = tour_ball()
-  var motion = from, height = 0.0
-  for _ in 0..200 {
-    step = fly(ball, course, motion, 0.005)
-    if step.arrival != :in_air { break }
-    motion = step.motion
-    height = max(height, course.clearance(motion.position))
-  }
-
-  height
-}
 
 test "a ball doesn't start to roll if it would have risen out of the grass" (seed: u32) {
   var rng = random.new(seed)
@@ -41,15 +26,19 @@ test "a ball doesn't start to roll if it would have risen out of the grass" (see
     spin_rpm: between(edit rng, -1000.0, 6000.0),
   }
 
-  path = play(tour_ball(), course, launch, Settings { ..Settings.standard(), max_steps: 50 }).path
+  ball = tour_ball()
+  path = play(ball, course, launch, Settings { ..Settings.standard(), max_steps: 50 }).path
   if path.first_where(point => point.stage == :roll) is some(rolling) {
-    expect highest(course, rolling.motion) < 0.006
+    expect not would_rise(ball, course, rolling.motion, 0.006)
   }
 
+  struck = launch.motion(course.ground)
+  if would_rise(ball, course, struck, 0.006) { expect path[0].stage == :flight }
+
   // A fast ball's lift soon fades, so it may fly and yet stay low.
-  rise = highest(course, launch.motion(course.ground))
-  if rise > 0.006 { expect path[0].stage == :flight }
-  if rise < 0.004 and speed < 30.0 and launch.tee_height == 0.0 { expect path[0].stage == :roll }
+  if speed < 30.0 and launch.tee_height == 0.0 and not would_rise(ball, course, struck, 0.0041) {
+    expect path[0].stage == :roll
+  }
 }
 
 // Checks a flight to 5 cm, and the total to 1% of that from a tee a thousandth of a millimeter

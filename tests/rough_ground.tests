@@ -1,13 +1,13 @@
 // Plays random shots over random hills, and checks each path against the rules in NOTES.md.
 
 import math { pi }
-import random { Rng }
-import vectors { vec2, vec3 }
+import random
+import vectors { vec3 }
 import /rollout { Shot, play }
 import /model/ball { Air, Ball, Design }
 import /model/bounce { Dent, bounce }
-import /model/course { Conditions, Course, WindLayer }
-import /model/flight { fly, load_on }
+import /model/course { Conditions, Course }
+import /model/flight { load_on }
 import /model/ground { Surface, Survey, Turf }
 import /model/launch { Launch, direction }
 import /model/motion { Motion }
@@ -15,51 +15,9 @@ import /model/numbers { Vector }
 import /model/path { Point, Settings, Stage, follow }
 import /model/samples { between, constant, course_on, energy, putt, tour_ball, tour_design }
 import /model/tables { Measurements }
-
-// The ground ranges from nearly level to jagged, and each cell has one of three turfs.
-fn random_survey(edit rng: Rng) -> Survey {
-  spacing = between(edit rng, 0.5, 2.5).powi(3)
-  relief = spacing * rng.float().powi(3)
-  turfs = List.filled_by(3, _ => Turf {
-    firmness: 10.0.pow(between(edit rng, 4.0, 8.0)),
-    restitution: rng.float(),
-    grip: between(edit rng, 0.02, 1.0),
-    rolling_resistance: between(edit rng, 0.03, 0.5),
-    drag: between(edit rng, 0.0, 0.1),
-  })
-
-  Survey {
-    origin: vec2(-20.0, -20.0) * spacing,
-    spacing,
-    columns: 41,
-    heights: List.filled_by(41 * 41, _ => relief * rng.float()),
-    turfs,
-    turf_map: List.filled_by(40 * 40, _ => u8(rng.below(3))),
-  }
-}
-
-fn random_launch(edit rng: Rng, course: Course) -> Launch {
-  is_putt = rng.below(3) == 0
-  Launch {
-    tee: vec2(rng.float(), rng.float()),
-    tee_height: if is_putt { 0.0 } else { 0.03 },
-    aim_degrees: between(edit rng, -180.0, 180.0),
-    speed: (200.0 * course.ground.spacing).sqrt() * rng.float(),
-    elevation_degrees: if is_putt { 0.0 } else { between(edit rng, -20.0, 90.0) },
-    side_degrees: between(edit rng, -10.0, 10.0),
-    spin_rpm: between(edit rng, -3000.0, 10_000.0),
-    axis_degrees: between(edit rng, -90.0, 90.0),
-  }
-}
-
-// Takes the slope from the heights around the ball, and not from what the ground says it is.
-fn check_resting_place(course: Course, shot: Shot) {
-  end = shot.path[shot.path.size - 1].motion
-  rise_x = course.clearance(end.position + vec3(1e-7, 0.0, 0.0))
-  rise_y = course.clearance(end.position + vec3(0.0, 1e-7, 0.0))
-  turf = course.ground.surface_at(end.position.xy()).turf
-  expect rise_x.hypot(rise_y) / 1e-7 <= min(turf.grip, turf.rolling_resistance) + 1e-4
-  expect end.velocity.length() == 0.0 and course.clearance(end.position) == 0.0
+import ./checks { check_resting_place, would_rise }
+import ./random_shots {
+  random_conditions, random_design, random_launch, random_survey, skimming_launch,
 }
 
 // A ball that doesn't stop has to get to the edge of the map, which is 20 cells from its middle.
@@ -127,21 +85,6 @@ test "a ball stays above the ground, gains no energy from it, and stops where it
 // These two once crept toward a slope that could hold them, until they ran out of steps.
 test "a ball that's spinning like a top comes to rest" { check_calm_shot(each(12_705, 270_063)) }
 
-// Starts on the ground or just above it, and sets off nearly along it.
-fn skimming_launch(edit rng: Rng, course: Course) -> Launch {
-  launch = random_launch(edit rng, course)
-  tee = (launch.tee - vec2(0.5, 0.5)) * (20.0 * course.ground.spacing)
-  slope = course.ground.surface_at(tee).slope.dot(direction(launch.aim_degrees))
-  Launch {
-    ..launch,
-    tee,
-    tee_height: max(between(edit rng, -0.01, 0.03), 0.0),
-    speed: between(edit rng, 5.0, 80.0),
-    elevation_degrees: slope.atan().to_degrees() + between(edit rng, -1.0, 2.0),
-    side_degrees: 0.0,
-  }
-}
-
 test "a ball that skims the hills doesn't cut into them, whatever the time step" (seed: u32) {
   var rng = random.new(seed)
   course = course_on(random_survey(edit rng))
@@ -178,40 +121,6 @@ test "the ground never pulls a ball down, whatever its shape and the time step" 
   }
 }
 
-fn random_design(edit rng: Rng) -> Design {
-  Design {
-    ..tour_design(),
-    mass: between(edit rng, 0.02, 0.1),
-    diameter: between(edit rng, 0.03, 0.06),
-    inertia: between(edit rng, 0.1, 0.66),
-    spin_decay: between(edit rng, 0.0, 1e-4),
-  }
-}
-
-fn random_conditions(edit rng: Rng) -> Conditions {
-  Conditions {
-    ground: random_survey(edit rng),
-    air: Air { density: between(edit rng, 0.8, 1.4), viscosity: between(edit rng, 1.5e-5, 2e-5) },
-    wind: [0.0, 1.0, 10.0].map(height => {
-      velocity = vec3(between(edit rng, -6.0, 6.0), between(edit rng, -6.0, 6.0), 0.0)
-      WindLayer { height, velocity }
-    }),
-    cup: none,
-  }
-}
-
-// Flies a ball in steps of a millisecond, to see if it would rise 6 mm before it touches the
-// ground.
-fn would_rise(ball: Ball, course: Course, from: Motion) -> Bool {
-  var motion = from
-  loop {
-    step = fly(ball, course, motion, 0.001)
-    if step.arrival != :in_air { return false }
-    if course.clearance(step.motion.position) >= 0.006 { return true }
-    motion = step.motion
-  }
-}
-
 test "a ball that's struck along any ground, or lands on it, flies if it would rise 6 mm" (
   seed: u32,
 ) {
@@ -225,14 +134,16 @@ test "a ball that's struck along any ground, or lands on it, flies if it would r
     launch = Launch { ..skimming, tee_height: 0.0, elevation_degrees: elevation.to_degrees() }
     settings = Settings { time_step: between(edit rng, 0.005, 0.05), max_steps: 10 }
     path = play(ball, course, launch, settings).path
-    if would_rise(ball, course, launch.motion(course.ground)) { expect path[0].stage == :flight }
+    if would_rise(ball, course, launch.motion(course.ground), 0.006) {
+      expect path[0].stage == :flight
+    }
 
     // The same goes for the hop after a landing, if the ball isn't plugged.
     at = path.find_where(point => point.stage != :flight) else continue
     if at == 0 { continue }
     landing = path[at - 1].motion
     after = bounce(ball, course.ground.surface_at(landing.position.xy()), landing)
-    if not after.is_grounded and would_rise(ball, course, after.motion) {
+    if not after.is_grounded and would_rise(ball, course, after.motion, 0.006) {
       expect path[at].stage == :bounce
     }
   }

@@ -129,7 +129,7 @@ test "the sideways averages are of the sideways distances" {
     == SideBySide { baseline: row.baseline.left, design: row.design.left, extra: row.extra_left }
 }
 
-fn random_launch(edit rng: Rng) -> Launch {
+fn random_drive_or_putt(edit rng: Rng) -> Launch {
   if rng.below(4) == 0 { return putt(between(edit rng, 1.0, 5.0)) }
   Launch {
     ..drive,
@@ -141,7 +141,7 @@ fn random_launch(edit rng: Rng) -> Launch {
 
 test "only the places change if the counted launches are shuffled and tried alone" (seed: u32) {
   var rng = random.new(seed)
-  launches = List.filled_by(5, _ => random_launch(edit rng))
+  launches = List.filled_by(5, _ => random_drive_or_putt(edit rng))
   (accepted, settings) = (Coverage.all[rng.below(3)], Settings { time_step: 0.05, max_steps: 500 })
   whole = trial_of(launches, accepted, settings: settings)
   var places = List.filled_by(5, i => i).filter(i => whole.rows[i].verdict == :counted)
@@ -177,7 +177,7 @@ test "the ranges cover every launch, whichever of them count" {
 
 test "a range runs from the least of any launch to the greatest of any" (seed: u32) {
   var rng = random.new(seed)
-  launches = List.filled_by(3, _ => random_launch(edit rng))
+  launches = List.filled_by(3, _ => random_drive_or_putt(edit rng))
   settings = Settings { time_step: 0.05, max_steps: 200 }
   whole = all_ranges(trial_of(launches, settings: settings))
   alone = launches.map(launch => all_ranges(trial_of([launch], settings: settings)))
