@@ -49,17 +49,6 @@ test "a layer of wind only moves a shot that rises into it" {
   expect shot_of(drive, fairway_in(wind)).left.total > 1000
 }
 
-test "a drive that's struck flat from the ground is carried up by its lift" {
-  thin = Launch { ..drive, tee_height: 0.0, elevation_degrees: each(0.0, 0.2) }
-  expect shot_of(thin).forward.flight > 16_000
-  expect shot_of(thin).forward == shot_of(Launch { ..thin, tee_height: 1e-9 }).forward
-}
-
-test "a drive that just brushes the grass is carried up again" {
-  forward = shot_of(Launch { ..drive, tee_height: 1e-4, elevation_degrees: -0.05 }).forward
-  expect forward.flight < 100 and forward.bounce > 16_000
-}
-
 test "a shot that stays in the tables isn't marked" {
   expect shot_of(drive, ball: constant_ball(0.2, 0.25)).coverage == :measured
   expect shot_of(putt(3.0)).coverage == :measured

@@ -50,14 +50,6 @@ test "a ball that buries itself makes a dent as wide as it is" {
   expect dent.depth > 0.0427 and dent.width.is_near(0.0427, 1e-12)
 }
 
-test "a ball is plugged just if its dent is deeper than its own radius" {
-  (design, share) = (either_design(), each(0.999, 1.001))
-  radius = design.diameter / 2.0
-  firmness = design.mass * 15.0 * 15.0 / (2.0 * pi * radius * (share * radius).powi(2))
-  after = land(Turf { ..fairway, firmness }, 20.0, 15.0, 300.0, design)
-  expect (after.motion == Motion.still_at(Vector.zero())) == (share > 1.0)
-}
-
 test "with no grip, a ball is pushed straight out of the dent's front wall" {
   // The dent is one radius deep, so the wall's tilt is 45 degrees times the sliding share, 4/5.
   firmness = 0.0459 * 15.0 * 15.0 / (2.0 * pi * 0.02135.powi(3))

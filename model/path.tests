@@ -83,21 +83,10 @@ test "a putt starts at time 0, and along the slope" {
     and first.motion.velocity.z.is_near(0.05 * first.motion.velocity.x, 1e-12)
 }
 
-test "a ball that's struck into the ground bounces at the tee" {
-  path = path_on(plane(fairway), Launch { ..putt(30.0), elevation_degrees: -10.0 })
-  expect path.dents[0].position.length() < 1e-9 and path.ending == :stopped
-}
-
 test "a ball that barely rebounds stays on the ground" {
   path = path_on(plane(green), Launch { ..putt(2.0), tee_height: 0.0045 })
   expect path.stages() == [:flight, :roll] and path.dents.size == 1
   expect path.points.all(point => point.stage == :flight or point.motion.velocity.z == 0.0)
-}
-
-test "a flat drive rolls if the ground curves up faster than its lift can take it" {
-  bowl = survey_of(40, 10.0, fairway, at => at.x * at.x / 500.0)
-  path = path_on(bowl, Launch { ..drive, tee_height: 0.0, elevation_degrees: 0.0 })
-  expect path.stages() == [:roll] and path.ending == :stopped
 }
 
 test "a ball that's let go above the ground falls straight down, and stays there" {
@@ -224,10 +213,4 @@ test "a path has a range for just the stages that it was in the air for" {
 
   expect (path.ranges.flight is not none) == has_flight
   expect (path.ranges.hops is not none) == has_hops
-}
-
-test "a ball that's struck into the turf starts with its launch, and has no flight range" {
-  path = path_on(plane(fairway, 0.06), putt(6.0))
-  expect path.points[0] == on_ground(0.0, putt(6.0).motion(course_on(plane(fairway, 0.06)).ground))
-  expect path.ranges.flight is none
 }

@@ -3,15 +3,18 @@
 import random
 import vectors { vec2, vec3 }
 import /rollout { play }
+import /model/ball { Ball }
+import /model/bounce { bounce }
 import /model/course { Course, WindLayer }
 import /model/ground { Survey }
-import /model/launch { Launch }
+import /model/launch { Launch, direction }
 import /model/path { Settings }
 import /model/samples {
   between, cm, course_on, drive, fairway, from_ground, ledge, plane, putt, survey_of, tour_ball,
 }
 import ./checks { would_rise }
 import ./playing { shot_of }
+import ./random_shots { random_conditions, random_design, skimming_launch }
 
 test "a ball doesn't start to roll if it would have risen out of the grass" (seed: u32) {
   var rng = random.new(seed)
@@ -88,4 +91,49 @@ test "layers of wind that are all calm don't give a ball a flight" {
   layers = [0.0, 1e-4].map(height => WindLayer { height, velocity: vec3(0.0, 0.0, 0.0) })
   launch = from_ground(70.0, 0.2, 2700.0)
   expect shot_of(launch, course_on(bowl, layers)) == shot_of(launch, course_on(bowl))
+}
+
+test "a drive that's struck flat from the ground is carried up by its lift" {
+  thin = Launch { ..drive, tee_height: 0.0, elevation_degrees: each(0.0, 0.2) }
+  expect shot_of(thin).forward.flight > 16_000
+  expect shot_of(thin).forward == shot_of(Launch { ..thin, tee_height: 1e-9 }).forward
+}
+
+test "a drive that just brushes the grass is carried up again" {
+  forward = shot_of(Launch { ..drive, tee_height: 1e-4, elevation_degrees: -0.05 }).forward
+  expect forward.flight < 100 and forward.bounce > 16_000
+}
+
+test "a flat drive rolls if the ground curves up faster than its lift can take it" {
+  bowl = survey_of(40, 10.0, fairway, at => at.x * at.x / 500.0)
+  shot = shot_of(Launch { ..drive, tee_height: 0.0, elevation_degrees: 0.0 }, course_on(bowl))
+  expect shot.path.all(point => point.stage == :roll) and shot.ending == :stopped
+}
+
+test "a ball that's struck along any ground, or lands on it, flies if it would rise 6 mm" (
+  seed: u32,
+) {
+  var rng = random.new(seed)
+  (ball, course) = (Ball.new(random_design(edit rng)), Course.new(random_conditions(edit rng)))
+  for _ in 0..20 {
+    skimming = skimming_launch(edit rng, course)
+    surface = course.ground.surface_at(skimming.tee)
+    slope = surface.slope.dot(direction(skimming.aim_degrees))
+    elevation = slope.atan() + between(edit rng, 0.0, 0.4) / skimming.speed
+    launch = Launch { ..skimming, tee_height: 0.0, elevation_degrees: elevation.to_degrees() }
+    settings = Settings { time_step: between(edit rng, 0.005, 0.05), max_steps: 10 }
+    path = play(ball, course, launch, settings).path
+    if would_rise(ball, course, launch.motion(course.ground), 0.006) {
+      expect path[0].stage == :flight
+    }
+
+    // The same goes for the hop after a landing, if the ball isn't plugged.
+    at = path.find_where(point => point.stage != :flight) else continue
+    if at == 0 { continue }
+    landing = path[at - 1].motion
+    after = bounce(ball, course.ground.surface_at(landing.position.xy()), landing)
+    if not after.is_grounded and would_rise(ball, course, after.motion, 0.006) {
+      expect path[at].stage == :bounce
+    }
+  }
 }

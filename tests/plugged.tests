@@ -1,15 +1,23 @@
 // Lands balls on ground that's soft enough to bury them.
 
-import vectors { vec2 }
-import /rollout { compare }
+import math { pi }
+import random
+import vectors { vec2, vec3 }
+import /rollout { compare, play }
+import /model/ball { Ball }
+import /model/bounce { bounce }
 import /model/course { Conditions, Course }
-import /model/ground { Survey, Turf }
+import /model/ground { Surface, Survey, Turf }
+import /model/launch { Launch }
+import /model/motion { Motion }
+import /model/numbers { Vector }
 import /model/path { Settings }
 import /model/samples {
-  callers_green, calm, cm, course_on, driving_range, eight_iron, fairway, from_ground, new_ball,
-  slower_drive, tour_ball,
+  callers_green, calm, cm, course_on, driving_range, eight_iron, either_design, fairway,
+  from_ground, new_ball, putt, slower_drive, tour_ball,
 }
 import ./playing { shot_of }
+import ./random_shots { random_conditions, random_design, random_launch }
 
 fn soaked_green(firmness: F64, x_slope: F64 = 0.0) -> Course {
   course_on(driving_range(Turf { ..callers_green, firmness }, x_slope))
@@ -64,4 +72,31 @@ test "a plugged ball can roll back into the cup" {
   shot = shot_of(eight_iron, Course.new(Conditions { ..calm(slope), cup: vec2(131.5, 0.0) }))
   expect shot.forward == cm(13201, 0, -51, 13150) and shot.dents.size == 1
   expect shot.ending == :holed and shot.coverage == :measured
+}
+
+test "a ball is plugged just if its dent is deeper than its own radius" {
+  (design, share) = (either_design(), each(0.999, 1.001))
+  radius = design.diameter / 2.0
+  firmness = design.mass * 15.0 * 15.0 / (2.0 * pi * radius * (share * radius).powi(2))
+  level = Surface { height: 0.0, slope: vec2(0.0, 0.0), turf: Turf { ..fairway, firmness } }
+  (velocity, spin) = (vec3(20.0, 0.0, -15.0), vec3(0.0, -300.0, 0.0))
+  after = bounce(Ball.new(design), level, Motion { position: Vector.zero(), velocity, spin })
+  expect (after.motion == Motion.still_at(Vector.zero())) == (share > 1.0)
+}
+
+test "from a dent that's deeper than its radius, a ball is like one that's set down" (seed: u32) {
+  var rng = random.new(seed)
+  (design, conditions) = (random_design(edit rng), random_conditions(edit rng))
+  turfs =
+    conditions.ground.turfs.map(turf => Turf { ..turf, firmness: turf.firmness.sqrt() * 20.0 })
+  course = Course.new(Conditions { ..conditions, ground: Survey { ..conditions.ground, turfs } })
+  ball = Ball.new(design)
+  shot = play(ball, course, random_launch(edit rng, course), Settings.standard())
+  dent = shot.dents.first_where(dent => dent.depth > design.diameter / 2.0) else return
+
+  set_down =
+    play(ball, course, Launch { ..putt(0.0), tee: dent.position.xy() }, Settings.standard())
+  from_dent = shot.path.last_items(set_down.path.size)
+  expect from_dent.map(point => point.motion) == set_down.path.map(point => point.motion)
+  expect shot.ending == set_down.ending
 }

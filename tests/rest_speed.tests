@@ -1,20 +1,24 @@
-// Plays the small caller's balls with a rest speed.
+// Plays shots with a rest speed: the small caller's balls on its turfs, and random ones on hills.
 
-import vectors { vec2 }
-import /rollout { Refusal, Shot, compare }
+import random
+import vectors { vec2, vec3 }
+import /rollout { Refusal, Shot, compare, play }
+import /model/ball { Ball, Design }
 import /model/course { Conditions, Course }
 import /model/distances { Distances }
-import /model/ground { Turf }
+import /model/ground { Surface, Turf }
 import /model/launch { Launch }
 import /model/motion { Motion }
 import /model/path { Ending, Point, Settings }
 import /model/problem { Problem }
 import /model/roll { comes_to_rest }
 import /model/samples {
-  callers_green, calm, cm, course_on, drive, driving_range, fairway, green, new_ball, putt,
+  between, callers_green, calm, cm, course_on, drive, driving_range, fairway, green, new_ball, putt,
   slower_drive, survey_of, tour_ball,
 }
+import ./checks { check_resting_place }
 import ./playing { shot_of, trial_of }
+import ./random_shots { random_conditions, random_design, random_launch }
 
 fn sloping_green(x_slope: F64) -> Course { course_on(driving_range(callers_green, x_slope)) }
 
@@ -162,3 +166,50 @@ test "a rest speed that isn't from 0 to 0.5 is refused" {
 }
 
 expect Problem.bad_settings.message().contains("rest_speed from 0 to 0.5")
+
+// Trims a shot as the lab would by hand. Returns the place of the point where it comes to rest.
+fn resting_point(design: Design, course: Course, whole: Shot, rest_speed: F64) -> Int? {
+  for i in 1..whole.path.size {
+    is_roll_step = whole.path[i - 1].stage == :roll and whole.path[i].stage == :roll
+    stays_on_turf = if whole.path.get(i + 1) is some(next) {
+      next.stage == :roll
+    } else {
+      whole.ending is :stopped | :out_of_steps
+    }
+
+    Motion { position, velocity, spin } = whole.path[i].motion
+    Surface { slope, turf, .. } = course.ground.surface_at(position.xy())
+    upright = vec3(-slope.x, -slope.y, 1.0) / slope.length().hypot(1.0)
+    surface_speed = (spin - upright * spin.dot(upright)).length() * design.diameter / 2.0
+    is_creeping = max(velocity.length(), surface_speed) < rest_speed
+    is_held = slope.length() <= min(turf.grip, turf.rolling_resistance)
+    if is_roll_step and stays_on_turf and is_creeping and is_held { return i }
+  }
+
+  none
+}
+
+test "a rest speed gives the shot that the lab would get by trimming its path" (seed: u32) {
+  var rng = random.new(seed)
+  (design, conditions) = (random_design(edit rng), random_conditions(edit rng))
+  (ball, cupless) = (Ball.new(design), Course.new(conditions))
+  (launch, rest_speed) = (random_launch(edit rng, cupless), between(edit rng, 0.0, 0.5))
+  settings = Settings { time_step: between(edit rng, 0.005, 0.05), max_steps: 1000 }
+
+  // Half of the courses have a cup, somewhere on the ball's way.
+  way = play(ball, cupless, launch, settings).path
+  cup = cupless.ground.nearest(way[rng.below(way.size)].motion.position.xy())
+  course = if rng.below(2) == 0 { cupless } else { Course.new(Conditions { ..conditions, cup }) }
+
+  whole = play(ball, course, launch, settings)
+  shot = play(ball, course, launch, Settings { ..settings, rest_speed })
+  at = resting_point(design, course, whole, rest_speed) else {
+    expect shot == whole
+    return
+  }
+
+  rest = Point { ..whole.path[at], motion: Motion.still_at(whole.path[at].motion.position) }
+  expect shot.ending == :stopped and shot.path == whole.path[..at] + [rest]
+  expect shot.dents == whole.dents[..shot.dents.size]
+  check_resting_place(course, shot)
+}

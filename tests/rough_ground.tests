@@ -5,17 +5,16 @@ import random
 import vectors { vec3 }
 import /rollout { Shot, play }
 import /model/ball { Air, Ball, Design }
-import /model/bounce { Dent, bounce }
-import /model/course { Conditions, Course }
+import /model/bounce { Dent }
+import /model/course { Course }
 import /model/flight { load_on }
-import /model/ground { Surface, Survey, Turf }
-import /model/launch { Launch, direction }
+import /model/ground { Survey }
 import /model/motion { Motion }
 import /model/numbers { Vector }
 import /model/path { Point, Settings, Stage, follow }
-import /model/samples { between, constant, course_on, energy, putt, tour_ball, tour_design }
+import /model/samples { between, constant, course_on, energy, tour_ball, tour_design }
 import /model/tables { Measurements }
-import ./checks { check_resting_place, would_rise }
+import ./checks { check_resting_place }
 import ./random_shots {
   random_conditions, random_design, random_launch, random_survey, skimming_launch,
 }
@@ -121,53 +120,6 @@ test "the ground never pulls a ball down, whatever its shape and the time step" 
   }
 }
 
-test "a ball that's struck along any ground, or lands on it, flies if it would rise 6 mm" (
-  seed: u32,
-) {
-  var rng = random.new(seed)
-  (ball, course) = (Ball.new(random_design(edit rng)), Course.new(random_conditions(edit rng)))
-  for _ in 0..20 {
-    skimming = skimming_launch(edit rng, course)
-    surface = course.ground.surface_at(skimming.tee)
-    slope = surface.slope.dot(direction(skimming.aim_degrees))
-    elevation = slope.atan() + between(edit rng, 0.0, 0.4) / skimming.speed
-    launch = Launch { ..skimming, tee_height: 0.0, elevation_degrees: elevation.to_degrees() }
-    settings = Settings { time_step: between(edit rng, 0.005, 0.05), max_steps: 10 }
-    path = play(ball, course, launch, settings).path
-    if would_rise(ball, course, launch.motion(course.ground), 0.006) {
-      expect path[0].stage == :flight
-    }
-
-    // The same goes for the hop after a landing, if the ball isn't plugged.
-    at = path.find_where(point => point.stage != :flight) else continue
-    if at == 0 { continue }
-    landing = path[at - 1].motion
-    after = bounce(ball, course.ground.surface_at(landing.position.xy()), landing)
-    if not after.is_grounded and would_rise(ball, course, after.motion, 0.006) {
-      expect path[at].stage == :bounce
-    }
-  }
-}
-
-test "a ball that's struck from the ground only has a flight if it gets into the air" (seed: u32) {
-  var rng = random.new(seed)
-  (ball, course) = (Ball.new(random_design(edit rng)), Course.new(random_conditions(edit rng)))
-  for launch in [random_launch(edit rng, course), skimming_launch(edit rng, course)] {
-    settings = Settings { time_step: between(edit rng, 0.005, 0.05), max_steps: 10 }
-    path = follow(ball, course, Launch { ..launch, tee_height: 0.0 }, settings)
-    flight = path.points.filter(point => point.stage == :flight)
-    expect (path.ranges.flight is not none) == flight.any(point => point.seconds > 0.0)
-
-    // One that's struck down still makes its dent, at the tee.
-    sinking =
-      -launch.motion(course.ground).velocity.dot(course.ground.surface_at(launch.tee).normal())
-    if sinking >= 0.313 {
-      expect flight.is_empty() and path.dents[0].position.xy() == launch.tee
-      expect path.dents[0].speed.is_near(launch.speed, 1e-9)
-    }
-  }
-}
-
 // Works out a point's flow from the lab's own numbers, and checks its mark against that.
 fn check_flow(design: Design, air: Air, course: Course, point: Point) {
   flow = point.flow else {
@@ -235,70 +187,6 @@ test "with any ball, air and wind, flows and dents are right, and turf gives no 
   }
 
   expect landings == shot.dents.size
-}
-
-test "from a dent that's deeper than its radius, a ball is like one that's set down" (seed: u32) {
-  var rng = random.new(seed)
-  (design, conditions) = (random_design(edit rng), random_conditions(edit rng))
-  turfs =
-    conditions.ground.turfs.map(turf => Turf { ..turf, firmness: turf.firmness.sqrt() * 20.0 })
-  course = Course.new(Conditions { ..conditions, ground: Survey { ..conditions.ground, turfs } })
-  ball = Ball.new(design)
-  shot = play(ball, course, random_launch(edit rng, course), Settings.standard())
-  dent = shot.dents.first_where(dent => dent.depth > design.diameter / 2.0) else return
-
-  set_down =
-    play(ball, course, Launch { ..putt(0.0), tee: dent.position.xy() }, Settings.standard())
-  from_dent = shot.path.last_items(set_down.path.size)
-  expect from_dent.map(point => point.motion) == set_down.path.map(point => point.motion)
-  expect shot.ending == set_down.ending
-}
-
-// Trims a shot as the lab would by hand. Returns the place of the point where it comes to rest.
-fn resting_point(design: Design, course: Course, whole: Shot, rest_speed: F64) -> Int? {
-  for i in 1..whole.path.size {
-    is_roll_step = whole.path[i - 1].stage == :roll and whole.path[i].stage == :roll
-    stays_on_turf = if whole.path.get(i + 1) is some(next) {
-      next.stage == :roll
-    } else {
-      whole.ending is :stopped | :out_of_steps
-    }
-
-    Motion { position, velocity, spin } = whole.path[i].motion
-    Surface { slope, turf, .. } = course.ground.surface_at(position.xy())
-    upright = vec3(-slope.x, -slope.y, 1.0) / slope.length().hypot(1.0)
-    surface_speed = (spin - upright * spin.dot(upright)).length() * design.diameter / 2.0
-    is_creeping = max(velocity.length(), surface_speed) < rest_speed
-    is_held = slope.length() <= min(turf.grip, turf.rolling_resistance)
-    if is_roll_step and stays_on_turf and is_creeping and is_held { return i }
-  }
-
-  none
-}
-
-test "a rest speed gives the shot that the lab would get by trimming its path" (seed: u32) {
-  var rng = random.new(seed)
-  (design, conditions) = (random_design(edit rng), random_conditions(edit rng))
-  (ball, cupless) = (Ball.new(design), Course.new(conditions))
-  (launch, rest_speed) = (random_launch(edit rng, cupless), between(edit rng, 0.0, 0.5))
-  settings = Settings { time_step: between(edit rng, 0.005, 0.05), max_steps: 1000 }
-
-  // Half of the courses have a cup, somewhere on the ball's way.
-  way = play(ball, cupless, launch, settings).path
-  cup = cupless.ground.nearest(way[rng.below(way.size)].motion.position.xy())
-  course = if rng.below(2) == 0 { cupless } else { Course.new(Conditions { ..conditions, cup }) }
-
-  whole = play(ball, course, launch, settings)
-  shot = play(ball, course, launch, Settings { ..settings, rest_speed })
-  at = resting_point(design, course, whole, rest_speed) else {
-    expect shot == whole
-    return
-  }
-
-  rest = Point { ..whole.path[at], motion: Motion.still_at(whole.path[at].motion.position) }
-  expect shot.ending == :stopped and shot.path == whole.path[..at] + [rest]
-  expect shot.dents == whole.dents[..shot.dents.size]
-  check_resting_place(course, shot)
 }
 
 // The drag is the same everywhere, so the table's edges change a shot's marks but not its path.

@@ -1,15 +1,19 @@
 // Strikes balls from the ground down into the turf.
 
+import random
 import vectors { vec2 }
 import /rollout { Coverage, Verdict }
+import /model/ball { Ball }
 import /model/course { Conditions, Course }
 import /model/ground { Turf }
 import /model/launch { Launch }
-import /model/path { Ranges, Settings, Stage }
+import /model/path { Point, Ranges, Settings, Stage, follow }
 import /model/samples {
-  callers_green, calm, cm, course_on, driving_range, fairway, from_ground, putt,
+  between, callers_green, calm, cm, course_on, driving_range, fairway, from_ground, plane, putt,
+  tour_ball,
 }
 import ./playing { shot_of, trial_of }
+import ./random_shots { random_conditions, random_design, random_launch, skimming_launch }
 
 fn uphill_green() -> Course { course_on(driving_range(callers_green, 0.06)) }
 
@@ -110,6 +114,39 @@ test "a trial judges a struck-down ball by its hops, and gives it no flight rang
   for result in [strict, lenient] {
     for ranges in [result.baseline_ranges, result.design_ranges] {
       expect ranges.hops is not none and ranges.flight is none
+    }
+  }
+}
+
+test "a ball that's struck into the ground bounces at the tee" {
+  shot = shot_of(from_ground(30.0, -10.0))
+  expect shot.dents[0].position.length() < 1e-9 and shot.ending == :stopped
+}
+
+test "a ball that's struck into the turf starts with its launch, and has no flight range" {
+  course = course_on(plane(fairway, 0.06))
+  path = follow(tour_ball(), course, putt(6.0), Settings.standard())
+  motion = putt(6.0).motion(course.ground)
+  expect path.points[0]
+    == Point { seconds: 0.0, stage: :roll, motion, flow: none, is_unmeasured: false }
+  expect path.ranges.flight is none
+}
+
+test "a ball that's struck from the ground only has a flight if it gets into the air" (seed: u32) {
+  var rng = random.new(seed)
+  (ball, course) = (Ball.new(random_design(edit rng)), Course.new(random_conditions(edit rng)))
+  for launch in [random_launch(edit rng, course), skimming_launch(edit rng, course)] {
+    settings = Settings { time_step: between(edit rng, 0.005, 0.05), max_steps: 10 }
+    path = follow(ball, course, Launch { ..launch, tee_height: 0.0 }, settings)
+    flight = path.points.filter(point => point.stage == :flight)
+    expect (path.ranges.flight is not none) == flight.any(point => point.seconds > 0.0)
+
+    // One that's struck down still makes its dent, at the tee.
+    sinking =
+      -launch.motion(course.ground).velocity.dot(course.ground.surface_at(launch.tee).normal())
+    if sinking >= 0.313 {
+      expect flight.is_empty() and path.dents[0].position.xy() == launch.tee
+      expect path.dents[0].speed.is_near(launch.speed, 1e-9)
     }
   }
 }
