@@ -200,17 +200,3 @@ test "impossible settings are refused" {
   (time_step, max_steps) = each((0.0, 9), (0.051, 9), (F64.nan(), 9), (0.01, 0))
   expect path_on(plane(green), drive, Settings { time_step, max_steps }) fails :bad_settings
 }
-
-test "a path has a range for just the stages that it was in the air for" {
-  ledge = survey_of(40, 0.25, green, at => if at.x < 1.0 { 0.0 } else { -1.0 })
-  cut_short = Settings { ..Settings.standard(), max_steps: 10 }
-  (path, has_flight, has_hops) = each(
-    (path_on(plane(fairway), drive), true, true),
-    (path_on(plane(fairway), drive, cut_short), true, false),
-    (path_on(ledge, putt(4.0)), false, true),
-    (path_on(plane(fairway), putt(3.0)), false, false),
-  )
-
-  expect (path.ranges.flight is not none) == has_flight
-  expect (path.ranges.hops is not none) == has_hops
-}

@@ -5,7 +5,9 @@ import /model/ball { Ball }
 import /model/course { Course }
 import /model/launch { Launch }
 import /model/path { Settings }
-import /model/samples { course_on, driving_range, fairway, new_ball, plane, tour_ball }
+import /model/samples {
+  course_on, drive, driving_range, fairway, new_ball, plane, putt, slower_drive, tour_ball,
+}
 
 pub fn shot_of(
   launch: Launch,
@@ -16,8 +18,14 @@ pub fn shot_of(
   play(ball, course, launch, settings)
 }
 
-// The new ball runs off its end on the faster drive, which leaves that launch unfinished.
+// The new ball runs off its end on the faster drive.
 pub fn short_fairway() -> Course { course_on(driving_range(fairway, far_edge: 270)) }
+
+// The second is unfinished on the short fairway, and the third leaves the tables in flight.
+pub fn five_launches() -> List<Launch> {
+  wedge = Launch { ..putt(45.6), elevation_degrees: 24.2, spin_rpm: 9304.0 }
+  [slower_drive, drive, wedge, putt(3.0), slower_drive]
+}
 
 pub fn trial_of(
   launches: [Launch],

@@ -7,7 +7,7 @@ import /model/ball { Air, Design }
 import /model/course { Conditions, Course, WindLayer }
 import /model/ground { Survey, Turf }
 import /model/launch { Launch, direction }
-import /model/samples { between, tour_design }
+import /model/samples { between, drive, putt, tour_design }
 
 pub fn random_design(edit rng: Rng) -> Design {
   Design {
@@ -79,5 +79,15 @@ pub fn skimming_launch(edit rng: Rng, course: Course) -> Launch {
     speed: between(edit rng, 5.0, 80.0),
     elevation_degrees: slope.atan().to_degrees() + between(edit rng, -1.0, 2.0),
     side_degrees: 0.0,
+  }
+}
+
+pub fn random_drive_or_putt(edit rng: Rng) -> Launch {
+  if rng.below(4) == 0 { return putt(between(edit rng, 1.0, 5.0)) }
+  Launch {
+    ..drive,
+    speed: between(edit rng, 40.0, 80.0),
+    spin_rpm: between(edit rng, 1000.0, 9000.0),
+    axis_degrees: between(edit rng, -20.0, 20.0),
   }
 }

@@ -1,4 +1,5 @@
-// Plays random shots over random hills, and checks each path against the rules in NOTES.md.
+// Plays random shots over random hills, and checks what holds of any path: where it is, how it
+// ends, its energy, its flows and its dents. A rule that has a file of its own is tested there.
 
 import math { pi }
 import random
@@ -7,13 +8,11 @@ import /rollout { Shot, play }
 import /model/ball { Air, Ball, Design }
 import /model/bounce { Dent }
 import /model/course { Course }
-import /model/flight { load_on }
 import /model/ground { Survey }
 import /model/motion { Motion }
 import /model/numbers { Vector }
-import /model/path { Point, Settings, Stage, follow }
-import /model/samples { between, constant, course_on, energy, tour_ball, tour_design }
-import /model/tables { Measurements }
+import /model/path { Point, Settings }
+import /model/samples { between, course_on, energy, tour_ball, tour_design }
 import ./checks { check_resting_place }
 import ./random_shots {
   random_conditions, random_design, random_launch, random_survey, skimming_launch,
@@ -97,29 +96,6 @@ test "a ball that skims the hills doesn't cut into them, whatever the time step"
   }
 }
 
-// Only gravity and the air can turn a ball toward the ground. This allows 2 cm/s more in a step.
-fn check_never_pulled_down(ball: Ball, course: Course, path: [Point]) {
-  for i in 1..path.size {
-    (from, to) = (path[i - 1], path[i])
-    if from.stage != :roll or to.stage != :roll { continue }
-    upright =
-      course.ground.surface_at(from.motion.position.mix(to.motion.position, 0.5).xy()).normal()
-    air = load_on(ball, course, from.motion).acceleration
-    pressing = 9.80665 * upright.z + max(-air.dot(upright), 0.0)
-    turn = (from.motion.velocity - to.motion.velocity).dot(upright)
-    expect turn <= pressing * (to.seconds - from.seconds) + 0.02
-  }
-}
-
-test "the ground never pulls a ball down, whatever its shape and the time step" (seed: u32) {
-  var rng = random.new(seed)
-  (ball, course) = (Ball.new(random_design(edit rng)), Course.new(random_conditions(edit rng)))
-  for launch in [random_launch(edit rng, course), skimming_launch(edit rng, course)] {
-    settings = Settings { time_step: between(edit rng, 0.005, 0.05), max_steps: 2000 }
-    check_never_pulled_down(ball, course, play(ball, course, launch, settings).path)
-  }
-}
-
 // Works out a point's flow from the lab's own numbers, and checks its mark against that.
 fn check_flow(design: Design, air: Air, course: Course, point: Point) {
   flow = point.flow else {
@@ -187,46 +163,4 @@ test "with any ball, air and wind, flows and dents are right, and turf gives no 
   }
 
   expect landings == shot.dents.size
-}
-
-// The drag is the same everywhere, so the table's edges change a shot's marks but not its path.
-fn ball_measured_over(edges: [F64; 4]) -> Ball {
-  drag = Measurements { ..constant(0.3), reynolds: edges[..2], spin_ratios: edges[2..] }
-  Ball.new(Design { ..tour_design(), lift: constant(0.2), drag })
-}
-
-test "a stage's range is the very smallest table that leaves it unmarked" (seed: u32) {
-  var rng = random.new(seed)
-  course = Course.new(random_conditions(edit rng))
-  launch = random_launch(edit rng, course)
-  settings = Settings { time_step: between(edit rng, 0.005, 0.05), max_steps: 200 }
-  wide = follow(ball_measured_over([0.0, 1e9, 0.0, 1e9]), course, launch, settings)
-
-  for (stage, range) in [(Stage.flight, wide.ranges.flight), (Stage.bounce, wide.ranges.hops)] {
-    flows = range else {
-      expect wide.points.all(point => point.stage != stage)
-      continue
-    }
-
-    (least, greatest) = (flows.least, flows.greatest)
-    exact = [least.reynolds, greatest.reynolds, least.spin_ratio, greatest.spin_ratio]
-
-    // The first four tables each have one edge moved in by the least that it can be.
-    for moved in 0..5 {
-      var edges = copy exact
-      if moved < 4 {
-        edges[moved] = edges[moved].nextafter([1e99, -1.0][moved % 2])
-      }
-
-      // An axis has to rise, so a range that has no width gets room on its other side.
-      for low in [0, 2] {
-        if edges[low] >= edges[low + 1] {
-          if moved == low + 1 { edges[low] = 0.0 } else { edges[low + 1] = 1e99 }
-        }
-      }
-
-      points = follow(ball_measured_over(edges), course, launch, settings).points
-      expect points.any(point => point.stage == stage and point.is_unmeasured) == (moved < 4)
-    }
-  }
 }

@@ -1,23 +1,17 @@
 // Puts the small caller's two balls on trial, on a level fairway.
 
-import random { Rng }
+import random
 import vectors { vec2 }
-import /rollout { Coverage, Extreme, Refusal, Summary, Trial, Verdict, compare, play, trial }
+import /rollout { Coverage, Extreme, Refusal, Summary, Trial, Verdict, compare, trial }
 import /model/averages { SideBySide }
 import /model/course { Conditions, Course }
 import /model/launch { Launch }
-import /model/path { Ending, Ranges, Settings }
+import /model/path { Ending, Settings }
 import /model/samples {
-  between, calm, cm, coasting_ball, constant_ball, drive, driving_range, fairway, new_ball, putt,
-  slower_drive, tour_ball,
+  calm, cm, constant_ball, drive, driving_range, fairway, new_ball, putt, tour_ball,
 }
-import /model/tables { FlowRange }
-import ./playing { short_fairway, trial_of }
-
-fn five_launches() -> List<Launch> {
-  wedge = Launch { ..putt(45.6), elevation_degrees: 24.2, spin_rpm: 9304.0 }
-  [slower_drive, drive, wedge, putt(3.0), slower_drive]
-}
+import ./playing { five_launches, short_fairway, trial_of }
+import ./random_shots { random_drive_or_putt }
 
 fn verdicts(result: Trial) -> List<Verdict> { result.rows.map(row => row.verdict) }
 
@@ -129,16 +123,6 @@ test "the sideways averages are of the sideways distances" {
     == SideBySide { baseline: row.baseline.left, design: row.design.left, extra: row.extra_left }
 }
 
-fn random_drive_or_putt(edit rng: Rng) -> Launch {
-  if rng.below(4) == 0 { return putt(between(edit rng, 1.0, 5.0)) }
-  Launch {
-    ..drive,
-    speed: between(edit rng, 40.0, 80.0),
-    spin_rpm: between(edit rng, 1000.0, 9000.0),
-    axis_degrees: between(edit rng, -20.0, 20.0),
-  }
-}
-
 test "only the places change if the counted launches are shuffled and tried alone" (seed: u32) {
   var rng = random.new(seed)
   launches = List.filled_by(5, _ => random_drive_or_putt(edit rng))
@@ -156,73 +140,6 @@ test "only the places change if the counted launches are shuffled and tried alon
   expect whole.summary == alone
   expect whole.rows[least.place].extra_forward.total == least.extra
   expect whole.rows[greatest.place].extra_forward.total == greatest.extra
-}
-
-fn all_ranges(result: Trial) -> List<FlowRange?> {
-  [result.baseline_ranges, result.design_ranges].flat_map(ranges => [ranges.flight, ranges.hops])
-}
-
-fn flight_range(ranges: Ranges) -> FlowRange { ranges.flight else panic("the ball didn't fly") }
-
-test "the ranges cover every launch, whichever of them count" {
-  result = trial_of(five_launches(), each(Coverage.all))
-  FlowRange { least, greatest } = flight_range(result.baseline_ranges)
-  expect least.reynolds.is_near(47_440.0, 5.0) and greatest.reynolds.is_near(215_042.0, 0.5)
-  expect least.spin_ratio.is_near(0.0816, 5e-5) and greatest.spin_ratio.is_near(1.17, 0.005)
-
-  usual = trial_of(five_launches())
-  expect result.baseline_ranges == usual.baseline_ranges
-  expect result.design_ranges == usual.design_ranges
-}
-
-test "a range runs from the least of any launch to the greatest of any" (seed: u32) {
-  var rng = random.new(seed)
-  launches = List.filled_by(3, _ => random_drive_or_putt(edit rng))
-  settings = Settings { time_step: 0.05, max_steps: 200 }
-  whole = all_ranges(trial_of(launches, settings: settings))
-  alone = launches.map(launch => all_ranges(trial_of([launch], settings: settings)))
-  for i, range in whole {
-    parts = alone.filter_map(ranges => ranges[i])
-    expect range?.least.reynolds == parts.map(part => part.least.reynolds).min()
-    expect range?.least.spin_ratio == parts.map(part => part.least.spin_ratio).min()
-    expect range?.greatest.reynolds == parts.map(part => part.greatest.reynolds).max()
-    expect range?.greatest.spin_ratio == parts.map(part => part.greatest.spin_ratio).max()
-  }
-}
-
-test "each ball has its own ranges, even if no launch counts" {
-  result = trial_of(five_launches()[1..3])
-  expect verdicts(result) == [:unfinished, :marked] and result.summary is none
-  for ranges in [result.baseline_ranges, result.design_ranges] {
-    expect ranges.hops is some(hops) and hops.least.reynolds < flight_range(ranges).least.reynolds
-  }
-
-  swapped = trial_of(five_launches()[1..3], baseline: new_ball(), design: tour_ball())
-  expect swapped.baseline_ranges == result.design_ranges
-  expect swapped.design_ranges == result.baseline_ranges
-  expect result.baseline_ranges != result.design_ranges
-}
-
-test "a putt counts, and gives no range for flights or for hops" {
-  result = trial_of([putt(3.0)])
-  expect verdicts(result) == [:counted]
-  expect result.baseline_ranges == Ranges {} and result.design_ranges == Ranges {}
-}
-
-test "a range takes in a flow that's only met between two points" {
-  (start, coverage) = each((2950.0, Coverage.left_in_flight), (2900.0, :left_in_bounce))
-  ball = coasting_ball(start, 240e3)
-  up = 10.0518
-  lob = Launch { ..putt(up.hypot(1.0)), elevation_degrees: up.atan2(1.0).to_degrees() }
-  settings = Settings { ..Settings.standard(), time_step: 0.05 }
-  for point in play(ball, short_fairway(), lob, settings).path {
-    expect point.stage != :flight or (point.flow is some(flow) and flow.reynolds >= 2990.0)
-  }
-
-  result = trial_of([lob], :left_in_bounce, short_fairway(), settings, ball, ball)
-  FlowRange { least, greatest } = flight_range(result.design_ranges)
-  expect least.reynolds.is_near(2906.0, 0.5) and greatest.reynolds.is_near(29_354.0, 0.5)
-  expect result.rows[0].coverage == coverage
 }
 
 const off_map = Launch { ..drive, tee: vec2(300.0, 0.0) }
