@@ -13,12 +13,15 @@ import ./model/distances {
   Distances, adds_up, centimeters, is_difference, is_shared_by_stage, measure,
 }
 import ./model/launch { Launch, direction }
-import ./model/path {
-  Ending, Path, Point, Ranges, Settings, Stage, follow, gets_to_roll, has_finite_motion, is_held,
-  is_in_air_outside_tables, is_in_cup, is_marked_exactly, is_within_tables, within_widened,
-  is_struck_down, is_cut_from, never_creeps_on, path_is_cut,
-}
+import ./model/path { Path, follow, path_is_cut }
+import ./model/points { Ending, Point }
 import ./model/problem { Problem }
+import ./model/ranges { Ranges, is_within_tables, within_widened }
+import ./model/rules {
+  gets_to_roll, has_finite_motion, is_cut_from, is_held, is_in_air_outside_tables, is_in_cup,
+  is_marked_exactly, is_struck_down, never_creeps_on,
+}
+import ./model/settings { Settings }
 
 // Whether a shot kept to the range that its lift and drag were measured over. Where it didn't, the
 // nearest measurements stood in.

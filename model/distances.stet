@@ -1,7 +1,7 @@
 // Shares out a shot's distance among its stages, in whole centimeters.
 
 import ./numbers { Flat }
-import ./path { Point, Stage }
+import ./points { Point, Stage }
 import ./problem { Problem }
 
 // In centimeters. The three stages add up exactly to the total, and any of them may be negative.

@@ -6,285 +6,23 @@ import ./ball { Ball }
 import ./bounce { Dent, bounce, max_landings }
 import ./course { Course }
 import ./cup { drops }
-import ./flight { fly, is_outside_tables, load_on, strays }
+import ./flight { fly, load_on }
 import ./launch { Launch }
 import ./motion { Motion, gravity }
 import ./numbers { Vector }
+import ./points { Ending, Point, Stage, in_air, on_ground }
 import ./problem { Problem }
+import ./ranges { Ranges, are_ranges_of, is_marked_by, one_more_point }
 import ./roll { comes_to_rest, roll }
-import ./tables { Flow, FlowRange }
-
-pub type Stage =
-  // In the air, before the first landing.
-  | flight
-  // In the air, after the ball has been on the ground.
-  | bounce
-  // On the ground, whether it's skidding or rolling, or has just been struck down into the turf.
-  | roll
-
-pub type Ending =
-  // The ball is at rest, where friction holds it.
-  | stopped
-  // It dropped into the cup. Its last point is the middle of the cup, which it gets to by a roll.
-  | holed
-  // It reached the edge of the surveyed ground, so its distances are only those up to there.
-  | left_map
-  // It hadn't stopped after `max_steps`, so its distances are only those up to then.
-  | out_of_steps
-
-pub data Settings {
-  // The longest step, in seconds. A path has a point for each step.
-  time_step: F64,
-  // This bounds a shot's time and memory, since some balls would never stop.
-  max_steps: Int,
-  // From 0 to 0.5, in m/s. A rolling ball stops once it and its spinning surface are both slower
-  // than this, if friction can hold it there. With 0, it rolls until it has no speed at all.
-  rest_speed: F64 = 0.0,
+import ./rules {
+  at_rest, could_rest, gets_to_roll, has_finite_motion, is_creeping, is_cut_from, is_held,
+  is_in_air_outside_tables, is_in_cup, is_marked_after_flying, is_marked_at_takeoff,
+  is_marked_exactly, is_marked_on_ground, is_struck_down, never_creeps_on,
 }
-
-pub spec fn Settings.is_valid(self) -> Bool {
-  0.0 < @time_step <= 0.05 and @max_steps >= 1 and 0.0 <= @rest_speed <= 0.5
-}
-
-pub spec fn Settings.without_rest(self) -> Settings { Settings { ..self, rest_speed: 0.0 } }
-
-// Gives steps of 10 ms, enough of them for about 15 minutes, and a rest speed of 0.
-export fn Settings.standard() -> Settings { Settings { time_step: 0.01, max_steps: 100_000 } }
-
-// A longer step than this would give a roll that looks right and is far off.
-const max_time_step = 0.05
-
-const max_rest_speed = 0.5
-
-pub fn Settings.check(self) fails Problem {
-  if not 0.0 < @time_step <= max_time_step or @max_steps < 1 { fail :bad_settings }
-  if not 0.0 <= @rest_speed <= max_rest_speed { fail :bad_settings }
-}
-
-// The ball at one moment. A landing has two of these, for just before it and just after.
-pub data Point {
-  seconds: F64,
-  // The stage that the ball was in on its way here from the point before.
-  stage: Stage,
-  motion: Motion,
-  // Where the ball is in the tables. It's none during a roll, which doesn't use them.
-  flow: Flow?,
-  // Whether the ball was outside the tables' measured range, here or on its way here.
-  is_unmeasured: Bool,
-}
-
-// Every flow that could have marked a ball, between points too. A range is none if the ball was
-// never in that stage.
-pub data Ranges { flight: FlowRange? = none, hops: FlowRange? = none }
-
-pub fn Ranges.union(self, other: Ranges) -> Ranges {
-  Ranges { flight: widened(@flight, other.flight), hops: widened(@hops, other.hops) }
-}
-
-fn widened(range: FlowRange?, by: FlowRange?) -> FlowRange? {
-  first = range else return by
-  second = by else return range
-  first.union(second)
-}
-
-// Says whether a range lies within both of a ball's tables, as one that's none does.
-pub spec fn is_within_tables(ball: Ball, range: FlowRange?) -> Bool {
-  flows = range else return true
-  ball.is_measured_over(flows)
-}
-
-pub proof fn within_widened(ball: Ball, a: FlowRange?, b: FlowRange?) {
-  claim is_within_tables(ball, widened(a, b))
-    == (is_within_tables(ball, a) and is_within_tables(ball, b))
-}
+import ./settings { Settings, step_seconds }
+import ./tables { FlowRange }
 
 pub data Path { points: List<Point>, dents: List<Dent>, ending: Ending, ranges: Ranges }
-
-// Takes in a point. If the ball flew there, `on_the_way` has the flows that its step looked up.
-fn Ranges.including(self, point: Point, on_the_way: FlowRange? = none) -> Ranges {
-  flow = point.flow else return self
-  flows = widened(FlowRange.at(flow), on_the_way)
-  if point.stage == :flight {
-    Ranges { ..self, flight: widened(@flight, flows) }
-  } else {
-    Ranges { ..self, hops: widened(@hops, flows) }
-  }
-}
-
-// Says whether a point's mark comes from just its own flow and those on the way to it.
-spec fn is_marked_by(ball: Ball, point: Point, on_the_way: FlowRange?) -> Bool {
-  flow = point.flow else return is_marked_on_ground(point)
-  point.stage != :roll
-    and point.is_unmeasured
-      == not (ball.is_measured_at(flow) and is_within_tables(ball, on_the_way))
-}
-
-proof fn one_more_point(
-  ball: Ball,
-  ranges: Ranges,
-  points: [Point],
-  point: Point,
-  on_the_way: FlowRange?,
-) {
-  require are_ranges_of(ball, ranges, points), is_marked_by(ball, point, on_the_way)
-  claim are_ranges_of(ball, ranges.including(point, on_the_way), points + [point])
-
-  // Whichever range takes the point in stays within the tables just if the new flows are too.
-  if point.flow is some(flow) {
-    within_widened(ball, FlowRange.at(flow), on_the_way)
-    within_widened(ball, ranges.flight, widened(FlowRange.at(flow), on_the_way))
-    within_widened(ball, ranges.hops, widened(FlowRange.at(flow), on_the_way))
-  }
-}
-
-// Says whether each stage in the air has a range just if it has a point, and whether that range
-// leaves the tables just if one of those points is marked.
-pub spec fn are_ranges_of(ball: Ball, ranges: Ranges, points: [Point]) -> Bool {
-  opaque
-
-  is_range_of(ball, ranges.flight, :flight, points)
-    and is_range_of(ball, ranges.hops, :bounce, points)
-    and not points.any(point => point.stage == :roll and point.is_unmeasured)
-}
-
-spec fn is_range_of(ball: Ball, range: FlowRange?, stage: Stage, points: [Point]) -> Bool {
-  (range is not none) == points.any(point => point.stage == stage)
-    and is_within_tables(ball, range)
-      == not points.any(point => point.stage == stage and point.is_unmeasured)
-}
-
-// Says whether every point of a path has the mark that it should, with none missing and none false.
-pub spec fn is_marked_exactly(ball: Ball, course: Course, time_step: F64, points: [Point]) -> Bool {
-  points.first() is some(first)
-    and first.is_unmeasured == is_in_air_outside_tables(ball, course, first)
-    and every i in 1..points.size {
-      has_its_mark(ball, course, time_step, points[i - 1], points[i])
-    }
-}
-
-pub spec fn is_in_air_outside_tables(ball: Ball, course: Course, point: Point) -> Bool {
-  point.stage != :roll and is_outside_tables(ball, course, point.motion)
-}
-
-spec fn has_its_mark(
-  ball: Ball,
-  course: Course,
-  time_step: F64,
-  before: Point,
-  point: Point,
-) -> Bool {
-  is_marked_on_ground(point)
-    or is_marked_at_takeoff(ball, course, before, point)
-    or is_marked_after_flying(ball, course, time_step, before, point)
-}
-
-spec fn is_marked_on_ground(point: Point) -> Bool {
-  point.stage == :roll and not point.is_unmeasured
-}
-
-// The ball has just left the ground, so there's no way here to account for.
-spec fn is_marked_at_takeoff(ball: Ball, course: Course, before: Point, point: Point) -> Bool {
-  point.stage == :bounce
-    and identical(point.seconds, before.seconds)
-    and identical(point.motion.position, before.motion.position)
-    and point.is_unmeasured == is_outside_tables(ball, course, point.motion)
-}
-
-spec fn is_marked_after_flying(
-  ball: Ball,
-  course: Course,
-  time_step: F64,
-  before: Point,
-  point: Point,
-) -> Bool {
-  opaque
-
-  fly(ball, course, before.motion, step_seconds(course, before.motion, time_step)) returns flown
-    and identical(point.motion, flown.motion)
-    and point.stage == before.stage
-    and point.is_unmeasured
-      == (is_outside_tables(ball, course, point.motion)
-        or strays(ball, course, before.motion, flown.seconds))
-}
-
-// Says whether a ball is still, on a slope that it can neither roll nor slide down.
-pub spec fn is_held(course: Course, motion: Motion) -> Bool {
-  surface = course.ground.surface_at(motion.position.xy())
-  motion.velocity == Vector.zero()
-    and motion.spin == Vector.zero()
-    and surface.slope.length() <= surface.turf.rolling_resistance
-    and surface.slope.length() <= surface.turf.grip
-}
-
-pub spec fn is_creeping(ball: Ball, course: Course, motion: Motion, rest_speed: F64) -> Bool {
-  Motion { position, velocity, spin } = motion
-  upright = course.ground.surface_at(position.xy()).normal()
-  velocity.length() < rest_speed and (spin.cross(upright) * ball.radius).length() < rest_speed
-}
-
-// The same moment and place on the ground, with no speed or spin.
-pub spec fn at_rest(point: Point) -> Point {
-  Point { ..point, motion: Motion.still_at(point.motion.position) }
-}
-
-// Says whether a path is a whole one as far as a point where the ball is creeping, and rests there.
-pub spec fn is_cut_from(
-  ball: Ball,
-  course: Course,
-  rest_speed: F64,
-  cut: [Point],
-  whole: [Point],
-) -> Bool {
-  last = cut.size - 1
-  0 < last < whole.size
-    and (every i in 0..last { identical(cut[i], whole[i]) })
-    and whole[last - 1].stage == :roll
-    and whole[last].stage == :roll
-    and is_creeping(ball, course, whole[last].motion, rest_speed)
-    and identical(cut[last], at_rest(whole[last]))
-}
-
-// Says whether a step of a roll left the ball creeping where friction could hold it.
-spec fn could_rest(
-  ball: Ball,
-  course: Course,
-  rest_speed: F64,
-  before: Point,
-  point: Point,
-) -> Bool {
-  before.stage == :roll
-    and is_creeping(ball, course, point.motion, rest_speed)
-    and is_held(course, at_rest(point).motion)
-}
-
-// Says whether a ball never rolls on from a point where it could rest.
-pub spec fn never_creeps_on(ball: Ball, course: Course, rest_speed: F64, points: [Point]) -> Bool {
-  every i in 2..points.size {
-    points[i].stage != :roll
-      or not could_rest(ball, course, rest_speed, points[i - 2], points[i - 1])
-  }
-}
-
-// Says whether a ball is struck from the ground, and into it fast enough to make a dent.
-pub spec fn is_struck_down(course: Course, launch: Launch) -> Bool {
-  launch.tee_height == 0.0
-    and launch.motion(course.ground) returns motion
-    and motion.velocity.dot(course.ground.surface_at(launch.tee).normal()) <= -0.313
-}
-
-// Says whether a ball is on the ground at any point after its launch.
-pub spec fn gets_to_roll(points: [Point]) -> Bool {
-  any i in 1..points.size { points[i].stage == :roll }
-}
-
-pub spec fn is_in_cup(course: Course, motion: Motion) -> Bool {
-  identical(course.cup, motion.position.xy()) and motion.velocity == Vector.zero()
-}
-
-pub spec fn has_finite_motion(point: Point) -> Bool {
-  Motion { position, velocity, spin } = point.motion
-  position.is_finite() and velocity.is_finite() and spin.is_finite()
-}
 
 pub fn follow(ball: Ball, course: Course, launch: Launch, settings: Settings) -> Path
     fails Problem {
@@ -464,13 +202,6 @@ spec fn is_roll_of(course: Course, leaving: Motion, point: Point) -> Bool {
   normal = course.ground.surface_at(leaving.position.xy()).normal()
   identical(point.motion, leaving.along_ground(normal))
     and not leaving.velocity.dot(normal) >= min_hop_speed
-}
-
-// A step crosses at most half of a cell, so that it can't jump a ridge or a strip of turf.
-fn step_seconds(course: Course, motion: Motion, time_step: F64) -> F64 {
-  reach = course.ground.spacing / 2.0
-  speed = motion.velocity.xy().length()
-  if speed * time_step > reach { reach / speed } else { time_step }
 }
 
 // Where one step led. `next` is there if the ball then bounced, or changed its stage.
@@ -676,21 +407,4 @@ fn holed(ball: Ball, course: Course, motion: Motion, reach: F64) -> Motion? {
   normal = course.ground.surface_at(cup).normal()
   if not drops(cup, ball.radius, motion, normal, reach) { return none }
   Motion.still_at(course.ground.point_at(cup))
-}
-
-fn in_air(
-  ball: Ball,
-  course: Course,
-  seconds: F64,
-  stage: Stage,
-  motion: Motion,
-  was_unmeasured: Bool = false,
-) -> Point {
-  flow = load_on(ball, course, motion).flow
-  is_unmeasured = was_unmeasured or not ball.is_measured_at(flow)
-  Point { seconds, stage, motion, flow, is_unmeasured }
-}
-
-fn on_ground(seconds: F64, motion: Motion) -> Point {
-  Point { seconds, stage: :roll, motion, flow: none, is_unmeasured: false }
 }

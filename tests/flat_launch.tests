@@ -8,10 +8,10 @@ import /model/bounce { bounce }
 import /model/course { Course, WindLayer }
 import /model/ground { Survey }
 import /model/launch { Launch, direction }
-import /model/path { Settings }
 import /model/samples {
   between, cm, course_on, drive, fairway, from_ground, ledge, plane, putt, survey_of, tour_ball,
 }
+import /model/settings { Settings }
 import ./checks { would_rise }
 import ./playing { shot_of }
 import ./random_shots { random_conditions, random_design, skimming_launch }

@@ -8,11 +8,11 @@ import /model/course { WindLayer }
 import /model/ground { Turf }
 import /model/launch { Launch, direction }
 import /model/numbers { Vector }
-import /model/path { Settings }
 import /model/samples {
   between, callers_green, cm, course_on, driving_range, eight_iron, fairway, from_ground,
   odd_design, putt, slower_drive, survey_of, tour_design,
 }
+import /model/settings { Settings }
 import ./playing { shot_of }
 
 fn soft_chip(speed: F64) -> Shot {

@@ -7,8 +7,8 @@ import /rollout { play }
 import /model/course { WindLayer }
 import /model/ground { Turf }
 import /model/launch { Launch }
-import /model/path { Settings }
 import /model/samples { between, coasting_ball, course_on, drive, fairway, plane, reynolds_at }
+import /model/settings { Settings }
 
 const gravity = 9.80665
 

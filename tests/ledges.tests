@@ -8,8 +8,9 @@ import /model/course { Course }
 import /model/flight { load_on }
 import /model/ground { Survey }
 import /model/launch { Launch }
-import /model/path { Point, Settings }
+import /model/points { Point }
 import /model/samples { between, callers_green, course_on, from_ground, ledge, putt, tour_ball }
+import /model/settings { Settings }
 import ./random_shots { random_conditions, random_design, random_launch, skimming_launch }
 
 // Checks that the standard settings give within 5% of what steps a hundredth as long do.

@@ -6,8 +6,8 @@ import /rollout { play }
 import /model/ball { Air, Ball, Design }
 import /model/course { Conditions, Course, WindLayer }
 import /model/launch { Launch }
-import /model/path { Settings }
 import /model/samples { drive, fairway, odd_design, plane, sea_level, thin_air, tour_design }
+import /model/settings { Settings }
 import /model/tables { Measurements }
 
 // Both versions use these. They're linear, so a table gives them exactly.

@@ -4,10 +4,10 @@ import /rollout { Coverage, Shot, Trial, play, trial }
 import /model/ball { Ball }
 import /model/course { Course }
 import /model/launch { Launch }
-import /model/path { Settings }
 import /model/samples {
   course_on, drive, driving_range, fairway, new_ball, plane, putt, slower_drive, tour_ball,
 }
+import /model/settings { Settings }
 
 pub fn shot_of(
   launch: Launch,

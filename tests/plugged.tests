@@ -11,11 +11,11 @@ import /model/ground { Surface, Survey, Turf }
 import /model/launch { Launch }
 import /model/motion { Motion }
 import /model/numbers { Vector }
-import /model/path { Settings }
 import /model/samples {
   callers_green, calm, cm, course_on, driving_range, eight_iron, either_design, fairway,
   from_ground, new_ball, putt, slower_drive, tour_ball,
 }
+import /model/settings { Settings }
 import ./playing { shot_of }
 import ./random_shots { random_conditions, random_design, random_launch }
 

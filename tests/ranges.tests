@@ -5,11 +5,14 @@ import /rollout { Coverage, Trial, Verdict, play }
 import /model/ball { Ball, Design }
 import /model/course { Course }
 import /model/launch { Launch }
-import /model/path { Ranges, Settings, Stage, follow }
+import /model/path { follow }
+import /model/points { Stage }
+import /model/ranges { Ranges }
 import /model/samples {
   between, coasting_ball, constant, course_on, drive, fairway, green, new_ball, plane, putt,
   survey_of, tour_ball, tour_design,
 }
+import /model/settings { Settings }
 import /model/tables { FlowRange, Measurements }
 import ./playing { five_launches, short_fairway, trial_of }
 import ./random_shots { random_conditions, random_drive_or_putt, random_launch }

@@ -9,13 +9,14 @@ import /model/distances { Distances }
 import /model/ground { Surface, Turf }
 import /model/launch { Launch }
 import /model/motion { Motion }
-import /model/path { Ending, Point, Settings }
+import /model/points { Ending, Point }
 import /model/problem { Problem }
 import /model/roll { comes_to_rest }
 import /model/samples {
   between, callers_green, calm, cm, course_on, drive, driving_range, fairway, green, new_ball, putt,
   slower_drive, survey_of, tour_ball,
 }
+import /model/settings { Settings }
 import ./checks { check_resting_place }
 import ./playing { shot_of, trial_of }
 import ./random_shots { random_conditions, random_design, random_launch }

@@ -11,8 +11,9 @@ import /model/course { Course }
 import /model/ground { Survey }
 import /model/motion { Motion }
 import /model/numbers { Vector }
-import /model/path { Point, Settings }
+import /model/points { Point }
 import /model/samples { between, course_on, energy, tour_ball, tour_design }
+import /model/settings { Settings }
 import ./checks { check_resting_place }
 import ./random_shots {
   random_conditions, random_design, random_launch, random_survey, skimming_launch,

@@ -7,11 +7,14 @@ import /model/ball { Ball }
 import /model/course { Conditions, Course }
 import /model/ground { Turf }
 import /model/launch { Launch }
-import /model/path { Point, Ranges, Settings, Stage, follow }
+import /model/path { follow }
+import /model/points { Point, Stage }
+import /model/ranges { Ranges }
 import /model/samples {
   between, callers_green, calm, cm, course_on, driving_range, fairway, from_ground, plane, putt,
   tour_ball,
 }
+import /model/settings { Settings }
 import ./playing { shot_of, trial_of }
 import ./random_shots { random_conditions, random_design, random_launch, skimming_launch }
 

@@ -6,10 +6,11 @@ import /rollout { Coverage, Extreme, Refusal, Summary, Trial, Verdict, compare, 
 import /model/averages { SideBySide }
 import /model/course { Conditions, Course }
 import /model/launch { Launch }
-import /model/path { Ending, Settings }
+import /model/points { Ending }
 import /model/samples {
   calm, cm, constant_ball, drive, driving_range, fairway, new_ball, putt, tour_ball,
 }
+import /model/settings { Settings }
 import ./playing { five_launches, short_fairway, trial_of }
 import ./random_shots { random_drive_or_putt }
 
