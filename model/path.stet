@@ -9,13 +9,14 @@ import ./launch { Launch }
 import ./motion { Motion }
 import ./points { Ending, Point }
 import ./problem { Problem }
-import ./ranges { Ranges, are_ranges_of, one_more_point }
+import ./ranges { Ranges, are_ranges_of, is_marked_by, one_more_point }
 import ./rules {
   at_rest, could_rest, gets_to_roll, has_finite_motion, is_creeping, is_cut_from, is_held,
   is_in_air_outside_tables, is_in_cup, is_marked_exactly, is_struck_down, never_creeps_on,
 }
 import ./settings { Settings }
 import ./steps { step_in_air, step_on_ground, with_rest }
+import ./tables { FlowRange }
 import ./takeoff { start }
 
 pub data Path { points: List<Point>, dents: List<Dent>, ending: Ending, ranges: Ranges }
@@ -74,10 +75,7 @@ pub fn follow(ball: Ball, course: Course, launch: Launch, settings: Settings) ->
 
   var path = Path { points: [], dents: [], ending: :out_of_steps, ranges: Ranges {} }
   var now = start(ball, course, launch, settings.time_step)
-  if not now.motion.is_finite() { fail :overflow }
-  proof one_more_point(ball, path.ranges, path.points, now, none)
-  path.points.push(now)
-  path.ranges = path.ranges.including(now)
+  path.add(ball, now)
   var landings_in_a_row = 0
   for steps in 0..settings.max_steps {
     invariant path.dents.size == landings_in_a_row < max_landings or gets_to_roll(path.points)
@@ -102,12 +100,7 @@ pub fn follow(ball: Ball, course: Course, launch: Launch, settings: Settings) ->
       step_in_air(ball, course, now, landings_in_a_row, settings.time_step)
     }
 
-    if not step.reached.motion.is_finite() { fail :overflow }
-
-    // The flows on the way mark this point, and go into its stage's range, so the two still agree.
-    proof one_more_point(ball, path.ranges, path.points, step.reached, step.flows)
-    path.points.push(step.reached)
-    path.ranges = path.ranges.including(step.reached, step.flows)
+    path.add(ball, step.reached, step.flows)
     now = step.reached
     if step.dent is some(dent) {
       path.dents.push(dent)
@@ -116,10 +109,7 @@ pub fn follow(ball: Ball, course: Course, launch: Launch, settings: Settings) ->
 
     if now.stage == :roll { landings_in_a_row = 0 }
     if step.next is some(next) {
-      if not next.motion.is_finite() { fail :overflow }
-      proof one_more_point(ball, path.ranges, path.points, next, none)
-      path.points.push(next)
-      path.ranges = path.ranges.including(next)
+      path.add(ball, next)
       now = next
     }
 
@@ -130,4 +120,16 @@ pub fn follow(ball: Ball, course: Course, launch: Launch, settings: Settings) ->
   }
 
   path
+}
+
+// Adds a point. If the ball flew there, `on_the_way` has the flows that its step looked up.
+fn Path.add(edit self, ball: Ball, point: Point, on_the_way: FlowRange? = none) fails Problem {
+  // The flows that mark the point also go into its stage's range, so the two still agree.
+  proved require are_ranges_of(ball, @ranges, @points), is_marked_by(ball, point, on_the_way)
+  claim are_ranges_of(ball, @ranges, @points)
+
+  if not point.motion.is_finite() { fail :overflow }
+  proof one_more_point(ball, @ranges, @points, point, on_the_way)
+  @points.push(point)
+  @ranges = @ranges.including(point, on_the_way)
 }

@@ -10,7 +10,7 @@ import ./tables { FlowRange }
 pub data Ranges { flight: FlowRange? = none, hops: FlowRange? = none }
 
 // Takes in a point. If the ball flew there, `on_the_way` has the flows that its step looked up.
-pub fn Ranges.including(self, point: Point, on_the_way: FlowRange? = none) -> Ranges {
+pub fn Ranges.including(self, point: Point, on_the_way: FlowRange?) -> Ranges {
   flow = point.flow else return self
   flows = widened(FlowRange.at(flow), on_the_way)
   if point.stage == :flight {
