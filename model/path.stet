@@ -6,16 +6,15 @@ import ./ball { Ball }
 import ./bounce { Dent, max_landings }
 import ./course { Course }
 import ./launch { Launch }
-import ./motion { Motion }
 import ./points { Ending, Point }
 import ./problem { Problem }
 import ./ranges { Ranges, are_ranges_of, is_marked_by, one_more_point }
 import ./rules {
-  at_rest, could_rest, gets_to_roll, has_finite_motion, is_creeping, is_cut_from, is_held,
+  at_rest, could_rest, gets_to_roll, has_finite_motion, is_cut_from, is_held,
   is_in_air_outside_tables, is_in_cup, is_marked_exactly, is_struck_down, never_creeps_on,
 }
 import ./settings { Settings }
-import ./steps { step_in_air, step_on_ground, with_rest }
+import ./steps { next_step, rest_only_ends_a_roll, state_after }
 import ./tables { FlowRange }
 import ./takeoff { start }
 
@@ -75,44 +74,35 @@ pub fn follow(ball: Ball, course: Course, launch: Launch, settings: Settings) ->
 
   var path = Path { points: [], dents: [], ending: :out_of_steps, ranges: Ranges {} }
   var now = start(ball, course, launch, settings.time_step)
-  path.add(ball, now)
-  var landings_in_a_row = 0
+  path.add(ball, now.point)
   for steps in 0..settings.max_steps {
-    invariant path.dents.size == landings_in_a_row < max_landings or gets_to_roll(path.points)
-    invariant steps < path.points.size <= 1 + 2 * steps
-    invariant identical(path.points.last(), now)
+    invariant path.dents.size == now.landings_in_a_row < max_landings or gets_to_roll(path.points)
+    invariant 0 <= now.landings_in_a_row <= steps < path.points.size <= 1 + 2 * steps
+    invariant identical(path.points.last(), now.point)
+    invariant not now.is_struck_down or (now.point.stage == :roll and now.landings_in_a_row == 0)
 
     // The rules for marks, ranges and rest hold of the path so far.
     invariant is_marked_exactly(ball, course, settings.time_step, path.points)
     invariant are_ranges_of(ball, path.ranges, path.points)
     invariant never_creeps_on(ball, course, settings.rest_speed, path.points)
     invariant path.points.size < 2
-      or now.stage != :roll
-      or not could_rest(ball, course, settings.rest_speed, path.points[path.points.size - 2], now)
+      or now.point.stage != :roll
+      or not could_rest(
+        ball,
+        course,
+        settings.rest_speed,
+        path.points[path.points.size - 2],
+        now.point,
+      )
     invariant every point in path.points {
       point.is_unmeasured or not is_in_air_outside_tables(ball, course, point)
     }
 
-    step = if now.stage == :roll {
-      rolled = step_on_ground(ball, course, now, settings.time_step)
-      with_rest(ball, course, rolled, settings.rest_speed)
-    } else {
-      step_in_air(ball, course, now, landings_in_a_row, settings.time_step)
-    }
-
+    step = next_step(ball, course, now, settings)
     path.add(ball, step.reached, step.flows)
-    now = step.reached
-    if step.dent is some(dent) {
-      path.dents.push(dent)
-      landings_in_a_row += 1
-    }
-
-    if now.stage == :roll { landings_in_a_row = 0 }
-    if step.next is some(next) {
-      path.add(ball, next)
-      now = next
-    }
-
+    if step.next is some(next) { path.add(ball, next) }
+    if step.dent is some(dent) { path.dents.push(dent) }
+    now = state_after(step, now.landings_in_a_row)
     if step.ending is some(ending) {
       path.ending = ending
       break

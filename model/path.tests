@@ -2,6 +2,7 @@ import vectors { vec2 }
 import ./ball { Design }
 import ./course { Conditions }
 import ./ground { Survey, Turf }
+import ./motion { Motion }
 import ./points { Stage }
 import ./samples {
   calm, course_on, drive, fairway, green, plane, putt, survey_of, tour_ball, tour_design,

@@ -3,11 +3,6 @@
 
 part of path
 
-// So a rest speed of 0 leaves every step as it is.
-pub proof fn nothing_creeps_below_zero(ball: Ball, course: Course, motion: Motion) {
-  claim not is_creeping(ball, course, motion, 0.0)
-}
-
 proof fn within_passes(ball: Ball, course: Course, launch: Launch, settings: Settings, steps: Int) {
   require steps >= 0
   require follow.given(ball, course, launch, settings).reaches(steps)
@@ -38,8 +33,6 @@ proof fn same_until_rest(
     follow.given(ball, course, launch, settings).after(steps).now,
     follow.given(ball, course, launch, settings.without_rest()).after(steps).now,
   )
-  claim follow.given(ball, course, launch, settings).after(steps).landings_in_a_row
-    == follow.given(ball, course, launch, settings.without_rest()).after(steps).landings_in_a_row
   decreases steps
 
   if steps > 0 { same_until_rest(ball, course, launch, settings, steps - 1) }
@@ -90,12 +83,10 @@ pub proof fn path_is_cut(ball: Ball, course: Course, launch: Launch, settings: S
 
   if steps == settings.max_steps {
     prove identical(cut, whole)
-  } else if now.stage != :roll {
-    prove identical(cut, whole)
   } else {
-    step = step_on_ground(ball, course, now, settings.time_step)
-    nothing_creeps_below_zero(ball, course, step.reached.motion)
-    if identical(with_rest(ball, course, step, settings.rest_speed), step) {
+    step = next_step(ball, course, now, plain)
+    rest_only_ends_a_roll(ball, course, now, settings)
+    if identical(next_step(ball, course, now, settings), step) {
       prove identical(cut, whole)
     } else {
       prove identical(cut.points, before + [at_rest(step.reached)])

@@ -36,6 +36,15 @@ pub data Point {
   is_unmeasured: Bool,
 }
 
+// All that a ball's next step depends on.
+pub data State {
+  point: Point,
+  // Whether it has just been struck down into the turf, and has yet to make its dent.
+  is_struck_down: Bool = false,
+  // How many times it has landed since it was struck, or since it last rolled.
+  landings_in_a_row: Int = 0,
+}
+
 pub fn in_air(
   ball: Ball,
   course: Course,

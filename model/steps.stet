@@ -6,7 +6,7 @@ import ./course { Course }
 import ./cup { drops }
 import ./flight { fly }
 import ./motion { Motion }
-import ./points { Ending, Point, in_air, on_ground }
+import ./points { Ending, Point, State, in_air, on_ground }
 import ./problem { Problem }
 import ./ranges { is_marked_by }
 import ./roll { comes_to_rest, roll }
@@ -14,9 +14,9 @@ import ./rules {
   at_rest, is_creeping, is_held, is_in_cup, is_marked_after_flying, is_marked_at_takeoff,
   is_marked_on_ground,
 }
-import ./settings { step_seconds }
+import ./settings { Settings, step_seconds }
 import ./tables { FlowRange }
-import ./takeoff { gets_clear, hop_or_roll, is_roll_of, is_sinking }
+import ./takeoff { gets_clear, hop_or_roll, is_roll_of }
 
 // Where one step led. `next` is there if the ball then bounced, or changed its stage.
 pub data Step {
@@ -26,6 +26,31 @@ pub data Step {
   next: Point? = none,
   dent: Dent? = none,
   ending: Ending? = none,
+}
+
+pub fn next_step(ball: Ball, course: Course, from: State, settings: Settings) -> Step
+    fails Problem {
+  Settings { time_step, rest_speed, .. } = settings
+  if from.is_struck_down {
+    // It may come to rest at its dent, as it would after a step of a roll, unless it hops.
+    step = step_into_turf(ball, course, from.point, time_step)
+    if step.reached.stage == :roll { with_rest(ball, course, step, rest_speed) } else { step }
+  } else if from.point.stage == :roll {
+    with_rest(ball, course, step_on_ground(ball, course, from.point, time_step), rest_speed)
+  } else {
+    step_in_air(ball, course, from.point, from.landings_in_a_row, time_step)
+  }
+}
+
+// Returns the state that a step leaves a ball in.
+pub fn state_after(step: Step, earlier_landings: Int) -> State {
+  proved require 0 <= earlier_landings < Int.max_value()
+
+  landings = if step.dent is none { earlier_landings } else { earlier_landings + 1 }
+  State {
+    point: step.next else step.reached,
+    landings_in_a_row: if step.reached.stage == :roll { 0 } else { landings },
+  }
 }
 
 spec fn is_next_marked(ball: Ball, course: Course, step: Step) -> Bool {
@@ -38,7 +63,7 @@ spec fn is_marked_by_its_flows(ball: Ball, step: Step) -> Bool {
     and if step.next is some(next) { is_marked_by(ball, next, none) }
 }
 
-pub fn step_in_air(
+fn step_in_air(
   ball: Ball,
   course: Course,
   from: Point,
@@ -72,29 +97,52 @@ pub fn step_in_air(
     :in_air => Step { reached, flows }
     :at_edge => Step { reached, flows, ending: :left_map }
     :landed => {
-      after = land(ball, course, reached, earlier_landings, time_step)
-      Step { ..after, reached, flows, next: after.reached }
+      Landing { next, dent, ending } = land(ball, course, reached, earlier_landings, time_step)
+      Step { reached, flows, next, dent, ending }
     }
   }
 }
 
+// The first step of a ball that's struck down. It lands where it is, with no way there to fly.
+fn step_into_turf(ball: Ball, course: Course, from: Point, time_step: F64) -> Step fails Problem {
+  claim succeeds or fails :overflow
+  claim if succeeds { result.next is none and is_marked_by_its_flows(ball, result) }
+  claim if succeeds {
+    is_marked_on_ground(result.reached) or is_marked_at_takeoff(ball, course, from, result.reached)
+  }
+
+  claim if succeeds and result.ending is some(ending) {
+    ending == :holed and is_in_cup(course, result.reached.motion)
+  }
+
+  claim if succeeds and result.dent is some(dent) {
+    is_bounce(ball, course, from, 0, dent, result.reached)
+  }
+
+  landing = land(ball, course, from, 0, time_step)
+  Step { reached: landing.next, dent: landing.dent, ending: landing.ending }
+}
+
+// What meeting the turf did to a ball. `next` is the ball just after that.
+data Landing { next: Point, dent: Dent? = none, ending: Ending? = none }
+
 // Holes or bounces a ball that's meeting the turf, which takes no time.
-fn land(ball: Ball, course: Course, from: Point, earlier_landings: Int, time_step: F64) -> Step
+fn land(ball: Ball, course: Course, from: Point, earlier_landings: Int, time_step: F64) -> Landing
     fails Problem {
   Point { seconds, motion, .. } = from
   if holed(ball, course, motion, 0.0) is some(in_cup) {
-    return Step { reached: on_ground(seconds, in_cup), ending: :holed }
+    return Landing { next: on_ground(seconds, in_cup), ending: :holed }
   }
 
   after = bounce(ball, course.ground.surface_at(motion.position.xy()), motion, earlier_landings)
   if not after.dent.depth.is_finite() or not after.dent.speed.is_finite() { fail :overflow }
-  reached = if after.is_grounded {
+  next = if after.is_grounded {
     on_ground(seconds, after.motion)
   } else {
     hop_or_roll(ball, course, seconds, :bounce, after.motion, time_step)
   }
 
-  Step { reached, dent: after.dent }
+  Landing { next, dent: after.dent }
 }
 
 // Says whether a ball that sank deeper than its radius is in its dent, with no speed or spin.
@@ -126,14 +174,11 @@ spec fn is_bounce(
     }
 }
 
-pub fn step_on_ground(ball: Ball, course: Course, from: Point, time_step: F64) -> Step
-    fails Problem {
+fn step_on_ground(ball: Ball, course: Course, from: Point, time_step: F64) -> Step fails Problem {
   claim succeeds or fails :overflow
   claim if succeeds { is_marked_by_its_flows(ball, result) }
   claim if succeeds {
-    (is_marked_on_ground(result.reached)
-        or is_marked_at_takeoff(ball, course, from, result.reached))
-      and is_next_marked(ball, course, result)
+    is_marked_on_ground(result.reached) and is_next_marked(ball, course, result)
   }
 
   claim if succeeds and result.ending == :stopped {
@@ -144,15 +189,7 @@ pub fn step_on_ground(ball: Ball, course: Course, from: Point, time_step: F64) -
     result.next is none and is_in_cup(course, result.reached.motion)
   }
 
-  claim if succeeds and result.dent is some(dent) {
-    is_bounce(ball, course, from, 0, dent, result.reached)
-  }
-
-  // A ball that was struck down into the turf lands at its tee.
-  if from.seconds == 0.0
-      and is_sinking(from.motion, course.ground.surface_at(from.motion.position.xy()).normal()) {
-    return land(ball, course, from, 0, time_step)
-  }
+  claim if succeeds { result.dent is none }
 
   rolled = roll(ball, course.ground, from.motion, step_seconds(course, from.motion, time_step))
   reached = on_ground(from.seconds + rolled.seconds, rolled.motion)
@@ -174,8 +211,10 @@ pub fn step_on_ground(ball: Ball, course: Course, from: Point, time_step: F64) -
 }
 
 // Ends a step of a roll in rest, if the ball would only have crept on where friction can hold it.
-pub fn with_rest(ball: Ball, course: Course, step: Step, rest_speed: F64) -> Step {
-  spec rolls_on = step.reached.stage == :roll and step.ending is none and step.next is none
+fn with_rest(ball: Ball, course: Course, step: Step, rest_speed: F64) -> Step {
+  proved require step.reached.stage == :roll
+
+  spec rolls_on = step.ending is none and step.next is none
   spec rest = at_rest(step.reached)
 
   claim if rolls_on
@@ -186,7 +225,7 @@ pub fn with_rest(ball: Ball, course: Course, step: Step, rest_speed: F64) -> Ste
     identical(result, step)
   }
 
-  if step.reached.stage != :roll or step.ending is not none or step.next is not none { return step }
+  if step.ending is not none or step.next is not none { return step }
   motion = step.reached.motion
   if not comes_to_rest(ball, course.ground, motion, rest_speed) { return step }
   reached = Point { ..step.reached, motion: Motion.still_at(motion.position) }
@@ -199,4 +238,23 @@ fn holed(ball: Ball, course: Course, motion: Motion, reach: F64) -> Motion? {
   normal = course.ground.surface_at(cup).normal()
   if not drops(cup, ball.radius, motion, normal, reach) { return none }
   Motion.still_at(course.ground.point_at(cup))
+}
+
+// So a rest speed of 0 leaves every step as it is.
+pub proof fn nothing_creeps_below_zero(ball: Ball, course: Course, motion: Motion) {
+  claim not is_creeping(ball, course, motion, 0.0)
+}
+
+// A rest speed either leaves a step as it is, or stops a ball that the step left creeping.
+pub proof fn rest_only_ends_a_roll(ball: Ball, course: Course, from: State, settings: Settings) {
+  claim if next_step(ball, course, from, settings) returns cut
+      and next_step(ball, course, from, settings.without_rest()) returns whole {
+    identical(cut, whole)
+      or ((from.is_struck_down or from.point.stage == :roll)
+        and whole.reached.stage == :roll
+        and whole.next is none
+        and whole.ending is none
+        and is_creeping(ball, course, whole.reached.motion, settings.rest_speed)
+        and identical(cut, Step { ..whole, reached: at_rest(whole.reached), ending: :stopped }))
+  }
 }

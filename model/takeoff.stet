@@ -5,8 +5,7 @@ import ./course { Course }
 import ./flight { fly, load_on }
 import ./launch { Launch }
 import ./motion { Motion, gravity }
-import ./numbers { Vector }
-import ./points { Point, Stage, in_air, on_ground }
+import ./points { Point, Stage, State, in_air, on_ground }
 import ./problem { Problem }
 import ./ranges { is_marked_by }
 import ./settings { step_seconds }
@@ -18,25 +17,24 @@ const min_hop_height = 0.005
 const min_hop_speed = 0.313
 
 // A ball that's struck along the ground, as in a putt, has no flight unless its lift gives it one,
-// or the ground falls away. One that's struck down into the turf has none, and starts on the
-// ground.
-pub fn start(ball: Ball, course: Course, launch: Launch, time_step: F64) -> Point fails Problem {
+// or the ground falls away. One that's struck into the turf as fast as if it had dropped 5 mm has
+// none, and starts on the ground.
+pub fn start(ball: Ball, course: Course, launch: Launch, time_step: F64) -> State fails Problem {
   claim if launch.is_valid(course.ground) { succeeds or fails :overflow } else { fails }
-  claim if succeeds { is_marked_by(ball, result, none) }
+  claim if succeeds { is_marked_by(ball, result.point, none) }
 
   motion = launch.motion(course.ground)
   normal = course.ground.surface_at(launch.tee).normal()
-  if launch.tee_height == 0.0 and is_sinking(motion, normal) { return on_ground(0.0, motion) }
-  if launch.tee_height == 0.0 and motion.velocity.dot(normal) < min_hop_speed {
-    return hop_or_roll(ball, course, 0.0, :flight, motion.without_sinking(normal), time_step)
+  rising = motion.velocity.dot(normal)
+  is_on_turf = launch.tee_height == 0.0
+  if is_on_turf and rising <= -min_hop_speed {
+    State { point: on_ground(0.0, motion), is_struck_down: true }
+  } else if is_on_turf and rising < min_hop_speed {
+    along = motion.without_sinking(normal)
+    State { point: hop_or_roll(ball, course, 0.0, :flight, along, time_step) }
+  } else {
+    State { point: in_air(ball, course, 0.0, :flight, motion) }
   }
-
-  in_air(ball, course, 0.0, :flight, motion)
-}
-
-// Returns whether a ball is going into the turf as fast as one that has dropped 5 mm.
-pub fn is_sinking(motion: Motion, normal: Vector) -> Bool {
-  motion.velocity.dot(normal) <= -min_hop_speed
 }
 
 // Puts a ball that's leaving the turf in the air as `stage`. If it would rise under 5 mm, it stays
