@@ -63,14 +63,13 @@ pub fn fly(
   seconds = if rate * max_seconds > max_change { max_change / rate } else { max_seconds }
   whole = advance(ball, course, from, seconds)
   if not whole.motion.is_finite() { fail :overflow }
-  wind = course.wind_band(course.clearance(from.position))
-  band = Band { ..wind, high: min(wind.high, ceiling) }
-  obstructed = obstruction(ball, course, band, from, whole) else return whole
+  bounds = Bounds { wind: course.wind_band(course.clearance(from.position)), ceiling }
+  obstructed = obstruction(ball, course, bounds, from, whole) else return whole
 
   var clear = advance(ball, course, from, 0.0), blocked = obstructed
   for _ in 0..halvings {
     middle = advance(ball, course, from, (clear.seconds + blocked.seconds) / 2.0)
-    if is_clear(course, band, middle.motion) { clear = middle } else { blocked = middle }
+    if is_clear(course, bounds, middle.motion) { clear = middle } else { blocked = middle }
   }
 
   if not course.ground.has(blocked.motion.position.xy()) {
@@ -106,17 +105,26 @@ const max_cut = 1e-4
 // This bounds a step's work. It's enough for `max_cut` beside a cliff of 15 m.
 const max_looks = 256
 
+// The heights above the ground that a step has to keep to.
+data Bounds { wind: Band, ceiling: F64 }
+
 // Returns a step, or the first part of it, that doesn't end in the clear, if there is one. A step
-// that does may still have cut through a crest, or left its band, on its way.
-fn obstruction(ball: Ball, course: Course, band: Band, from: Motion, whole: AirStep) -> AirStep? {
+// that does may still have cut through a crest, or left its bounds, on its way.
+fn obstruction(
+  ball: Ball,
+  course: Course,
+  bounds: Bounds,
+  from: Motion,
+  whole: AirStep,
+) -> AirStep? {
   claim if result is some(part) {
     ball.is_measured_over(part.flows) == not strays(ball, course, from, part.seconds)
   }
 
   (start, end) = (course.clearance(from.position), course.clearance(whole.motion.position))
   wander = max_wander(course, from, whole)
-  if min(start, end) - wander > max(band.low, 0.0)
-      and max(start, end) + wander < band.high
+  if min(start, end) - wander > max(bounds.wind.low, 0.0)
+      and max(start, end) + wander < min(bounds.wind.high, bounds.ceiling)
       and course.ground.has(whole.motion.position.xy()) {
     return none
   }
@@ -125,7 +133,7 @@ fn obstruction(ball: Ball, course: Course, band: Band, from: Motion, whole: AirS
   looks = (wander / max_cut).sqrt().ceil().to_int_clamped(1, max_looks)
   for look in 1..=looks {
     part = advance(ball, course, from, whole.seconds * (F64(look) / F64(looks)))
-    if not is_clear(course, band, part.motion) { return part }
+    if not is_clear(course, bounds, part.motion) { return part }
   }
 
   none
@@ -141,10 +149,14 @@ fn max_wander(course: Course, from: Motion, step: AirStep) -> F64 {
   (swerve * (1.0 + most.slope) + most.curvature * run * run) / 8.0
 }
 
-// Returns whether a ball is on the map, above the ground and in its band of wind.
-fn is_clear(course: Course, band: Band, motion: Motion) -> Bool {
+// Returns whether a ball is on the map, above the ground, in its band of wind and under its
+// ceiling.
+fn is_clear(course: Course, bounds: Bounds, motion: Motion) -> Bool {
   height = course.clearance(motion.position)
-  course.ground.has(motion.position.xy()) and height > 0.0 and band.low <= height < band.high
+  course.ground.has(motion.position.xy())
+    and height > 0.0
+    and bounds.wind.low <= height < bounds.wind.high
+    and height < bounds.ceiling
 }
 
 // How fast each part of a motion is changing.

@@ -16,7 +16,7 @@ import ./rules {
 }
 import ./settings { Settings, step_seconds }
 import ./tables { FlowRange }
-import ./takeoff { gets_clear, hop_or_roll, is_roll_of }
+import ./takeoff { hop_or_roll, is_roll_of, stays_up_for }
 
 // Where one step led. `next` is there if the ball then bounced, or changed its stage.
 pub data Step {
@@ -202,7 +202,7 @@ fn step_on_ground(ball: Ball, course: Course, from: Point, time_step: F64) -> St
   match rolled.progress {
     :at_rest => Step { reached, ending: :stopped }
     :at_edge => Step { reached, ending: :left_map }
-    :lifted_off if gets_clear(ball, course, rolled.motion, time_step, rolled.seconds) => Step {
+    :lifted_off if stays_up_for(ball, course, rolled.motion, rolled.seconds, time_step) => Step {
       reached,
       next: in_air(ball, course, reached.seconds, :bounce, rolled.motion),
     }

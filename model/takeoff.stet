@@ -5,12 +5,13 @@ import ./course { Course }
 import ./flight { fly, load_on }
 import ./launch { Launch }
 import ./motion { Motion, gravity }
+import ./numbers { Vector }
 import ./points { Point, Stage, State, in_air, on_ground }
 import ./problem { Problem }
 import ./ranges { is_marked_by }
 import ./settings { step_seconds }
 
-// In meters. A ball that would rise less than this stays in the grass.
+// In meters. A ball that's lower than this is still in the grass.
 const min_hop_height = 0.005
 
 // With no lift, a ball that leaves level turf more slowly than this, in m/s, would rise under 5 mm.
@@ -37,8 +38,7 @@ pub fn start(ball: Ball, course: Course, launch: Launch, time_step: F64) -> Stat
   }
 }
 
-// Puts a ball that's leaving the turf in the air as `stage`. If it would rise under 5 mm, it stays
-// in the grass and rolls.
+// Puts a ball that's leaving the turf in the air as `stage` if it hops. Otherwise it rolls.
 pub fn hop_or_roll(
   ball: Ball,
   course: Course,
@@ -55,19 +55,31 @@ pub fn hop_or_roll(
   }
 
   normal = course.ground.surface_at(motion.position.xy()).normal()
-  rising = motion.velocity.dot(normal)
-  if rising >= min_hop_speed { return in_air(ball, course, seconds, stage, motion) }
+  if hops(ball, course, motion, normal, time_step) {
+    in_air(ball, course, seconds, stage, motion)
+  } else {
+    on_ground(seconds, motion.along_ground(normal))
+  }
+}
 
-  // Lift bears a share of the ball's weight, and may bear all of it. If it's enough for a hop as
-  // the ball sets off, the ball needs only to stay up for a step, though its lift may then fade.
+// Returns whether a ball that's leaving the turf gets into the air. There are three ways that it
+// can.
+fn hops(ball: Ball, course: Course, motion: Motion, normal: Vector, time_step: F64) -> Bool
+    fails Problem {
+  // It's fast enough to rise 5 mm from a plane, with no lift.
+  rising = motion.velocity.dot(normal)
+  if rising >= min_hop_speed { return true }
+
+  // It's fast enough with the share of its weight that its lift bears as it sets off. That lift may
+  // then fade and leave it lower, so it needs only to stay up for a step.
   borne = load_on(ball, course, motion).acceleration.dot(normal) / gravity
   is_lifted = rising * rising >= min_hop_speed * min_hop_speed * (1.0 - borne)
-  long_enough = if is_lifted { step_seconds(course, motion, time_step) } else { F64.infinity() }
-  if gets_clear(ball, course, motion, time_step, long_enough) {
-    return in_air(ball, course, seconds, stage, motion)
+  if is_lifted {
+    return stays_up_for(ball, course, motion, step_seconds(course, motion, time_step), time_step)
   }
 
-  on_ground(seconds, motion.along_ground(normal))
+  // It's slower, but gets 5 mm up all the same, as it may where the ground falls away.
+  rises_out_of_grass(ball, course, motion, time_step)
 }
 
 // Says whether a ball was too slow to hop by itself, and has lost only its speed off the turf.
@@ -80,10 +92,28 @@ pub spec fn is_roll_of(course: Course, leaving: Motion, point: Point) -> Bool {
 // This bounds the work of looking ahead. A ball that's in the air for so many steps is flying.
 const max_steps_ahead = 10_000
 
-// Returns whether a ball that's leaving the ground would rise out of the grass, or stay off the
-// ground for `seconds`, before it touches again. The air may press it down, or the ground may rise
-// before it falls away, so this takes the very steps that the ball would.
-pub fn gets_clear(ball: Ball, course: Course, from: Motion, time_step: F64, seconds: F64) -> Bool
+// Returns whether a ball would rise out of the grass before it touches the ground again. The air
+// may press it down, or the ground may rise before it falls away, so this takes the very steps that
+// the ball would.
+fn rises_out_of_grass(ball: Ball, course: Course, from: Motion, time_step: F64) -> Bool
+    fails Problem {
+  claim succeeds or fails :overflow
+
+  var motion = from
+  for _ in 0..max_steps_ahead {
+    flown =
+      fly(ball, course, motion, step_seconds(course, motion, time_step), ceiling: min_hop_height)
+    if flown.arrival != :in_air { return false }
+    motion = flown.motion
+    if is_out_of_grass(course, motion) { break }
+  }
+
+  true
+}
+
+// Returns whether a ball would stay off the ground for `seconds`, however low. One that's out of
+// the grass sooner is flying already, so this looks no further.
+pub fn stays_up_for(ball: Ball, course: Course, from: Motion, seconds: F64, time_step: F64) -> Bool
     fails Problem {
   claim succeeds or fails :overflow
 
@@ -94,8 +124,12 @@ pub fn gets_clear(ball: Ball, course: Course, from: Motion, time_step: F64, seco
     if flown.arrival != :in_air { return false }
     motion = flown.motion
     left -= flown.seconds
-    if left <= 0.0 or course.clearance(motion.position) >= min_hop_height { break }
+    if left <= 0.0 or is_out_of_grass(course, motion) { break }
   }
 
   true
+}
+
+fn is_out_of_grass(course: Course, motion: Motion) -> Bool {
+  course.clearance(motion.position) >= min_hop_height
 }
