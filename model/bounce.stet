@@ -34,17 +34,22 @@ const softening = 5.0
 // The most times that a ball lands in a row, with no roll in between.
 pub const max_landings = 23
 
+// In m/s. The first landing in a row has no limit on its rebound, and the second has this one.
+const second_max_rebound = 20.0
+
+// The share of that limit that each later landing takes off.
+const rebound_fade = 1.0 / 6.0
+
 // A dent's wall turns forward speed into height, and a slope or a tailwind can give that speed back
-// forever. So each landing in a row has a lower limit, in m/s, on how fast the ball leaves the
-// turf. An ordinary shot's hops die away before they meet it.
+// forever. So each landing in a row has a lower limit on how fast the ball leaves the turf. An
+// ordinary shot's hops die away before they meet it.
 fn max_rebound(earlier_landings: Int) -> F64 {
   if earlier_landings <= 0 { return F64.infinity() }
-  if earlier_landings >= max_landings - 1 { return 0.0 }
-  20.0 * (5.0 / 6.0).powi(earlier_landings - 1)
+  second_max_rebound * (1.0 - rebound_fade).powi(earlier_landings - 1)
 }
 
 // `earlier_landings` counts those since the ball was struck, or since it last rolled.
-pub fn bounce(ball: Ball, surface: Surface, from: Motion, earlier_landings: Int = 0) -> Bounce {
+pub fn bounce(ball: Ball, surface: Surface, from: Motion, earlier_landings: Int) -> Bounce {
   normal = surface.normal()
   sinking = max(-from.velocity.dot(normal), 0.0)
   sliding = along_plane(from.velocity, normal)
@@ -77,11 +82,9 @@ pub fn bounce(ball: Ball, surface: Surface, from: Motion, earlier_landings: Int 
   }
 
   rebound = collide(ball, turf, wall, from).without_sinking(normal)
-  Bounce {
-    motion: rebound.rising_at_most(normal, max_rebound(earlier_landings)),
-    dent,
-    is_grounded: earlier_landings >= max_landings - 1,
-  }
+  is_last = earlier_landings >= max_landings - 1
+  limit = if is_last { 0.0 } else { max_rebound(earlier_landings) }
+  Bounce { motion: rebound.rising_at_most(normal, limit), dent, is_grounded: is_last }
 }
 
 // Bounces a rigid ball off a plane. Friction acts until the ball stops slipping, or for all of the

@@ -13,7 +13,7 @@ fn land(
 ) -> Bounce {
   velocity = vec3(forward, 0.0, -down)
   motion = Motion { position: Vector.zero(), velocity, spin: vec3(0.0, -backspin, 0.0) }
-  bounce(Ball.new(design), Surface { height: 0.0, slope: vec2(0.0, 0.0), turf }, motion)
+  bounce(Ball.new(design), Surface { height: 0.0, slope: vec2(0.0, 0.0), turf }, motion, 0)
 }
 
 test "on a hard surface, a ball that grips leaves rolling, at 5/7 of its speed" {

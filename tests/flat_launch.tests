@@ -131,7 +131,7 @@ test "a ball that's struck along any ground, or lands on it, flies if it would r
     at = path.find_where(point => point.stage != :flight) else continue
     if at == 0 { continue }
     landing = path[at - 1].motion
-    after = bounce(ball, course.ground.surface_at(landing.position.xy()), landing)
+    after = bounce(ball, course.ground.surface_at(landing.position.xy()), landing, 0)
     if not after.is_grounded and would_rise(ball, course, after.motion, 0.006) {
       expect path[at].stage == :bounce
     }

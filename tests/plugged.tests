@@ -80,7 +80,7 @@ test "a ball is plugged just if its dent is deeper than its own radius" {
   firmness = design.mass * 15.0 * 15.0 / (2.0 * pi * radius * (share * radius).powi(2))
   level = Surface { height: 0.0, slope: vec2(0.0, 0.0), turf: Turf { ..fairway, firmness } }
   (velocity, spin) = (vec3(20.0, 0.0, -15.0), vec3(0.0, -300.0, 0.0))
-  after = bounce(Ball.new(design), level, Motion { position: Vector.zero(), velocity, spin })
+  after = bounce(Ball.new(design), level, Motion { position: Vector.zero(), velocity, spin }, 0)
   expect (after.motion == Motion.still_at(Vector.zero())) == (share > 1.0)
 }
 
