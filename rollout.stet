@@ -134,7 +134,29 @@ export fn play(ball: Ball, course: Course, launch: Launch, settings: Settings) -
       and is_shared_by_stage(result.left, result.path, launch.tee, ahead.perpendicular())
   }
 
-  shot_along(follow(ball, course, launch, settings), launch)
+  Played { shot, .. } = play_with_ranges(ball, course, launch, settings)
+  shot
+}
+
+// A shot, and the ranges of its flows, which only a trial reports.
+data Played { shot: Shot, ranges: Ranges }
+
+fn play_with_ranges(ball: Ball, course: Course, launch: Launch, settings: Settings) -> Played
+    fails Problem {
+  claim if succeeds { explains_marks(ball, result.ranges, [result.shot.coverage]) }
+
+  Path { points, dents, ending, ranges } = follow(ball, course, launch, settings)
+  aim = direction(launch.aim_degrees)
+  shot = Shot {
+    coverage: coverage_of(points),
+    ending,
+    forward: measure(points, launch.tee, aim),
+    left: measure(points, launch.tee, aim.perpendicular()),
+    path: points,
+    dents,
+  }
+
+  Played { shot, ranges }
 }
 
 // **Only cut short.** A rest speed either leaves a shot as it is, or stops it at one of its points.
@@ -154,18 +176,6 @@ pub proof fn rest_speed_only_cuts_short(
   if follow(ball, course, launch, settings) succeeds
       and follow(ball, course, launch, settings.without_rest()) succeeds {
     path_is_cut(ball, course, launch, settings)
-  }
-}
-
-fn shot_along(take path: Path, launch: Launch) -> Shot fails Problem {
-  aim = direction(launch.aim_degrees)
-  Shot {
-    coverage: coverage_of(path.points),
-    ending: path.ending,
-    forward: measure(path.points, launch.tee, aim),
-    left: measure(path.points, launch.tee, aim.perpendicular()),
-    path: take path.points,
-    dents: take path.dents,
   }
 }
 
@@ -230,7 +240,26 @@ export fn compare(
     result.is_complete == not (is_cut_short(result.baseline) or is_cut_short(result.design))
   }
 
-  comparison_of(play(baseline, course, launch, settings), play(design, course, launch, settings))
+  Compared { comparison, .. } = compare_with_ranges(baseline, design, course, launch, settings)
+  comparison
+}
+
+data Compared { comparison: Comparison, baseline_ranges: Ranges, design_ranges: Ranges }
+
+fn compare_with_ranges(
+  baseline: Ball,
+  design: Ball,
+  course: Course,
+  launch: Launch,
+  settings: Settings,
+) -> Compared fails Problem {
+  before = play_with_ranges(baseline, course, launch, settings)
+  after = play_with_ranges(design, course, launch, settings)
+  Compared {
+    baseline_ranges: before.ranges,
+    design_ranges: after.ranges,
+    comparison: comparison_of(take before.shot, take after.shot),
+  }
 }
 
 fn comparison_of(take before: Shot, take after: Shot) -> Comparison fails Problem {

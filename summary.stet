@@ -85,8 +85,9 @@ fn summarize(rows: [Row]) -> Summary? {
 }
 
 fn worst_coverage(rows: [Row]) -> Coverage {
-  if rows.any(row => row.coverage == :left_in_flight) { return :left_in_flight }
-  if rows.any(row => row.coverage == :left_in_bounce) { :left_in_bounce } else { :measured }
+  var worst = Coverage.measured
+  for row in rows { worst = worse(worst, row.coverage) }
+  worst
 }
 
 // Returns the least and the greatest of the counted rows, if there are any.

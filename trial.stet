@@ -48,8 +48,8 @@ pub data Trial {
 // Why a trial was refused. It has nothing to free.
 pub data Refusal {
   problem: Problem,
-  // The first launch that was refused, counting from 0. It's none for bad settings or an empty
-  // list.
+  // The first launch that was refused, counting from 0. It's none for bad settings, an empty list
+  // or a bad mark.
   place: Int?,
 }
 
@@ -133,19 +133,20 @@ export fn trial(
     invariant explains_marks(baseline, baseline_ranges, baseline_marks)
     invariant explains_marks(design, design_ranges, design_marks)
 
-    run = run_launch(baseline, design, course, launch, settings, accepted) catch problem {
+    compared = compare_with_ranges(baseline, design, course, launch, settings) catch problem {
       fail Refusal { problem, place }
     }
 
+    row = row_of(compared.comparison, accepted)
     proof one_more_shot(
-      baseline, baseline_ranges, baseline_marks, run.baseline_ranges, run.row.baseline.coverage,
+      baseline, baseline_ranges, baseline_marks, compared.baseline_ranges, row.baseline.coverage,
     )
     proof one_more_shot(
-      design, design_ranges, design_marks, run.design_ranges, run.row.design.coverage,
+      design, design_ranges, design_marks, compared.design_ranges, row.design.coverage,
     )
-    rows.push(run.row)
-    baseline_ranges = baseline_ranges.union(run.baseline_ranges)
-    design_ranges = design_ranges.union(run.design_ranges)
+    rows.push(row)
+    baseline_ranges = baseline_ranges.union(compared.baseline_ranges)
+    design_ranges = design_ranges.union(compared.design_ranges)
   }
 
   Trial {
@@ -219,49 +220,6 @@ spec fn severity(coverage: Coverage) -> Int {
     :left_in_bounce => 1
     :left_in_flight => 2
   }
-}
-
-// All that a trial keeps of one launch.
-data Run { row: Row, baseline_ranges: Ranges, design_ranges: Ranges }
-
-// Takes the same steps as `compare`, and also keeps each path's ranges.
-fn run_launch(
-  baseline: Ball,
-  design: Ball,
-  course: Course,
-  launch: Launch,
-  settings: Settings,
-  accepted: Coverage,
-) -> Run fails Problem {
-  claim if succeeds {
-    compare(baseline, design, course, launch, settings) returns alone
-      and is_row_of(result.row, alone)
-  }
-
-  (before, baseline_ranges) = play_with_ranges(baseline, course, launch, settings)
-  (after, design_ranges) = play_with_ranges(design, course, launch, settings)
-  Run { row: row_of(comparison_of(before, after), accepted), baseline_ranges, design_ranges }
-}
-
-fn play_with_ranges(
-  ball: Ball,
-  course: Course,
-  launch: Launch,
-  settings: Settings,
-) -> (Shot, Ranges) fails Problem {
-  claim if succeeds {
-    play(ball, course, launch, settings) returns shot and identical(result.0, shot)
-  }
-
-  claim if fails problem {
-    play(ball, course, launch, settings) fails same and same == problem
-  }
-
-  claim if succeeds { explains_marks(ball, result.1, [result.0.coverage]) }
-
-  path = follow(ball, course, launch, settings)
-  ranges = path.ranges
-  (shot_along(path, launch), ranges)
 }
 
 fn row_of(both: Comparison, accepted: Coverage) -> Row {
