@@ -85,8 +85,17 @@ fn summarize(rows: [Row]) -> Summary? {
 }
 
 fn worst_coverage(rows: [Row]) -> Coverage {
+  claim every row in rows { severity(row.coverage) <= severity(result) }
+  claim rows.is_empty() or any row in rows { row.coverage == result }
+
   var worst = Coverage.measured
-  for row in rows { worst = worse(worst, row.coverage) }
+  for at, row in rows {
+    invariant every done in rows[..at] { severity(done.coverage) <= severity(worst) }
+    invariant worst == :measured or any done in rows[..at] { done.coverage == worst }
+
+    worst = worse(worst, row.coverage)
+  }
+
   worst
 }
 

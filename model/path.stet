@@ -14,7 +14,7 @@ import ./rules {
   is_in_air_outside_tables, is_in_cup, is_marked_exactly, is_struck_down, never_creeps_on,
 }
 import ./settings { Settings }
-import ./steps { next_step, rest_only_ends_a_roll, state_after }
+import ./steps { Step, next_step, rest_only_ends_a_roll, state_after }
 import ./tables { FlowRange }
 import ./takeoff { start }
 
@@ -96,6 +96,10 @@ pub fn follow(ball: Ball, course: Course, launch: Launch, settings: Settings) ->
       )
     invariant every point in path.points {
       point.is_unmeasured or not is_in_air_outside_tables(ball, course, point)
+    }
+
+    invariant if is_struck_down(course, launch) {
+      path.ranges.flight is none and every point in path.points { point.stage != :flight }
     }
 
     step = next_step(ball, course, now, settings)

@@ -35,7 +35,11 @@ proof fn same_until_rest(
   )
   decreases steps
 
-  if steps > 0 { same_until_rest(ball, course, launch, settings, steps - 1) }
+  if steps > 0 {
+    same_until_rest(ball, course, launch, settings, steps - 1)
+    now = follow.given(ball, course, launch, settings).after(steps - 1).now
+    rest_only_ends_a_roll(ball, course, now, settings)
+  }
 }
 
 // Later steps only add points.
@@ -59,6 +63,47 @@ proof fn points_are_kept(
   }
 }
 
+// A step that reaches just one point adds it to the path, whether or not that ends the shot.
+proof fn adds_its_point(
+  ball: Ball,
+  course: Course,
+  launch: Launch,
+  settings: Settings,
+  steps: Int,
+  step: Step,
+) {
+  require follow(ball, course, launch, settings) succeeds
+  require 0 <= steps < settings.max_steps
+  require follow.given(ball, course, launch, settings).reaches(steps)
+  require next_step(
+    ball,
+    course,
+    follow.given(ball, course, launch, settings).after(steps).now,
+    settings,
+  ) returns taken and identical(taken, step)
+  require step.next is none
+
+  spec before = follow.given(ball, course, launch, settings).after(steps).path.points
+  claim if step.ending is some(ending) {
+    identical(follow(ball, course, launch, settings).points, before + [step.reached])
+      and follow(ball, course, launch, settings).ending == ending
+  } else {
+    (before + [step.reached]).is_prefix_of(follow(ball, course, launch, settings).points)
+  }
+
+  within_passes(ball, course, launch, settings, steps)
+  if step.ending is none {
+    prove steps < follow.given(ball, course, launch, settings).passes()
+    points_are_kept(ball, course, launch, settings, steps + 1)
+    prove identical(
+      follow.given(ball, course, launch, settings).after(steps + 1).path.points,
+      before + [step.reached],
+    )
+  } else {
+    prove steps == follow.given(ball, course, launch, settings).passes()
+  }
+}
+
 pub proof fn path_is_cut(ball: Ball, course: Course, launch: Launch, settings: Settings) {
   require follow(ball, course, launch, settings) succeeds
   require follow(ball, course, launch, settings.without_rest()) succeeds
@@ -76,24 +121,31 @@ pub proof fn path_is_cut(ball: Ball, course: Course, launch: Launch, settings: S
   same_until_rest(ball, course, launch, settings, steps)
   before = follow.given(ball, course, launch, settings).after(steps).path.points
   now = follow.given(ball, course, launch, settings).after(steps).now
+  prove identical(before.last(), now.point)
+  prove not now.is_struck_down or now.point.stage == :roll
   within_passes(ball, course, launch, plain, steps)
-  if steps < follow.given(ball, course, launch, plain).passes() {
-    points_are_kept(ball, course, launch, plain, steps + 1)
-  }
-
   if steps == settings.max_steps {
     prove identical(cut, whole)
   } else {
+    rested = next_step(ball, course, now, settings)
     step = next_step(ball, course, now, plain)
     rest_only_ends_a_roll(ball, course, now, settings)
-    if identical(next_step(ball, course, now, settings), step) {
+    if identical(rested, step) {
+      prove rested.ending is not none
+      if steps < follow.given(ball, course, launch, plain).passes() {
+        points_are_kept(ball, course, launch, plain, steps + 1)
+      }
+
+      prove steps == follow.given(ball, course, launch, plain).passes()
+      prove cut.ending == whole.ending
+      prove identical(cut.dents, whole.dents)
+      prove identical(cut.points, whole.points)
+      prove identical(cut.ranges, whole.ranges)
       prove identical(cut, whole)
     } else {
+      adds_its_point(ball, course, launch, settings, steps, rested)
+      adds_its_point(ball, course, launch, plain, steps, step)
       prove identical(cut.points, before + [at_rest(step.reached)])
-      prove identical(
-        follow.given(ball, course, launch, plain).after(steps + 1).path.points,
-        before + [step.reached],
-      )
     }
   }
 }

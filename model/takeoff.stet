@@ -9,6 +9,7 @@ import ./numbers { Vector }
 import ./points { Point, Stage, State, in_air, on_ground }
 import ./problem { Problem }
 import ./ranges { is_marked_by }
+import ./rules { is_struck_down }
 import ./settings { step_seconds }
 
 // In meters. A ball that's lower than this is still in the grass.
@@ -23,6 +24,8 @@ const min_hop_speed = 0.313
 pub fn start(ball: Ball, course: Course, launch: Launch, time_step: F64) -> State fails Problem {
   claim if launch.is_valid(course.ground) { succeeds or fails :overflow } else { fails }
   claim if succeeds { is_marked_by(ball, result.point, none) }
+  claim if succeeds { result.is_struck_down == is_struck_down(course, launch) }
+  claim if succeeds and result.is_struck_down { result.point.stage == :roll }
 
   motion = launch.motion(course.ground)
   normal = course.ground.surface_at(launch.tee).normal()
