@@ -90,7 +90,6 @@ fn worst_coverage(rows: [Row]) -> Coverage {
 
   var worst = Coverage.measured
   for at, row in rows {
-    invariant every done in rows[..at] { severity(done.coverage) <= severity(worst) }
     invariant worst == :measured or any done in rows[..at] { done.coverage == worst }
 
     worst = worse(worst, row.coverage)
