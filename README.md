@@ -1,28 +1,108 @@
 # From Launch to Last Roll
 
-`rollout` is a library, written in Stet, for a golf ball lab's C program. It flies a spinning ball
-through layered wind, dents the turf at each bounce, and rolls the ball until it stops or drops. It
-gives two balls the same shot, and says how much of the extra distance came from each stage. A
-trial does that over many launches.
+`rollout` is a library for a golf ball lab that has wind tunnel measurements, and wants to know what
+they mean on a course. It's written in Stet, and called from C. It flies a spinning ball through
+layered wind, dents the turf at each bounce, and rolls the ball until it stops or drops. Its main job
+is to give two balls the same shot, and say how much of the extra distance came from flight, bounce
+and roll. A trial does that over many launches.
 
-## Try it
+## Compare two balls
+This whole program is in [hosts/c/first.c](hosts/c/first.c). It drives two balls that differ only in
+their drag.
 
-    stet build --lib c rollout.stet -o dist/c
-    cc -O2 -iquote dist/c hosts/c/lab.c dist/c/librollout.a -pthread -lm -o dist/lab
-    dist/lab
+```c
+#include <stdio.h>
+#include <stdlib.h>
+#include "rollout.h"
 
-The first of its four comparisons, in meters, is:
+// A list with no capacity stays ours. The library copies what it needs.
+#define LIST(array) {.data = (array), .size = sizeof(array) / sizeof *(array)}
 
-    driver    flight  bounce    roll   total
-      old     234.62   11.55    8.12  254.29  stopped
-      new     241.43   11.55    7.96  260.94  stopped
-      extra     6.81    0.00   -0.16    6.65  hops outside the tables
+// These measurements are made up. Each Reynolds number has a row, with a value for each spin ratio.
+static double reynolds[] = {40e3, 240e3}, spin_ratios[] = {0.02, 1.0};
+static double lift[] = {0.11, 0.70, 0.11, 0.70};
+static double old_drag[] = {0.26, 0.52, 0.21, 0.47}, new_drag[] = {0.25, 0.51, 0.20, 0.46};
 
-Then it prints a trial. `dist/lab --paths` prints the comparisons' paths as CSV. `test/hosts.sh`
-builds and runs the C tests. To build for shipping, write `release` in place of `build`.
+static void give_up(rollout_Problem problem) {
+  rollout_Str message = rollout_Problem_message(problem);
+  fprintf(stderr, "%.*s\n", (int)message.size, message.data);
+  exit(1);
+}
 
-## Calling it
-Start from [hosts/c/lab.c](hosts/c/lab.c). `dist/c/rollout.h` explains every field.
+static rollout_Ball make_ball(rollout_F64List drag) {
+  rollout_BallOrProblem ball = rollout_Ball_new(&(rollout_Design){
+    .mass = 0.0459, .diameter = 0.0427, .inertia = 0.4, .spin_decay = 2e-5,
+    .lift = {LIST(reynolds), LIST(spin_ratios), LIST(lift)},
+    .drag = {LIST(reynolds), LIST(spin_ratios), drag},
+  });
+  if (ball.kind == rollout_BallOrProblem_failed) give_up(ball.failed);
+  return ball.ok;
+}
+
+int main(void) {
+  rollout_Ball old_ball = make_ball((rollout_F64List)LIST(old_drag));
+  rollout_Ball new_ball = make_ball((rollout_F64List)LIST(new_drag));
+
+  // The course is a level fairway, 500 m square, with no wind and no cup.
+  double heights[] = {0, 0, 0, 0};
+  rollout_Turf turfs[] = {
+    {.firmness = 1e6, .restitution = 0.5, .grip = 0.4, .rolling_resistance = 0.2, .drag = 0.04},
+  };
+  rollout_CourseOrProblem course = rollout_Course_new(&(rollout_Conditions){
+    .ground = {.origin = {-10, -250}, .spacing = 500, .columns = 2,
+               .heights = LIST(heights), .turfs = LIST(turfs)},
+    .air = {.density = 1.225, .viscosity = 1.8e-5},
+  });
+  if (course.kind == rollout_CourseOrProblem_failed) give_up(course.failed);
+
+  rollout_Launch drive = {.tee_height = 0.03, .speed = 70, .elevation_degrees = 11, .spin_rpm = 2700};
+  rollout_Settings settings = rollout_Settings_standard();
+  rollout_ComparisonOrProblem both = rollout_compare(&old_ball, &new_ball, &course.ok, &drive, &settings);
+  if (both.kind == rollout_ComparisonOrProblem_failed) give_up(both.failed);
+
+  const char *marks[] = {"measured", "left_in_bounce", "left_in_flight"};
+  rollout_Distances cm = both.ok.extra_forward;
+  printf("The new ball gains %.2f m: %.2f in flight, %.2f in bounce and %.2f in roll.\n",
+         cm.total / 100.0, cm.flight / 100.0, cm.bounce / 100.0, cm.roll / 100.0);
+  printf("The comparison is %s, and its coverage is %s.\n",
+         both.ok.is_complete ? "complete" : "not complete", marks[both.ok.coverage]);
+
+  rollout_drop_Comparison(&both.ok);
+  rollout_drop_Course(&course.ok);
+  rollout_drop_Ball(&new_ball);
+  rollout_drop_Ball(&old_ball);
+}
+```
+
+Run these commands in the project's top folder.
+
+```sh
+stet build --lib c rollout.stet -o dist/c
+cc -O2 -iquote dist/c hosts/c/first.c dist/c/librollout.a -pthread -lm -o dist/first
+dist/first
+```
+
+The program prints this.
+
+```text
+The new ball gains 6.19 m: 5.71 in flight, 0.39 in bounce and 0.09 in roll.
+The comparison is complete, and its coverage is left_in_bounce.
+```
+
+**Look at two things before you trust a distance.**
+- A shot's `coverage`, or its *mark*, is `measured`, `left_in_bounce` or `left_in_flight`. The last two
+  mean that the ball left the tables' range, in a later hop or in its flight, and the nearest
+  measurements stood in. A comparison has the worse of its two marks. Each point's `flow` says where
+  in the tables the ball was, and so what to measure next.
+- A shot's `ending` is `stopped` or `holed` if it's whole, and `left_map` or `out_of_steps` if it's only
+  part of one. A comparison `is_complete` if both of its shots are whole.
+
+The bounce is a simple model, after Penner's "The run of a golf ball" (2002), so fit each turf's numbers
+to your own drop and roll tests. [NOTES.md](NOTES.md) ends with the model's limits that could mislead a
+lab, and their sizes.
+
+## The calls
+`dist/c/rollout.h` explains every field. To build for shipping, write `release` in place of `build`.
 
 | Call | Takes | Gives | Free it with |
 |-|-|-|-|
@@ -35,17 +115,36 @@ Start from [hosts/c/lab.c](hosts/c/lab.c). `dist/c/rollout.h` explains every fie
 Each result has a `kind`, and then either `ok` or `failed`, which `rollout_Problem_message` puts in
 words. Balls and courses copy what they're given, and threads may share them. Units are SI and z is
 up, but a field named `_degrees` or `_rpm` is in those, and `Distances` are in centimeters.
+They're given `forward`, along the line of aim, and to its `left`.
 
-**Look at two things before you trust a distance.**
-- `coverage` is `measured`, `left_in_bounce` or `left_in_flight`. The last two mean that the ball
-  left the tables' range, and the nearest measurements stood in. Each point's `flow` says where in
-  the tables it was, and so what to measure next. Hops use the tables too, and mark only the
-  bounce if they leave them.
-- `ending` is `stopped` or `holed` for a whole shot, and `left_map` or `out_of_steps` for part of one.
+[hosts/c/lab.c](hosts/c/lab.c), the *small caller*, is a fuller example, with slopes, two turfs, wind, a
+cup and a trial. Build it in the same way. With `--paths`, it prints its comparisons' paths as CSV.
 
-The bounce is a simple model, after Penner's "The run of a golf ball" (2002). Fit each turf's numbers
-to your own drop and roll tests. The tables in the caller are made up. [NOTES.md](NOTES.md) ends with
-the model's limits that could mislead a lab, and their sizes.
+## Trials
+One shot is a poor basis for judging a design, so `rollout_trial` compares the balls on a list of
+launches. `run_trial` in the small caller shows how. It keeps no paths or dents, so 10,000 drives need
+about 5 MB while it runs, and 2 MB afterward.
+
+- **`rows`** has what `rollout_compare` gives for each launch, and a `verdict`. A launch is
+  `unfinished` unless both balls stopped or were holed. Otherwise it's `marked` if either ball's
+  mark is worse than the one that you accept, and otherwise it's `counted`, for both balls. Most full
+  shots have hops that are too slow for the tables, so accepting only `measured` leaves out nearly
+  all of them.
+- **`summary`** is of the counted launches, and is none if there aren't any. It has their worst
+  mark, and their averages in whole centimeters, `forward` and `left`. For the extra forward total it
+  has how many gained, tied and lost, the least and the greatest with their places, and the
+  standard error of the mean, which is none for one launch.
+- **The averages** are rounded up or down so that the stages add up to each total, and the baseline
+  plus the extra is the design. So one may not be the nearest centimeter, but the extra total
+  always is, with halves away from zero. The order of the launches never changes one.
+- **`baseline_ranges` and `design_ranges`** say what to measure next. They have the least and greatest
+  Reynolds number and spin ratio in the ball's flights, and in its hops, over every launch, counted
+  or not. They cover every flow that could mark a shot, even between a path's points, and no other.
+  A range is none if the ball was never in that stage. New measurements will change the shots a
+  little, so leave a margin.
+- **A refusal** has a `problem`, and the `place` of the first launch that a comparison would refuse,
+  counting from 0. Bad settings, an empty list and an unknown mark come first, in that order, and have
+  no place.
 
 ## Struck-down balls
 A ball is *struck down* if it's struck from the ground and goes into it at 0.313 m/s or more, as if it
@@ -96,31 +195,6 @@ distances are measured to it. The points before it don't change.
 - A ball in the air is never at rest. A step that holes the ball, lifts it off the ground or takes it
   off the map does so with any rest speed.
 - A ball that would have crept into the cup later stays short.
-
-## Trials
-One shot is a poor basis for judging a design, so `rollout_trial` compares the balls on a list of
-launches. `run_trial` in the caller shows how. It keeps no paths or dents, so 10,000 drives need
-about 5 MB while it runs, and 2 MB afterward.
-
-- **`rows`** has what `rollout_compare` gives for each launch, and a `verdict`. A launch is
-  `unfinished` unless both balls stopped or were holed. Otherwise it's `marked` if either ball's
-  mark is worse than the one that you accept, and otherwise it's `counted`. Most full shots have
-  hops that are too slow for the tables, so accepting only `measured` leaves out nearly all of them.
-- **`summary`** is of the counted launches, and is none if there aren't any. It has their worst
-  mark, and their averages in whole centimeters, `forward` and `left`. For the extra forward total it
-  has how many gained, tied and lost, the least and the greatest with their places, and the
-  standard error of the mean, which is none for one launch.
-- **The averages** are rounded up or down so that the stages add up to each total, and the baseline
-  plus the extra is the design. So one may not be the nearest centimeter, but the extra total
-  always is, with halves away from zero. The order of the launches never changes one.
-- **`baseline_ranges` and `design_ranges`** say what to measure next. They have the least and greatest
-  Reynolds number and spin ratio in the ball's flights, and in its hops, over every launch, counted
-  or not. They cover every flow that could mark a shot, even between a path's points, and no other.
-  A range is none if the ball was never in that
-  stage. New measurements will change the shots a little, so leave a margin.
-- **A refusal** has a `problem`, and the `place` of the first launch that a comparison would refuse,
-  counting from 0. Bad settings, an empty list and an unknown mark come first, in that order, and have
-  no place.
 
 ## What's proved
 The proofs are about how a shot is marked, ended and added up. They don't show that its path is
