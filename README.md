@@ -197,86 +197,72 @@ distances are measured to it. The points before it don't change.
 - A ball that would have crept into the cup later stays short.
 
 ## What's proved
-The proofs are about how a shot is marked, ended and added up. They don't show that its path is
-right. So every rule below relies on these jobs, which are only tested:
+The proofs are about how a shot is marked, ended and added up. They don't show that its path is right.
 
-- the physics, from turning a launch into motion to deciding whether a ball drops into the cup
-- deciding when a ball is in the air and when it's rolling, and so which stage a point is in
-- finding the ground's height, slope and turf from the grid, and whether a place is on the map
-- working out the wind, the Reynolds number and the spin ratio
-
-A rule that has a gap of its own ends with it.
-
-- **Marks.** A point in a flight or a hop is marked just if the ball is outside either table there,
-  or was when the step that led there looked them up. A point in a roll is never marked. A shot is
-  marked just if one of its points is, and as `left_in_flight` just if a flight point is. A step
-  looks only at its start, its middle and its end. That it misses nothing in between is only tested.
-- **No flight.** A ball that's struck from the ground, and into it at 0.313 m/s or more, has no point
-  in flight, and is never `left_in_flight`. That it makes its dent and adds nothing to a trial's flight
-  range is only tested, as is that a ball with a flight spends some time in the air.
-- **Stopping.** A `stopped` ball ends in a roll, with no speed or spin. The slope there is no steeper
-  than its turf's grip, and no steeper than its rolling resistance. A `holed` ball ends at the lab's
-  cup. That a ball does stop where it can is only tested.
-- **The rest speed** only cuts a shot short. Either the shot is the same as with 0, or it's `stopped`
-  at the time and place where a step of the roll left the ball creeping, and every earlier point is
-  the same. A ball never rolls on from such a step if friction can hold it. A step that holes the
-  ball, lifts it off or takes it off the map is never changed, and with 0 no step is. That the shorter
-  shot keeps its dents, and isn't refused for `overflow`, is only tested.
-- **Distances.** Flight, bounce and roll add up exactly to the total, forward and sideways. The total
-  is measured to the path's last point, and each stage gets the centimeters that the ball passed
-  during it. Measuring a point's distance from the tee, along the aim or across it, is only tested.
-- **Comparisons.** A comparison holds exactly the shot that each ball gets alone, and has the worse of
-  their marks. Its extras are the design's distances less the baseline's, and add up exactly too.
-  It's complete just if each ball stopped or was holed.
-- **Trials.** Each row holds what comparing the balls on its launch gives. The verdicts and the
-  refusals are just as [Trials](#trials) describes. The numbers of counted, marked and unfinished
-  launches match the rows, and add up to the number of launches.
-- **Summaries.** A trial has a summary just if a launch is counted. Its mark, its gains, ties and
-  losses, and its least and greatest are those of the counted launches. Its averages add up exactly,
-  across stages and between balls, and each is under a centimeter from the true mean. The extra
-  total is the nearest centimeter, with halves away from zero. Three things are only tested: the
-  standard error's value, that `forward` and `left` each average their own direction, and that
-  neither the order of the launches nor an uncounted one changes how an average is rounded.
-- **Ranges.** A ball's flight range lies within both its tables just if none of its shots is
-  `left_in_flight`. Its flight and hop ranges both do just if none of its shots is marked. The
-  ranges' actual numbers, and when a trial has none, are only tested.
-- **Bounces.** When a landing makes a dent, the dent and the rebound are worked out from the ground at
-  that same place. If that dent is deeper than the ball's radius, it leaves the ball on the ground
-  there, with no speed or spin. No ball makes 23 dents without ever rolling. That each landing does
-  bounce and put its dent in the shot is only tested. So are the limits on the rebounds, that later
-  runs of hops end too, and that a rolling ball stays down on an even slope.
-- **The lab's own numbers.** A ball or a course is accepted just if its numbers are valid, and then
-  holds the ones that it was given. A shot or a comparison is refused if its launch or settings
-  aren't valid, and otherwise only for `overflow`. That ordinary shots don't overflow is only tested,
-  as is which reason is given for numbers that aren't valid.
-- **Limits.** Every shot ends. It has at most two points for each of `max_steps`, plus one, and it's
-  `out_of_steps` only if it has more than `max_steps` points. No numbers in a ball, a course, a launch
-  or the settings can make a call panic. The process still ends if memory runs out (a point takes about
-  120 bytes), or if C passes a value that its type rules out, such as a byte that's no `rollout_Problem`.
-
-## What's checked on every call
-A shot is refused with `overflow` if a position, a velocity or a spin isn't finite, and it's proved
-that no such point is returned.
+- **Marks.** A point in the air is marked just if the ball is outside a table there, or was at the
+  start, middle or end of the step that led there. A point in a roll never is. A shot is marked just
+  if a point is, and as `left_in_flight` just if a flight point is.
+- **Endings.** A `stopped` ball ends in a roll with no speed or spin, on a slope no steeper than its
+  turf's grip or its rolling resistance. A `holed` ball ends at the lab's cup.
+- **Distances.** The stages add up exactly to the total, which is measured to the last point, forward
+  and sideways. Each stage gets the centimeters that the ball passed during it.
+- **Comparisons** hold the shot that each ball gets alone, the worse mark, and exact differences that
+  add up. One is complete just if both balls stopped or were holed.
+- **Trials.** Each row is what its comparison gives. The verdicts, their counts and the refusals are
+  as [described above](#trials).
+- **Summaries.** There's one just if a launch is counted, and its mark, tallies and extremes are those
+  of the counted launches. Its averages add up, each is under a centimeter from the true mean, and
+  the extra total is rounded as described.
+- **Ranges.** A ball's flight range is within its tables just if none of its shots is `left_in_flight`,
+  and both of its ranges are just if none is marked.
+- **Landings.** A struck-down ball has no point in flight. A dent and its rebound come from the ground
+  at that same place, and a dent deeper than the ball's radius leaves it there with no speed or spin.
+  No ball makes 23 dents without ever rolling.
+- **The rest speed** either leaves a shot as it is, or stops it where a step of the roll left it
+  creeping, with every earlier point the same. A ball never rolls on from there if friction can hold
+  it. No step changes if it holes the ball, lifts it off or leaves the map, or if the speed is 0.
+- **Refusals.** A ball or a course is accepted just if its numbers are valid, and then holds them. A
+  shot or a comparison is refused if its launch or settings aren't valid, and otherwise only for
+  `overflow`. That every position, velocity and spin is finite is checked on every call, and a shot
+  with one that isn't is refused for `overflow`.
+- **Limits.** Every shot ends, with at most two points for each of `max_steps`, plus one. It's
+  `out_of_steps` only with more than `max_steps` points. No numbers can make a call panic. But the
+  process still ends if memory runs out (a point takes about 120 bytes), or if C passes a value that its
+  type rules out, such as a byte that's no `rollout_Problem`.
 
 ## What's only tested
-- The physics. Flight, bounce, roll and the cup are checked against known formulas, and flight also
-  against a plain version. Those tests use two designs that share no mass, size, inertia or spin
-  decay, and two kinds of air. Nothing has been compared with real shots.
-- On random hills, with random balls, air and wind: no point is below the ground, the turf gives no
-  energy, and each flow and dent agrees with one that's worked out again from the lab's numbers. A
-  ball that lifts off gets into the air, and one that leaves the map is at its edge.
-- On those hills, no step of a roll turns the ball down by 2 cm/s more than gravity and the air could.
-  Over two ledges and up a wall, the standard steps come within 5% of ones a hundredth as long.
-- On those hills, a plugged ball goes on just as one that's set down at its dent.
-- On those hills, with or without a cup, a rest speed gives the path that trimming by hand would.
-- On random turf and even slopes that it can hold, in winds of up to 80 m/s, a ball lands at most 23
-  times, and then rolls unless the air can bear its weight.
-- A ball that's struck along a plane or random hills, or brushes them, doesn't roll if it would have
-  risen 6 mm.
-- In random layers of wind, as thin as 0.1 mm, a throw of 15 to 40 m/s with no lift or drag is marked
-  if its airspeed is ever 1 cm/s outside the tables, and not if it stays that far inside. The top 0.1 mm
-  of the throw may be missed, or up to 3 mm if it's just under a layer and the steps are long.
-- Between two points in the air, the ball doesn't cut 0.1 mm into random hills, even if it skims
-  them with long steps, or go through the top or the face of a thin wall.
-- From C: threads that share a course of ten million heights, and 10,000 sets of wild numbers, of
-  which 1,000 also go through a trial. A trial of 10,000 drives takes under 8 MB.
+Nothing has been compared with real shots, and every proof above relies on the first two of these jobs.
+
+- **The physics,** from the launch to the cup, is checked against known formulas, and flight also against
+  a plain version, with two unlike designs and two kinds of air. On random hills, the turf gives no
+  energy, no point is below the ground, and no step in the air cuts 0.1 mm into it or passes through a
+  thin wall. Over ledges and up a wall, the standard steps come within 5% of ones a hundredth as long.
+- **Where the ball is.** That covers the ground's height, slope, turf and edge, the wind, the Reynolds
+  number and the spin ratio, and whether the ball is in the air or rolling. On random hills, flows and
+  dents agree with the lab's own numbers, and a ball that's struck along the ground, or brushes it,
+  flies if it would rise 6 mm. One that lifts off or has a flight does get into the air. No step of a
+  roll turns a ball down by 2 cm/s more than gravity and the air could, and on an even slope it stays down.
+- **Marks** catch what happens between a step's start, middle and end. In layers of wind as thin as
+  0.1 mm, a throw of 15 to 40 m/s with no lift or drag is marked if it's ever 1 cm/s outside the tables,
+  and not if it stays that far inside. Its top 0.1 mm may be missed. Just under a layer, long steps may
+  miss up to 3 mm, but steps of 5 ms still miss only 0.1 mm.
+- **Endings and distances.** A ball does stop where it can, one that leaves the map is at its edge, and
+  a point's distance from the tee is measured rightly.
+- **Summaries and ranges.** The standard error's value is right, and `forward` and `left` each average
+  their own direction. Neither the launches' order nor an uncounted one changes the rounding. The
+  ranges have the right numbers, and are none when they should be.
+- **Landings.** Each one bounces and puts its dent in the shot. A struck-down ball makes its dent and
+  adds nothing to a flight range, and a plugged one goes on as if it were set down. Rebounds keep to
+  their limits, and later runs of hops end too. On an even slope that can hold it, in winds of up to
+  80 m/s, a ball lands at most 23 times, and then rolls unless the air can bear its weight.
+- **The rest speed** gives the path that trimming by hand would, with or without a cup. The shorter shot
+  keeps its dents, and isn't refused for `overflow`.
+- **Refusals** of a ball, a course or a shot give the right reason, and ordinary shots don't overflow.
+- **From C,** threads share a course of ten million heights, and 10,000 sets of wild numbers are tried,
+  1,000 of them in trials. A trial of 10,000 drives takes under 8 MB.
+
+## Working on it
+`rollout.stet` has the calls, and `model/path.stet` has the loop that follows a ball. That loop takes its
+steps from `model/steps.stet`, and `model/takeoff.stet` chooses between air and ground. A module's tests
+are beside it, and those of a rule that spans modules are in `tests/`, in a file named for the rule.
+A change has to pass `stet prove --thorough` and `stet test --thorough --scripts`.
